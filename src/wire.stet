@@ -1,0 +1,16 @@
+// What nodes say to each other. The rules never look inside a body, so its type is the host's
+// choice.
+
+pub type NodeId = Size
+
+// A message's number. Each node counts the messages that it publishes, from 1.
+pub data MessageId { origin: NodeId, number: Int }
+
+pub data Message<Body> { id: MessageId, body: Body }
+
+// A packet that carries only a message's number.
+pub type Signal =
+  | announce  // "I have this message."
+  | prune     // "I had it already, so send me only numbers from now on."
+
+pub type Packet<Body> = full(Message<Body>) | signal(Signal, MessageId)
