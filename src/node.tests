@@ -1,7 +1,9 @@
 const first = MessageId { origin: 9, number: 1 }
 const second = MessageId { origin: 9, number: 2 }
 
-fn new_node() -> Node<Text> { Node.new(0, [1, 2, 3]) }
+fn new_node() -> Node<Text> {
+  Node.new(0, [1, 2, 3], Timing { patience: 100ms, retry: 30ms })
+}
 
 fn message(id: MessageId) -> Message<Text> { Message { id, body: "setting {id.number}" } }
 
@@ -9,7 +11,7 @@ fn full(to: NodeId, id: MessageId) -> Send<Text> { Send { to, packet: :full(mess
 
 test "a new message is delivered, and flooded to the other neighbors" {
   var node = new_node()
-  step = node.receive(1, :full(message(first)))
+  step = node.receive(1, :full(message(first)), 0s)
   expect step.delivery == message(first)
   expect step.sends == [full(2, first), full(3, first)]
 }
@@ -26,16 +28,61 @@ test "a node numbers its own messages, and delivers them too" {
 
 test "a duplicate isn't delivered, and its link carries announcements from then on" {
   var node = new_node()
-  _ = node.receive(1, :full(message(first)))
-  expect node.receive(2, :full(message(first))) == Step { sends: [signal(2, :prune, first)] }
-  expect node.receive(1, :full(message(second))).sends
+  _ = node.receive(1, :full(message(first)), 0s)
+  expect node.receive(2, :full(message(first)), 0s) == Step { sends: [signal(2, :prune, first)] }
+  expect node.receive(1, :full(message(second)), 0s).sends
     == [signal(2, :announce, second), full(3, second)]
 }
 
 test "a prune demotes the sender's end too" {
   var node = new_node()
-  _ = node.receive(1, :full(message(first)))
-  _ = node.receive(3, :signal(:prune, first))
-  expect node.receive(1, :full(message(second))).sends
+  _ = node.receive(1, :full(message(first)), 0s)
+  _ = node.receive(3, :signal(:prune, first), 0s)
+  expect node.receive(1, :full(message(second)), 0s).sends
+    == [full(2, second), signal(3, :announce, second)]
+}
+
+// Returns a node that has the first message, and whose links are all spare.
+fn pruned_node() -> Node<Text> {
+  var node = new_node()
+  _ = node.receive(1, :full(message(first)), 0s)
+  for peer in 1..=3 { _ = node.receive(peer, :signal(:prune, first), 0s) }
+  node
+}
+
+test "a node asks its announcers in turn until the message comes" {
+  var node = pruned_node()
+  expect node.receive(2, :signal(:announce, second), 1s)
+    == Step { alarms: [Alarm { at: 1100ms, task: :ask(second) }] }
+  for peer in [3, 2, 1, 3] {
+    expect node.receive(peer, :signal(:announce, second), 1s) == Step {}
+  }
+
+  var now = 1100ms
+  for peer in [2, 3, 1, 2, 3] {
+    expect node.wake(:ask(second), now - 1us) == Step {}
+    step = node.wake(:ask(second), now)
+    now += 30ms
+    expect step.sends == [signal(peer, :graft, second)]
+    expect step.alarms == [Alarm { at: now, task: :ask(second) }]
+    expect node.links[peer] == :branch
+  }
+
+  expect node.receive(3, :full(message(second)), now).delivery == message(second)
+  expect node.wake(:ask(second), now) == Step {}
+}
+
+test "a message that comes in time promotes no spare link" {
+  var node = pruned_node()
+  _ = node.receive(2, :signal(:announce, second), 1s)
+  _ = node.receive(1, :full(message(second)), 1099ms)
+  expect node.wake(:ask(second), 1100ms) == Step {}
+  expect node.links[2] == :spare
+}
+
+test "a graft gets the message, and those that follow it" {
+  var node = pruned_node()
+  expect node.receive(2, :signal(:graft, first), 1s).sends == [full(2, first)]
+  expect node.receive(1, :full(message(second)), 2s).sends
     == [full(2, second), signal(3, :announce, second)]
 }

@@ -11,6 +11,7 @@ pub data Message<Body> { id: MessageId, body: Body }
 // A packet that carries only a message's number.
 pub type Signal =
   | announce  // "I have this message."
+  | graft     // "Send me this message, and those that follow it."
   | prune     // "I had it already, so send me only numbers from now on."
 
 pub type Packet<Body> = full(Message<Body>) | signal(Signal, MessageId)
