@@ -1,20 +1,10 @@
 // The rules that each node follows. A node has no clock, disk or socket: its host tells it what
 // happened, and carries out the Step that it returns.
+import ./link { Link, Timing }
 import ./search { Search }
 import ./wire { Message, MessageId, NodeId, Packet, Signal }
 
-// A branch carries whole messages, and a spare link only their numbers. Each end decides for
-// itself.
-pub type Role = branch | spare
-
-pub type Interval = Duration where it > 0s
-
-pub data Timing {
-  patience: Interval,  // How long the tree gets to bring a message that has been announced.
-  retry: Interval,     // How long a neighbor gets to answer. It should exceed a round trip.
-}
-
-pub type Task = ask(MessageId)
+pub type Task = ask(MessageId) | remind(NodeId)
 
 // The host calls `wake` with the task at that time. It needn't cancel one that's no longer needed.
 pub data Alarm { at: Duration, task: Task }
@@ -30,7 +20,7 @@ pub data Step<Body> {
 pub type Node<Body> {
   pub readonly id: NodeId,
   pub readonly held: Map<MessageId, Body>,
-  pub readonly links: Map<NodeId, Role>,
+  pub readonly links: Map<NodeId, Link>,
   pub readonly searches: Map<MessageId, Search>,
   timing: Timing,
   published: Int,
@@ -38,13 +28,13 @@ pub type Node<Body> {
 
 // Every link starts as a branch, so the first message is a flood.
 pub fn Node.new<Body>(id: NodeId, neighbors: [NodeId], timing: Timing) -> Node<Body> {
-  links = Map.of(neighbors, peer => (peer, Role.branch))
+  links = Map.of(neighbors, peer => (peer, Link.new(:branch)))
   Node { id, held: Map(), links, searches: Map(), timing, published: 0 }
 }
 
-pub fn Node.publish<Body: Copy + Owned>(edit self, take body: Body) -> Step<Body> {
+pub fn Node.publish<Body: Copy + Owned>(edit self, take body: Body, now: Duration) -> Step<Body> {
   @published += 1
-  @accept(Message { id: MessageId { origin: @id, number: @published }, body }, none)
+  @accept(Message { id: MessageId { origin: @id, number: @published }, body }, none, now)
 }
 
 pub fn Node.receive<Body: Copy + Owned>(
@@ -55,22 +45,24 @@ pub fn Node.receive<Body: Copy + Owned>(
 ) -> Step<Body> {
   require @links.has(from)
 
+  @links[from].note_packet(packet.confirmed())
   match packet {
     :full(message) if @held.has(message.id) => {
-      @links[from] = :spare
+      @links[from].role = :spare
       Step { sends: [signal(from, :prune, message.id)] }
     }
     :full(message) => {
-      @links[from] = :branch
-      @accept(message, from)
+      @links[from].role = :branch
+      @accept(message, from, now)
     }
     :signal(:prune, _) => {
-      @links[from] = :spare
+      @links[from].role = :spare
       Step {}
     }
     :signal(:announce, id) => @hear_of(id, from, now)
+    :signal(:confirm, _) => Step {}
     :signal(:graft, id) => {
-      @links[from] = :branch
+      @links[from].role = :branch
       body = @held.get(id) else return Step {}
       Step { sends: [Send { to: from, packet: :full(Message { id, body }) }] }
     }
@@ -80,11 +72,12 @@ pub fn Node.receive<Body: Copy + Owned>(
 pub fn Node.wake<Body>(edit self, task: Task, now: Duration) -> Step<Body> {
   match task {
     :ask(id) => @ask_next(id, now)
+    :remind(peer) => @remind(peer, now)
   }
 }
 
 fn Node.hear_of<Body>(edit self, id: MessageId, announcer: NodeId, now: Duration) -> Step<Body> {
-  if @held.has(id) { return Step {} }
+  if @held.has(id) { return Step { sends: [signal(announcer, :confirm, id)] } }
   if edit @searches.get(id) is some(search) {
     search.join(announcer)
     return Step {}
@@ -102,24 +95,45 @@ fn Node.ask_next<Body>(edit self, id: MessageId, now: Duration) -> Step<Body> {
   announcer = search.take_turn()
   due = now + @timing.retry
   search.due = due
-  @links[announcer] = :branch
+  @links[announcer].role = :branch
   Step { sends: [signal(announcer, :graft, id)], alarms: [Alarm { at: due, task: :ask(id) }] }
 }
 
-// Keeps a new message, and passes it on to every neighbor but the one that it came from.
-fn Node.accept<Body: Copy + Owned>(edit self, message: Message<Body>, from: NodeId?) -> Step<Body> {
+fn Node.remind<Body>(edit self, peer: NodeId, now: Duration) -> Step<Body> {
+  edit link = @links[peer]
+  sends: List<Send<Body>> = link.remind(now, @timing).map(id => signal(peer, :announce, id))
+  at = link.schedule_reminder(now, @timing) else return Step { sends }
+  Step { sends, alarms: [Alarm { at, task: :remind(peer) }] }
+}
+
+// Keeps a new message, and tells every neighbor of it.
+fn Node.accept<Body: Copy + Owned>(
+  edit self,
+  message: Message<Body>,
+  from: NodeId?,
+  now: Duration,
+) -> Step<Body> {
   @held[message.id] = message.body
-  @searches.swap_remove(message.id)
-  var sends = List<Send<Body>>()
-  for peer, role in @links {
-    if peer == from { continue }
-    sends.push(match role {
+  search = @searches.swap_remove(message.id)
+  var sends = List<Send<Body>>(), alarms = List<Alarm>()
+  for peer, edit link in @links {
+    if peer == from or (search is some(ended) and ended.line.has(peer)) {
+      sends.push(signal(peer, :confirm, message.id))
+      continue
+    }
+
+    sends.push(match link.role {
       :branch => Send { to: peer, packet: :full(message) }
       :spare => signal(peer, :announce, message.id)
     })
+
+    link.await_confirmation(message.id, now)
+    if link.schedule_reminder(now, @timing) is some(at) {
+      alarms.push(Alarm { at, task: :remind(peer) })
+    }
   }
 
-  Step { delivery: message, sends }
+  Step { delivery: message, sends, alarms }
 }
 
 fn signal<Body>(to: NodeId, kind: Signal, id: MessageId) -> Send<Body> {

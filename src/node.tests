@@ -13,14 +13,14 @@ test "a new message is delivered, and flooded to the other neighbors" {
   var node = new_node()
   step = node.receive(1, :full(message(first)), 0s)
   expect step.delivery == message(first)
-  expect step.sends == [full(2, first), full(3, first)]
+  expect step.sends == [signal(1, :confirm, first), full(2, first), full(3, first)]
 }
 
 test "a node numbers its own messages, and delivers them too" {
   var node = new_node()
   for number in 1..=2 {
     id = MessageId { origin: 0, number }
-    step = node.publish("setting {number}")
+    step = node.publish("setting {number}", 0s)
     expect step.delivery == message(id)
     expect step.sends == [full(1, id), full(2, id), full(3, id)]
   }
@@ -31,7 +31,7 @@ test "a duplicate isn't delivered, and its link carries announcements from then 
   _ = node.receive(1, :full(message(first)), 0s)
   expect node.receive(2, :full(message(first)), 0s) == Step { sends: [signal(2, :prune, first)] }
   expect node.receive(1, :full(message(second)), 0s).sends
-    == [signal(2, :announce, second), full(3, second)]
+    == [signal(1, :confirm, second), signal(2, :announce, second), full(3, second)]
 }
 
 test "a prune demotes the sender's end too" {
@@ -39,7 +39,7 @@ test "a prune demotes the sender's end too" {
   _ = node.receive(1, :full(message(first)), 0s)
   _ = node.receive(3, :signal(:prune, first), 0s)
   expect node.receive(1, :full(message(second)), 0s).sends
-    == [full(2, second), signal(3, :announce, second)]
+    == [signal(1, :confirm, second), full(2, second), signal(3, :announce, second)]
 }
 
 // Returns a node that has the first message, and whose links are all spare.
@@ -65,7 +65,7 @@ test "a node asks its announcers in turn until the message comes" {
     now += 30ms
     expect step.sends == [signal(peer, :graft, second)]
     expect step.alarms == [Alarm { at: now, task: :ask(second) }]
-    expect node.links[peer] == :branch
+    expect node.links[peer].role == :branch
   }
 
   expect node.receive(3, :full(message(second)), now).delivery == message(second)
@@ -77,12 +77,56 @@ test "a message that comes in time promotes no spare link" {
   _ = node.receive(2, :signal(:announce, second), 1s)
   _ = node.receive(1, :full(message(second)), 1099ms)
   expect node.wake(:ask(second), 1100ms) == Step {}
-  expect node.links[2] == :spare
+  expect node.links[2].role == :spare
 }
 
 test "a graft gets the message, and those that follow it" {
   var node = pruned_node()
   expect node.receive(2, :signal(:graft, first), 1s).sends == [full(2, first)]
   expect node.receive(1, :full(message(second)), 2s).sends
-    == [full(2, second), signal(3, :announce, second)]
+    == [signal(1, :confirm, second), full(2, second), signal(3, :announce, second)]
+}
+
+test "an announcer is told when the message has come, and isn't sent it" {
+  var node = new_node()
+  _ = node.receive(1, :full(message(first)), 0s)
+  expect node.receive(2, :signal(:announce, first), 0s).sends == [signal(2, :confirm, first)]
+
+  _ = node.receive(2, :signal(:announce, second), 0s)
+  expect node.receive(1, :full(message(second)), 0s).sends
+    == [signal(1, :confirm, second), signal(2, :confirm, second), full(3, second)]
+}
+
+test "a message is announced again until the neighbor confirms it" {
+  var node = new_node()
+  expect node.receive(1, :full(message(first)), 0s).alarms
+    == [Alarm { at: 30ms, task: :remind(2) }, Alarm { at: 30ms, task: :remind(3) }]
+  _ = node.receive(1, :full(message(second)), 20ms)
+
+  // The second message is too recent to be overdue.
+  step = node.wake(:remind(2), 30ms)
+  expect step.sends == [signal(2, :announce, first)]
+  expect step.alarms == [Alarm { at: 60ms, task: :remind(2) }]
+
+  _ = node.receive(2, :signal(:confirm, first), 50ms)
+  expect node.wake(:remind(2), 60ms).sends == [signal(2, :announce, second)]
+  _ = node.receive(2, :signal(:confirm, second), 80ms)
+  expect node.wake(:remind(2), 90ms) == Step {}
+}
+
+test "a silent neighbor is demoted, and gets one number at a time until it answers" {
+  var node = new_node()
+  for id in [first, second] { _ = node.receive(1, :full(message(id)), 0s) }
+  both: List<Send<Text>> = [signal(2, :announce, first), signal(2, :announce, second)]
+  for now in [30ms, 60ms, 90ms] { expect node.wake(:remind(2), now).sends == both }
+
+  for now in [120ms, 220ms] {
+    step = node.wake(:remind(2), now)
+    expect step.sends == [signal(2, :announce, first)]
+    expect step.alarms == [Alarm { at: now + 100ms, task: :remind(2) }]
+    expect node.links[2].role == :spare
+  }
+
+  _ = node.receive(2, :signal(:graft, first), 300ms)
+  expect node.wake(:remind(2), 320ms).sends == both
 }

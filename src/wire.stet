@@ -10,8 +10,18 @@ pub data Message<Body> { id: MessageId, body: Body }
 
 // A packet that carries only a message's number.
 pub type Signal =
-  | announce  // "I have this message."
+  | announce  // "I have this message. Tell me when you do."
+  | confirm   // "I have it too."
   | graft     // "Send me this message, and those that follow it."
   | prune     // "I had it already, so send me only numbers from now on."
 
 pub type Packet<Body> = full(Message<Body>) | signal(Signal, MessageId)
+
+// Returns the message that the packet shows its sender to have.
+pub fn Packet.confirmed<Body>(self) -> MessageId? {
+  match self {
+    :full(message) => message.id
+    :signal(:announce | :confirm | :prune, id) => id
+    :signal(:graft, _) => none
+  }
+}

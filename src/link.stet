@@ -1,0 +1,69 @@
+// One node's end of a link. Any packet may be lost, so it goes on announcing each message until the
+// neighbor says that it has it.
+import ./wire { MessageId }
+
+// A branch carries whole messages, and a spare link only their numbers. Each end decides for
+// itself.
+pub type Role = branch | spare
+
+pub type Interval = Duration where it > 0s
+
+pub data Timing {
+  patience: Interval,  // How long the tree gets to bring a message that has been announced.
+  retry: Interval,     // How long a neighbor gets to answer. It should exceed a round trip.
+}
+
+// A neighbor that ignores this many reminders in a row is taken to be unreachable.
+const max_unanswered = 3
+
+pub type Link {
+  pub role: Role,
+  pub readonly unconfirmed: Map<MessageId, Duration> = Map(),  // When each was last mentioned.
+  pub readonly reminder_due: Duration? = none,
+  unanswered: Size = 0,
+}
+
+pub fn Link.new(role: Role) -> Link { Link { role } }
+
+pub fn Link.await_confirmation(edit self, id: MessageId, now: Duration) { @unconfirmed[id] = now }
+
+pub fn Link.note_packet(edit self, confirmed: MessageId?) {
+  @unanswered = 0
+  if confirmed is some(id) { @unconfirmed.swap_remove(id) }
+}
+
+// Returns the time for a new alarm, if a reminder is needed and none is due by then.
+pub fn Link.schedule_reminder(edit self, now: Duration, timing: Timing) -> Duration? {
+  due = now + @pause(timing)
+  if @unconfirmed.is_empty() or (@reminder_due is some(earlier) and earlier <= due) { return none }
+  @reminder_due = due
+  due
+}
+
+// Returns the messages to announce again, if the reminder is due.
+pub fn Link.remind(edit self, now: Duration, timing: Timing) -> List<MessageId> {
+  due = @reminder_due else return []
+  if now < due { return [] }
+  @reminder_due = none
+  if @unconfirmed.is_empty() { return [] }
+
+  // An unreachable neighbor gets no bodies, and just one number, however much it has missed.
+  if @unanswered >= max_unanswered {
+    @role = :spare
+    return [@unconfirmed.key_at(0)]
+  }
+
+  mentioned_by = now - @pause(timing)
+  overdue = @unconfirmed.filter_map((id, at) => if at <= mentioned_by { id } else { none })
+  for id in overdue { @unconfirmed[id] = now }
+  if not overdue.is_empty() { @unanswered += 1 }
+  overdue
+}
+
+// A body is confirmed at once, but an announcement only when the tree has brought its message.
+fn Link.pause(self, timing: Timing) -> Duration {
+  match @role {
+    :branch => timing.retry
+    :spare => timing.patience
+  }
+}
