@@ -12,7 +12,7 @@ pub data Alarm { at: Duration, task: Task }
 pub data Send<Body> { to: NodeId, packet: Packet<Body> }
 
 pub data Step<Body> {
-  delivery: Message<Body>? = none,  // This is for the application.
+  delivery: Message<Body>? = none,  // Save this before anything else, and then hand it over.
   sends: List<Send<Body>> = [],
   alarms: List<Alarm> = [],
 }
@@ -30,6 +30,34 @@ pub type Node<Body> {
 pub fn Node.new<Body>(id: NodeId, neighbors: [NodeId], timing: Timing) -> Node<Body> {
   links = Map.of(neighbors, peer => (peer, Link.new(:branch)))
   Node { id, held: Map(), links, searches: Map(), timing, published: 0 }
+}
+
+// Starts a node again from the deliveries that its host saved. It doesn't know who has what, so it
+// will announce them all. The tree has grown around it, so its links start as spares.
+pub fn Node.recover<Body: Copy + Owned>(
+  id: NodeId,
+  neighbors: [NodeId],
+  timing: Timing,
+  take saved: Map<MessageId, Body>,
+  now: Duration,
+) -> (Node<Body>, Step<Body>) {
+  var published = 0
+  for message_id, _ in saved {
+    if message_id.origin == id { published = max(published, message_id.number) }
+  }
+
+  var links = Map<NodeId, Link>(), alarms = List<Alarm>()
+  for peer in neighbors {
+    var link = Link.new(:spare)
+    for message_id, _ in saved { link.await_confirmation(message_id, now) }
+    if link.schedule_reminder(now, timing) is some(at) {
+      alarms.push(Alarm { at, task: :remind(peer) })
+    }
+
+    links[peer] = link
+  }
+
+  (Node { id, held: saved, links, searches: Map(), timing, published }, Step { alarms })
 }
 
 pub fn Node.publish<Body: Copy + Owned>(edit self, take body: Body, now: Duration) -> Step<Body> {

@@ -1,0 +1,54 @@
+// A simulated machine: a node, the disk that outlasts it, and the application that it serves.
+import ./link { Timing }
+import ./node { Node, Step, Task }
+import ./wire { Message, MessageId, NodeId, Packet }
+
+pub type Input<Body> = publish(Body) | packet(NodeId, Packet<Body>) | alarm(Task)
+
+pub type Server<Body> {
+  pub readonly id: NodeId,
+  pub readonly neighbors: List<NodeId>,
+  pub readonly node: Node<Body>?,            // This is none while the server is down.
+  pub readonly handed: List<Message<Body>>,  // All that the application has ever been given.
+  journal: Map<MessageId, Body>,
+  timing: Timing,
+}
+
+pub fn Server.new<Body: Copy + Owned>(
+  id: NodeId,
+  neighbors: [NodeId],
+  timing: Timing,
+) -> Server<Body> {
+  node: Node<Body> = Node.new(id, neighbors, timing)
+  Server { id, neighbors: copy neighbors, node, handed: [], journal: Map(), timing }
+}
+
+// Returns what's left for the network and the clock to do, or none if the server is down.
+pub fn Server.handle<Body: Copy + Owned>(
+  edit self,
+  input: Input<Body>,
+  now: Duration,
+) -> Step<Body>? {
+  edit node = @node else return none
+  step = match input {
+    :publish(body) => node.publish(body, now)
+    :packet(from, packet) => node.receive(from, packet, now)
+    :alarm(task) => node.wake(task, now)
+  }
+
+  if step.delivery is some(message) {
+    @journal[message.id] = message.body
+    @handed.push(message)
+  }
+
+  step
+}
+
+pub fn Server.crash<Body>(edit self) { @node = none }
+
+// Starts a new node from the journal alone. A server that's running crashes first.
+pub fn Server.restart<Body: Copy + Owned>(edit self, now: Duration) -> Step<Body> {
+  (node, step) = Node.recover(@id, @neighbors, @timing, @journal, now)
+  @node = node
+  step
+}

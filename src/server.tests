@@ -1,0 +1,44 @@
+import ./node { Send }
+
+fn new_server() -> Server<Text> {
+  Server.new(0, [1, 2], Timing { patience: 100ms, retry: 30ms })
+}
+
+const news: Message<Text> = Message { id: MessageId { origin: 9, number: 1 }, body: "news" }
+
+test "a message isn't handed over again after a restart" {
+  var server = new_server()
+  _ = server.handle(:packet(1, :full(news)), 0s)
+  server.crash()
+  _ = server.restart(1s)
+  _ = server.handle(:packet(2, :full(news)), 1s)
+  expect server.handed == [news]
+}
+
+test "a server that's down takes nothing in" {
+  var server = new_server()
+  server.crash()
+  expect server.handle(:packet(1, :full(news)), 0s) is none
+  expect server.handle(:publish("mine"), 0s) is none
+  expect server.handed.is_empty()
+}
+
+test "a restart doesn't reuse a message's number" {
+  var server = new_server()
+  _ = server.handle(:publish("before"), 0s)
+  _ = server.restart(1s)
+  _ = server.handle(:publish("after"), 1s)
+  expect server.handed.map(message => message.id.number) == [1, 2]
+}
+
+test "a restarted server announces what it saved, and sends it when asked" {
+  var server = new_server()
+  _ = server.handle(:packet(1, :full(news)), 0s)
+  expect server.restart(1s).alarms.map(alarm => (alarm.at, alarm.task))
+    == [(1100ms, Task.remind(1)), (1100ms, Task.remind(2))]
+
+  reminder = server.handle(:alarm(:remind(2)), 1100ms) else panic("it's running")
+  expect reminder.sends == [Send { to: 2, packet: :signal(:announce, news.id) }]
+  answer = server.handle(:packet(2, :signal(:graft, news.id)), 1200ms) else panic("it's running")
+  expect answer.sends == [Send { to: 2, packet: :full(news) }]
+}
