@@ -1,0 +1,46 @@
+// The simulated network, which delays, reorders and loses packets.
+import random { Rng }
+import ./topology { Group, Pair }
+import ./wire { NodeId }
+
+pub type Percent = F64 where 0.0 <= it <= 100.0
+
+pub type Network {
+  pub readonly latencies: Map<Pair, Duration>,  // This has every link.
+  pub loss: Percent,
+  jitter: Duration,
+  cut: Set<Pair>,
+  rng: Rng,
+}
+
+pub fn Network.new(
+  take latencies: Map<Pair, Duration>,
+  loss: Percent,
+  jitter: Duration,
+  take rng: Rng,
+) -> Network {
+  Network { latencies, loss, jitter, cut: Set(), rng }
+}
+
+// Returns how long a packet that's sent now takes to arrive, or none if it's lost.
+pub fn Network.transit(edit self, from: NodeId, to: NodeId) -> Duration? {
+  pair = Pair(from, to)
+  if @is_cut(pair) or @rng.chance(@loss / 100.0) { return none }
+  @latencies[pair] + random_duration(edit @rng, 0s, @jitter)
+}
+
+pub fn Network.is_cut(self, pair: Pair) -> Bool { @cut.has(pair) }
+
+pub fn Network.cut_between(edit self, a: Group, b: Group) {
+  for pair, _ in @latencies {
+    if pair.joins(a, b) { @cut.add(pair) }
+  }
+}
+
+pub fn Network.heal_between(edit self, a: Group, b: Group) {
+  @cut.retain(pair => not pair.joins(a, b))
+}
+
+pub fn random_duration(edit rng: Rng, low: Duration, high: Duration) -> Duration {
+  rng.between(low.micros(), high.micros()) * 1us
+}

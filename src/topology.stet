@@ -1,0 +1,51 @@
+// Which servers are linked to which.
+import random { Rng }
+import ./wire { NodeId }
+
+// The two ends of a link.
+pub data Pair { low: NodeId, high: NodeId }
+
+pub fn Pair.new(a: NodeId, b: NodeId) -> Pair { Pair { low: min(a, b), high: max(a, b) } }
+
+pub fn Pair.label(self) -> Text { "{@low}-{@high}" }
+
+// The servers from `first` to `last`.
+pub data Group { first: NodeId, last: NodeId }
+
+pub fn Group.has(self, id: NodeId) -> Bool { @first <= id <= @last }
+
+pub fn Group.label(self) -> Text {
+  if @first == @last { "{@first}" } else { "{@first}..{@last}" }
+}
+
+pub fn Pair.joins(self, a: Group, b: Group) -> Bool {
+  (a.has(@low) and b.has(@high)) or (a.has(@high) and b.has(@low))
+}
+
+// Returns a ring, so that everyone is connected, and enough random links for a server to have
+// `degree` of them on average.
+pub fn mesh(servers: Size, degree: Size, edit rng: Rng) -> Set<Pair> {
+  require 2 <= degree < servers
+
+  var pairs = Set<Pair>()
+  for id in 0..servers { pairs.add(Pair(id, (id + 1) % servers)) }
+  while pairs.size < servers * degree / 2 {
+    a = rng.below(servers)
+    b = rng.below(servers)
+    if a != b { pairs.add(Pair(a, b)) }
+  }
+
+  pairs
+}
+
+// Returns each server's neighbors, in order.
+pub fn neighbor_lists(servers: Size, pairs: [Pair]) -> List<List<NodeId>> {
+  var lists = List.filled(servers, List<NodeId>())
+  for pair in pairs {
+    lists[pair.low].push(pair.high)
+    lists[pair.high].push(pair.low)
+  }
+
+  for edit list in lists { list.sort() }
+  lists
+}
