@@ -1,0 +1,81 @@
+fn mistake(text: Str) -> Text {
+  _ = parse(text) catch e { return "{e.line}: {e.message}" }
+  "none"
+}
+
+test "settings are read, around comments and blank lines" {
+  scenario = parse("""
+    # A line of three.
+    servers 3
+
+    link 1 0 7ms  # This one is slow.
+    link 1 2
+    latency 2ms
+    jitter 1ms
+    loss 2.5%
+    seed 9
+    patience 1s
+    retry 40ms
+    settle 5s
+    """)
+  expect scenario == Scenario {
+    servers: 3,
+    latencies: Map.of_pairs([(Pair(0, 1), 7ms), (Pair(1, 2), 2ms)]),
+    jitter: 1ms,
+    loss: 2.5,
+    seed: 9,
+    timing: Timing { patience: 1s, retry: 40ms },
+    settle: 5s,
+    events: [],
+  }
+}
+
+test "the timing follows from the slowest link, which a mesh leaves as it was given" {
+  expect parse("servers 3\nmesh 2\nlink 0 1 30ms\njitter 5ms").timing
+    == Timing { patience: 800ms, retry: 80ms }
+}
+
+test "events are sorted by time, and then by line" {
+  scenario = parse("""
+    servers 4
+    mesh 2
+    at 2s crash 1..2
+    at 0s publish any 10 times 3 every 1s
+    at 1s cut 0 1..3
+    """)
+  publish = Event.publish(none, 10)
+  expect scenario.events.map(timed => (timed.at, timed.event)) == [
+    (0s, publish),
+    (1s, publish),
+    (1s, Event.cut(Group { first: 0, last: 0 }, Group { first: 1, last: 3 })),
+    (2s, Event.crash(Group { first: 1, last: 2 })),
+    (2s, publish),
+  ]
+}
+
+test "a scenario begins with its servers" {
+  expect mistake(each("", "mesh 3")) == "1: a scenario begins with `servers COUNT`"
+  expect mistake("servers 0") == "1: expected a number from 1 to 2147483647, but found `0`"
+  expect mistake("servers 2\nmesh 2") == "2: a mesh needs at least 3 servers"
+}
+
+test "a mistake is reported with its line" {
+  (line, message) = each(
+    ("servers 4", "`servers` is already set"),
+    ("link 1 0", "there's already a link 0-1"),
+    ("link 2 2", "a server can't be linked to itself"),
+    ("link 0 3", "expected a number from 0 to 2, but found `3`"),
+    ("mesh 3", "expected a number from 2 to 2, but found `3`"),
+    ("latency 2ms 1ms", "the lower latency comes first"),
+    ("loss 5", "expected a share from 0% to 100%, but found `5`"),
+    ("loss NaN%", "expected a share from 0% to 100%, but found `NaN%`"),
+    ("retry 0s", "expected a time above zero, but found `0s`"),
+    ("at -1s show", "expected a time from 0s to 100y, such as 250ms, but found `-1s`"),
+    ("at 1s show times 3 every 50y", "the last one is over 100 years away"),
+    ("at 1s crash 2..1", "expected the lower server first, but found `2..1`"),
+    ("at 1s heal 0..1 2", "there's no link between 0..1 and 2"),
+    ("at 1s dance", "expected an event, such as `publish 0 1000` or `cut 0 1`, but found `dance`"),
+    ("crash 1", "expected a setting, `link A B` or `at TIME EVENT`, but found `crash 1`"),
+  )
+  expect mistake("servers 3\nlink 0 1\n{line}") == "3: {message}"
+}
