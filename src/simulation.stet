@@ -1,0 +1,140 @@
+// Runs servers over the simulated network, on a simulated clock. A seed always gives the same run.
+import random { Rng }
+import ./network { Network }
+import ./node { Step }
+import ./scenario { BodySize, Event, Scenario }
+import ./server { Input, Server }
+import ./tally { Tallies, Tally, count_sent }
+import ./topology { Pair, neighbor_lists }
+import ./wire { MessageId, NodeId }
+
+// A packet on its way, or an alarm that has yet to ring.
+type Pending { at: Duration, order: Int, to: NodeId, input: Input<BodySize> }
+
+fn is_sooner(a: Pending, b: Pending) -> Bool { (a.at, a.order) < (b.at, b.order) }
+
+pub type Simulation {
+  pub readonly now: Duration = 0s,
+  pub readonly servers: List<Server<BodySize>>,
+  pub readonly network: Network,
+  pub readonly tallies: Tallies = Map(),
+  agenda: Heap<Pending> = Heap(),
+  scheduled: Int = 0,
+  publishers: Rng,
+  patience: Duration,
+}
+
+pub fn Simulation.new(scenario: Scenario) -> Simulation {
+  neighbors = neighbor_lists(scenario.servers, scenario.latencies.keys())
+  packets = random.stream(scenario.seed, 1)
+  Simulation {
+    servers: List.filled_by(scenario.servers, id => Server.new(id, neighbors[id], scenario.timing)),
+    network: Network.new(scenario.latencies, scenario.loss, scenario.jitter, packets),
+    publishers: random.stream(scenario.seed, 2),
+    patience: scenario.timing.patience,
+  }
+}
+
+// Makes an event happen now. Returns the number of the message that it published, if any.
+pub fn Simulation.apply(edit self, event: Event) -> ignorable MessageId? {
+  match event {
+    :publish(chosen, size) => return @publish(try (chosen else @any_running()), size)
+    :crash(group) => for id in group.first..=group.last { @servers[id].crash() }
+    :restart(group) => for id in group.first..=group.last {
+      step = @servers[id].restart(@now)
+      @carry_out(id, step)
+    }
+    :cut(a, b) => @network.cut_between(a, b)
+    :heal(a, b) => @network.heal_between(a, b)
+    :loss(share) => @network.loss = share
+    :show => {}
+  }
+
+  none
+}
+
+pub fn Simulation.run_until(edit self, time: Duration) {
+  require time >= @now
+
+  while @agenda.peek() is some(next) and next.at <= time {
+    @dispatch(@agenda.pop(is_sooner) else panic("the agenda has a next item"))
+  }
+
+  @now = time
+}
+
+// Runs until nothing is left to spread, or for at most `limit`. Returns false if that ran out.
+pub fn Simulation.finish(edit self, limit: Duration) -> Bool {
+  deadline = @now + limit
+  while not @is_settled() and @now < deadline { @run_until(min(@now + @patience, deadline)) }
+
+  // Alarms would ring forever for a neighbor that's gone, so only the packets in flight are
+  // finished. That leaves each one counted as arrived or lost.
+  while @agenda.pop(is_sooner) is some(pending) {
+    if pending.input is :packet(_, _) { @dispatch(pending) }
+  }
+
+  @is_settled()
+}
+
+pub fn Simulation.is_running(self, id: NodeId) -> Bool { @servers[id].node is not none }
+
+pub fn Simulation.is_working(self, pair: Pair) -> Bool {
+  @is_running(pair.low) and @is_running(pair.high) and not @network.is_cut(pair)
+}
+
+// Whether every message has been confirmed over every link that works.
+fn Simulation.is_settled(self) -> Bool {
+  @servers.all(server => {
+    node = server.node else return true
+    node.links.all(
+      (peer, link) => link.unconfirmed.is_empty() or not @is_working(Pair(node.id, peer))
+    )
+  })
+}
+
+fn Simulation.any_running(edit self) -> NodeId? {
+  running = @servers.filter_map(server => server.node?.id)
+  @publishers.choice(running)
+}
+
+fn Simulation.publish(edit self, origin: NodeId, size: BodySize) -> MessageId? {
+  step = try @servers[origin].handle(:publish(size), @now)
+  message = step.delivery else panic("a node delivers its own messages")
+  flood_bodies = @servers[origin].neighbors.size
+  @tallies[message.id] = Tally { published_at: @now, size, flood_bodies }
+  @carry_out(origin, step)
+  message.id
+}
+
+fn Simulation.dispatch(edit self, pending: Pending) {
+  @now = pending.at
+  step = @servers[pending.to].handle(pending.input, @now) else return
+  if pending.input is :packet(_, :full(message)) {
+    edit tally = @tallies[message.id]
+    if step.delivery is none {
+      tally.duplicates += 1
+    } else {
+      tally.delays.push(@now - tally.published_at)
+      tally.flood_bodies += @servers[pending.to].neighbors.size - 1
+    }
+  }
+
+  @carry_out(pending.to, step)
+}
+
+fn Simulation.carry_out(edit self, id: NodeId, step: Step<BodySize>) {
+  for send in step.sends {
+    count_sent(edit @tallies, send.packet)
+    if @network.transit(id, send.to) is some(delay) {
+      @schedule(@now + delay, send.to, :packet(id, send.packet))
+    }
+  }
+
+  for alarm in step.alarms { @schedule(alarm.at, id, :alarm(alarm.task)) }
+}
+
+fn Simulation.schedule(edit self, at: Duration, to: NodeId, input: Input<BodySize>) {
+  @scheduled += 1
+  @agenda.push(Pending { at, order: @scheduled, to, input }, is_sooner)
+}
