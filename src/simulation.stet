@@ -6,6 +6,7 @@ import ./scenario { BodySize, Event, Scenario }
 import ./server { Input, Server }
 import ./tally { Tallies, Tally, count_sent }
 import ./topology { Pair, neighbor_lists }
+import ./tree { Tree }
 import ./wire { MessageId, NodeId }
 
 // A packet on its way, or an alarm that has yet to ring.
@@ -77,9 +78,22 @@ pub fn Simulation.finish(edit self, limit: Duration) -> Bool {
   @is_settled()
 }
 
-pub fn Simulation.is_running(self, id: NodeId) -> Bool { @servers[id].node is not none }
+pub fn Simulation.tree(self) -> Tree {
+  var branches = Set<Pair>()
+  for server in @servers {
+    node = server.node else continue
+    for peer, link in node.links {
+      pair = Pair(node.id, peer)
+      if link.role is :branch and @is_working(pair) { branches.add(pair) }
+    }
+  }
 
-pub fn Simulation.is_working(self, pair: Pair) -> Bool {
+  Tree { is_running: @servers.map(server => server.node is not none), branches }
+}
+
+fn Simulation.is_running(self, id: NodeId) -> Bool { @servers[id].node is not none }
+
+fn Simulation.is_working(self, pair: Pair) -> Bool {
   @is_running(pair.low) and @is_running(pair.high) and not @network.is_cut(pair)
 }
 

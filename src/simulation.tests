@@ -16,7 +16,10 @@ fn play(text: Str) -> Simulation {
 const triangle = "servers 3\nlink 0 1 10ms\nlink 1 2 10ms\nlink 0 2 25ms\npatience 100ms\n"
 
 test "the first message floods a triangle, and the second follows the tree" {
-  tallies = play("{triangle}at 0s publish 0 100 times 2 every 1s").tallies.values()
+  simulation = play("{triangle}at 0s publish 0 100 times 2 every 1s")
+  expect simulation.tree().branches == Set.of([Pair(0, 1), Pair(1, 2)])
+
+  tallies = simulation.tallies.values()
   expect tallies.map(tally => tally.delays) == [[10ms, 20ms], [10ms, 20ms]]
   expect tallies.map(tally => (tally.bodies, tally.duplicates)) == [(4, 2), (2, 0)]
   expect tallies[1].flood_bodies == 4
@@ -27,6 +30,9 @@ test "the first message floods a triangle, and the second follows the tree" {
 
 test "a spare link is grafted in place of a server that has crashed" {
   simulation = play("{triangle}at 0s publish 0 100 times 3 every 1s\nat 500ms crash 1")
+  expect simulation.tree()
+    == Tree { is_running: [true, false, true], branches: Set.of([Pair(0, 2)]) }
+
   tallies = simulation.tallies.values()
 
   // The announcement takes 25ms. After 100ms of patience, the graft and its answer take 50ms.
