@@ -6,6 +6,8 @@ pub type NodeId = Size
 // A message's number. Each node counts the messages that it publishes, from 1.
 pub data MessageId { origin: NodeId, number: Int }
 
+pub fn MessageId.label(self) -> Text { "{@origin}:{@number}" }
+
 pub data Message<Body> { id: MessageId, body: Body }
 
 // A packet that carries only a message's number.
