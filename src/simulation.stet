@@ -36,6 +36,16 @@ pub fn Simulation.new(scenario: Scenario) -> Simulation {
   }
 }
 
+// Runs all of a scenario's events, and then finishes.
+pub fn Simulation.run(edit self, scenario: Scenario) -> Bool {
+  for timed in scenario.events {
+    @run_until(timed.at)
+    @apply(timed.event)
+  }
+
+  @finish(scenario.settle)
+}
+
 // Makes an event happen now. Returns the number of the message that it published, if any.
 pub fn Simulation.apply(edit self, event: Event) -> ignorable MessageId? {
   match event {

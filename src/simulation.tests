@@ -4,12 +4,7 @@ import ./scenario { parse }
 fn play(text: Str) -> Simulation {
   scenario = parse(text) catch e { panic("line {e.line}: {e.message}") }
   var simulation = Simulation.new(scenario)
-  for timed in scenario.events {
-    simulation.run_until(timed.at)
-    simulation.apply(timed.event)
-  }
-
-  if not simulation.finish(scenario.settle) { panic("the run didn't settle") }
+  if not simulation.run(scenario) { panic("the run didn't settle") }
   simulation
 }
 

@@ -1,0 +1,102 @@
+// Runs a scenario, and tells what happened.
+import ./report { message_table, seconds, totals }
+import ./scenario { Event, Scenario }
+import ./simulation { Simulation }
+import ./tree { Tree }
+import ./wire { MessageId }
+
+// A summary leaves out the events, the drawings and the row for each message.
+pub type Detail = everything | summary
+
+// The timeline's times are this wide, and what follows from each event is indented past them.
+const time_width = 9
+const indent = " ".repeat(time_width + 2)
+
+pub fn tell<E>(scenario: Scenario, detail: Detail, print: fn(Str) fails E) {
+  print(heading(scenario))
+  var simulation = Simulation.new(scenario)
+  is_settled = match detail {
+    :everything => run_with_timeline(edit simulation, scenario, print)
+    :summary => simulation.run(scenario)
+  }
+
+  print("")
+  print(totals(simulation.tallies.values()))
+  print("tree        {simulation.tree().describe()}")
+  print("outcome     {outcome(simulation, is_settled)}")
+}
+
+fn run_with_timeline<E>(
+  edit simulation: Simulation,
+  scenario: Scenario,
+  print: fn(Str) fails E,
+) -> Bool {
+  print("")
+  var tree = simulation.tree()
+  for timed in scenario.events {
+    simulation.run_until(timed.at)
+    follow_tree(edit tree, simulation.tree(), print)
+    published = simulation.apply(timed.event)
+    print_event(timed.at, describe(timed.event, published), print)
+    if timed.event is :show { tree.draw(line => print("{indent}{line}")) }
+  }
+
+  is_settled = simulation.finish(scenario.settle)
+  follow_tree(edit tree, simulation.tree(), print)
+  print_event(simulation.now, "the run ends", print)
+  tree.draw(line => print("{indent}{line}"))
+  print("")
+  for row in message_table(simulation.tallies, scenario.servers).lines() { print(row) }
+  is_settled
+}
+
+// Prints how the tree has changed since it was last seen, if it has.
+fn follow_tree<E>(edit seen: Tree, take tree: Tree, print: fn(Str) fails E) {
+  if tree == seen { return }
+  tree.print_changes(seen, line => print("{indent}  {line}"))
+  print("{indent}  leaving {tree.describe()}")
+  seen = tree
+}
+
+fn print_event<E>(at: Duration, text: Str, print: fn(Str) fails E) {
+  print("{seconds(at).pad_start(time_width)}  {text}")
+}
+
+fn heading(scenario: Scenario) -> Text {
+  servers = scenario.servers.with_noun("server", "servers")
+  links = scenario.latencies.size.with_noun("link", "links")
+  timing = "patience {scenario.timing.patience}, retry {scenario.timing.retry}"
+  "{servers}, {links}, {scenario.loss}% loss, {timing}"
+}
+
+fn describe(event: Event, published: MessageId?) -> Text {
+  match event {
+    :publish(chosen, size) => match (published, chosen) {
+      (some(id), _) =>
+        "server {id.origin} publishes {id.label()}, {Int(size).with_noun("byte", "bytes")}"
+      (none, some(origin)) => "server {origin} is down, and publishes nothing"
+      (none, none) => "every server is down, so nothing is published"
+    }
+    :crash(group) => "crash {group.label()}"
+    :restart(group) => "restart {group.label()}"
+    :cut(a, b) => "cut between {a.label()} and {b.label()}"
+    :heal(a, b) => "heal between {a.label()} and {b.label()}"
+    :loss(share) => "loss becomes {share}%"
+    :show => "the tree"
+  }
+}
+
+fn outcome(simulation: Simulation, is_settled: Bool) -> Text {
+  behind = simulation.servers.count(server => {
+    server.node is not none and server.handed.size < simulation.tallies.size
+  })
+
+  if behind == 0 { return "every running server has every message" }
+
+  who = behind.with_noun("running server lacks", "running servers lack")
+  if is_settled {
+    "{who} messages that are out of reach"
+  } else {
+    "time ran out, and {who} messages"
+  }
+}
