@@ -106,23 +106,39 @@ pub fn Node.wake<Body>(edit self, task: Task, now: Duration) -> Step<Body> {
 
 fn Node.hear_of<Body>(edit self, id: MessageId, announcer: NodeId, now: Duration) -> Step<Body> {
   if @held.has(id) { return Step { sends: [signal(announcer, :confirm, id)] } }
+
+  // A branch announces a message only if its body was lost. Asking it at once mends that, before
+  // all the nodes further down lose patience and graft.
+  was_lost = @links[announcer].role is :branch
   if edit @searches.get(id) is some(search) {
-    search.join(announcer)
-    return Step {}
+    is_new = search.join(announcer)
+    return if is_new and was_lost and not search.has_asked {
+      @ask(id, announcer, now)
+    } else {
+      Step {}
+    }
   }
 
   due = now + @timing.patience
   @searches[id] = Search.new(announcer, due)
-  Step { alarms: [Alarm { at: due, task: :ask(id) }] }
+  if was_lost {
+    @ask(id, announcer, now)
+  } else {
+    Step { alarms: [Alarm { at: due, task: :ask(id) }] }
+  }
 }
 
-// The message hasn't come in time, so this promotes the link to the next announcer, and asks it.
 fn Node.ask_next<Body>(edit self, id: MessageId, now: Duration) -> Step<Body> {
   edit search = @searches.get(id) else return Step {}
   if now < search.due { return Step {} }
   announcer = search.take_turn()
+  @ask(id, announcer, now)
+}
+
+// The message has failed to arrive, so this promotes the link to an announcer, and asks for it.
+fn Node.ask<Body>(edit self, id: MessageId, announcer: NodeId, now: Duration) -> Step<Body> {
   due = now + @timing.retry
-  search.due = due
+  @searches[id].await_answer(due)
   @links[announcer].role = :branch
   Step { sends: [signal(announcer, :graft, id)], alarms: [Alarm { at: due, task: :ask(id) }] }
 }

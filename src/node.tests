@@ -130,3 +130,22 @@ test "a silent neighbor is demoted, and gets one number at a time until it answe
   _ = node.receive(2, :signal(:graft, first), 300ms)
   expect node.wake(:remind(2), 320ms).sends == both
 }
+
+test "a branch that announces a message is asked at once, and then takes its turn" {
+  var node = pruned_node()
+  for peer in [1, 3] { _ = node.receive(peer, :signal(:graft, first), 0s) }
+  _ = node.receive(2, :signal(:announce, second), 1s)
+  expect node.receive(1, :signal(:announce, second), 1010ms) == Step {
+    sends: [signal(1, :graft, second)],
+    alarms: [Alarm { at: 1040ms, task: :ask(second) }],
+  }
+
+  // One request at a time is enough.
+  for peer in [1, 3] {
+    expect node.receive(peer, :signal(:announce, second), 1020ms) == Step {}
+  }
+
+  for (now, peer) in [(1040ms, 2), (1070ms, 1), (1100ms, 3)] {
+    expect node.wake(:ask(second), now).sends == [signal(peer, :graft, second)]
+  }
+}

@@ -47,3 +47,17 @@ test "a run that can't settle stops at its limit" {
   expect not simulation.finish(5s)
   expect simulation.now == 5s
 }
+
+test "a body that's lost on a branch is sent again on it, and the tree stays as it was" {
+  simulation = play("""
+    {triangle}
+    at 0s publish 0 100
+    at 1s loss 100%
+    at 1s publish 1 100
+    at 1s loss 0%
+    """)
+  expect simulation.tree().branches == Set.of([Pair(0, 1), Pair(1, 2)])
+
+  // The reminder leaves after 60ms, and then three packets take 10ms each.
+  expect simulation.tallies.values()[1].delays == [90ms, 90ms]
+}
