@@ -107,8 +107,10 @@ fn Simulation.is_working(self, pair: Pair) -> Bool {
   @is_running(pair.low) and @is_running(pair.high) and not @network.is_cut(pair)
 }
 
-// Whether every message has been confirmed over every link that works.
+// Whether every message has been confirmed over every link that works. A body may also be on its
+// way over one that has just failed.
 fn Simulation.is_settled(self) -> Bool {
+  if @agenda.unordered().any(pending => pending.input is :packet(_, :full(_))) { return false }
   @servers.all(server => {
     node = server.node else return true
     node.links.all(

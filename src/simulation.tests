@@ -1,4 +1,5 @@
 import ./scenario { parse }
+import ./topology { Group }
 
 // Runs a scenario to its end, which it has to reach before its limit.
 fn play(text: Str) -> Simulation {
@@ -41,6 +42,13 @@ test "a server that's down publishes nothing" {
   expect play("{triangle}at 0s crash 0..2\nat 1s publish {each("0", "any")} 100").tallies.is_empty()
 }
 
+test "a body that outlives its publisher is still spread" {
+  simulation = play(
+    "servers 3\nlink 0 1\nlink 1 2\nat 0s publish 0 100\nat 0s crash 0\nat 0s loss 50%\nseed {each(1..9)}"
+  )
+  expect simulation.servers[2].handed.size == 1
+}
+
 test "a run that can't settle stops at its limit" {
   var simulation = Simulation.new(parse("{triangle}loss 100%"))
   simulation.apply(:publish(0, 100))
@@ -60,4 +68,105 @@ test "a body that's lost on a branch is sent again on it, and the tree stays as 
 
   // The reminder leaves after 60ms, and then three packets take 10ms each.
   expect simulation.tallies.values()[1].delays == [90ms, 90ms]
+}
+
+test "on a steady network, one flood leaves a spanning tree that sends each body once" (seed: u8) {
+  simulation = play("""
+    servers 40
+    mesh 5
+    jitter 3ms
+    seed {seed}
+    at 0s publish any 100
+    at 2s publish any 100 times 10 every 5ms
+    """)
+  expect simulation.tree().describe() == "39 branches over 40 servers"
+  for tally in simulation.tallies.values()[1..] {
+    expect tally.bodies == 39 and tally.delays.size == 39
+  }
+}
+
+test "on a lossy network, each body is still sent about once per server" {
+  tallies = play("""
+    servers 100
+    mesh 6
+    loss 5%
+    seed {each(1..=3)}
+    at 0s publish any 100 times 40 every 500ms
+    """).tallies
+    .values()[1..]
+    .map(tally => (tally.bodies, tally.delays.size))
+  expect tallies.all(((_, deliveries)) => deliveries == 99)
+  expect tallies.sum(((bodies, _)) => bodies) < 39 * 99 * 115 / 100
+}
+
+// Few servers and short gaps, so that publishers and faults overlap.
+type Id = Int where 0 <= it < 6
+type Gap = Int where 0 <= it <= 300
+type Loss = Int where 0 <= it <= 100
+type Happening = publish(Id) | crash(Id) | restart(Id) | cut(Id, Id) | heal(Id, Id) | loss(Loss)
+
+fn only(id: Id) -> Group { Group { first: id, last: id } }
+
+fn Happening.event(self, size: BodySize) -> Event {
+  match self {
+    :publish(id) => :publish(id, size)
+    :crash(id) => :crash(only(id))
+    :restart(id) => :restart(only(id))
+    :cut(a, b) => :cut(only(a), only(b))
+    :heal(a, b) => :heal(only(a), only(b))
+    :loss(percent) => :loss(F64(percent))
+  }
+}
+
+// What each server's application has been given, where a body's size tells it from the others.
+fn sizes_handed(simulation: Simulation) -> List<List<BodySize>> {
+  simulation.servers.map(server => server.handed.map(message => message.body).sorted())
+}
+
+// Returns the run so far, and the size of each message that was published in it.
+fn live_through(seed: u8, history: [(Gap, Happening)]) -> (Simulation, List<BodySize>) {
+  scenario = parse("servers 6\nmesh 3\njitter 20ms\nloss 20%\nseed {seed}") catch e {
+    panic("{e.message}")
+  }
+
+  var simulation = Simulation.new(scenario), published = List<BodySize>()
+  for index, (gap, happening) in history {
+    simulation.run_until(simulation.now + gap * 1ms)
+    if simulation.apply(happening.event(u32(index))) is not none { published.push(u32(index)) }
+  }
+
+  simulation.apply(:loss(30.0))
+  (simulation, published)
+}
+
+test "whatever stays down or cut, connected servers end up with the same messages" (
+  seed: u8,
+  history: List<(Gap, Happening)>,
+) {
+  var simulation = live_through(seed, history).0
+  expect simulation.finish(10m)
+  handed = sizes_handed(simulation)
+  for pair, _ in simulation.network.latencies {
+    if simulation.is_working(pair) { expect handed[pair.low] == handed[pair.high] }
+  }
+}
+
+test "once all is mended, every server has been handed each published message exactly once" (
+  seed: u8,
+  history: List<(Gap, Happening)>,
+) {
+  (lived, published) = live_through(seed, history)
+  var simulation = lived
+  everyone = Group { first: 0, last: 5 }
+  simulation.apply(:heal(everyone, everyone))
+  for id in 0..6 {
+    if not simulation.is_running(id) { simulation.apply(:restart(only(id))) }
+  }
+
+  expect simulation.finish(10m)
+  expect sizes_handed(simulation) == List.filled(6, published)
+
+  // With nothing left to spread, the nodes fall silent.
+  simulation.run_until(simulation.now + 1m)
+  expect simulation.agenda.is_empty()
 }
