@@ -25,6 +25,8 @@ pub type Node<Body> {
   timing: Timing,
   published: Int,
 }
+  // The next number to publish has never been used.
+  claim every id, _ in @held { id.origin != @id or id.number <= @published }
 
 // Every link starts as a branch, so the first message is a flood.
 pub fn Node.new<Body>(id: NodeId, neighbors: [NodeId], timing: Timing) -> Node<Body> {
@@ -61,8 +63,7 @@ pub fn Node.recover<Body: Copy + Owned>(
 }
 
 pub fn Node.publish<Body: Copy + Owned>(edit self, take body: Body, now: Duration) -> Step<Body> {
-  @published += 1
-  @accept(Message { id: MessageId { origin: @id, number: @published }, body }, none, now)
+  @accept(Message { id: MessageId { origin: @id, number: @published + 1 }, body }, none, now)
 }
 
 pub fn Node.receive<Body: Copy + Owned>(
@@ -158,6 +159,7 @@ fn Node.accept<Body: Copy + Owned>(
   now: Duration,
 ) -> Step<Body> {
   @held[message.id] = message.body
+  if message.id.origin == @id { @published = max(@published, message.id.number) }
   search = @searches.swap_remove(message.id)
   var sends = List<Send<Body>>(), alarms = List<Alarm>()
   for peer, edit link in @links {

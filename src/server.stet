@@ -13,6 +13,23 @@ pub type Server<Body> {
   journal: Map<MessageId, Body>,
   timing: Timing,
 }
+  // The application is never handed the same message twice, even after a restart.
+  claim every later in 0..@handed.size {
+    every earlier in 0..later { @handed[earlier].id != @handed[later].id }
+  }
+
+  // The journal has just what was handed over, and a running node holds just what's in the journal.
+  claim every message in @handed { @journal.has(message.id) }
+  claim every id, _ in @journal { @handed.any(message => message.id == id) }
+  claim if @node is some(node) {
+    every id: MessageId { node.held.has(id) == @journal.has(id) }
+  }
+
+  // The record of hand-overs is never cut short or rewritten.
+  claim every method {
+    (old @handed).size <= @handed.size
+      and identical(@handed[..(old @handed).size], (old @handed)[..])
+  }
 
 pub fn Server.new<Body: Copy + Owned>(
   id: NodeId,
@@ -29,6 +46,16 @@ pub fn Server.handle<Body: Copy + Owned>(
   input: Input<Body>,
   now: Duration,
 ) -> Step<Body>? {
+  // A running server hands over every body that's new to it, and all that it publishes.
+  claim if (old @node) is not none and input is :packet(_, :full(message)) {
+    (old @handed).any(earlier => earlier.id == message.id)
+      or identical(@handed, old @handed + [message])
+  }
+
+  claim if (old @node) is not none and input is :publish(body) {
+    @handed.size == (old @handed).size + 1 and identical(@handed[@handed.size - 1].body, body)
+  }
+
   edit node = @node else return none
   step = match input {
     :publish(body) => node.publish(body, now)
