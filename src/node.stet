@@ -28,6 +28,40 @@ pub type Node<Body> {
   // The next number to publish has never been used.
   claim every id, _ in @held { id.origin != @id or id.number <= @published }
 
+  // A node only looks for what it lacks, and only among its neighbors.
+  claim every id, search in @searches {
+    not @held.has(id) and search.line.all(peer => @links.has(peer))
+  }
+
+  // It never gives up on a message, or on an announcer, until it has the message.
+  claim every method {
+    every id, search in old @searches {
+      @held.has(id)
+        or (@searches.get(id) is some(still) and search.line.all(peer => still.line.has(peer)))
+    }
+  }
+
+spec fn signals<Body>(step: Step<Body>, peer: NodeId, kind: Signal, id: MessageId) -> Bool {
+  step.sends.any(
+    send => send.to == peer and send.packet is :signal(sent, about) and sent == kind and about == id
+  )
+}
+
+// Every search that's new, or has a new deadline, has an alarm for it.
+spec fn wakes_searches<Body>(before: Node<Body>, after: Node<Body>, step: Step<Body>) -> Bool {
+  every id, search in after.searches {
+    before.searches.get(id)?.due == search.due
+      or step.alarms.has(Alarm { at: search.due, task: :ask(id) })
+  }
+}
+
+// No announcer of this message has moved back in its line.
+spec fn keeps_places<Body>(before: Node<Body>, after: Node<Body>, id: MessageId) -> Bool {
+  earlier = before.searches.get(id) else return true
+  later = after.searches.get(id) else return true
+  earlier.line.size <= later.line.size and later.line[..earlier.line.size] == earlier.line
+}
+
 // Every link starts as a branch, so the first message is a flood.
 pub fn Node.new<Body>(id: NodeId, neighbors: [NodeId], timing: Timing) -> Node<Body> {
   links = Map.of(neighbors, peer => (peer, Link.new(:branch)))
@@ -63,6 +97,9 @@ pub fn Node.recover<Body: Copy + Owned>(
 }
 
 pub fn Node.publish<Body: Copy + Owned>(edit self, take body: Body, now: Duration) -> Step<Body> {
+  claim wakes_searches(old self, self, result)
+  claim every id: MessageId { keeps_places(old self, self, id) }
+
   @accept(Message { id: MessageId { origin: @id, number: @published + 1 }, body }, none, now)
 }
 
@@ -73,6 +110,14 @@ pub fn Node.receive<Body: Copy + Owned>(
   now: Duration,
 ) -> Step<Body> {
   require @links.has(from)
+
+  // Whoever announces a missing message gets a place in the line to be asked for it.
+  claim if packet is :signal(:announce, id) and not (old @held).has(id) {
+    @searches.get(id) is some(search) and search.line.has(from)
+  }
+
+  claim wakes_searches(old self, self, result)
+  claim every id: MessageId { keeps_places(old self, self, id) }
 
   @links[from].note_packet(packet.confirmed())
   match packet {
@@ -99,6 +144,23 @@ pub fn Node.receive<Body: Copy + Owned>(
 }
 
 pub fn Node.wake<Body>(edit self, task: Task, now: Duration) -> Step<Body> {
+  // When a search is due, the first in line is asked, its link is promoted, and it goes to the
+  // back.
+  claim if task is :ask(id) and (old @searches).get(id) is some(search) and search.due <= now {
+    signals(result, search.line[0], :graft, id)
+      and @links[search.line[0]].role is :branch
+      and @searches[id].line == search.line[1..] + [search.line[0]]
+      and result.alarms.has(Alarm { at: now + @timing.retry, task })
+  }
+
+  claim wakes_searches(old self, self, result)
+  claim every id: MessageId { task == :ask(id) or keeps_places(old self, self, id) }
+
+  // An alarm that rings early, or twice, changes nothing.
+  claim if task is :ask(id) and (old @searches).get(id) is some(search) and now < search.due {
+    identical(self, old self)
+  }
+
   match task {
     :ask(id) => @ask_next(id, now)
     :remind(peer) => @remind(peer, now)
