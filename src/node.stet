@@ -41,10 +41,53 @@ pub type Node<Body> {
     }
   }
 
+  // While a neighbor hasn't confirmed a message, a reminder is on its way.
+  claim every _, link in @links { link.unconfirmed.is_empty() or link.reminder_due is not none }
+
 spec fn signals<Body>(step: Step<Body>, peer: NodeId, kind: Signal, id: MessageId) -> Bool {
   step.sends.any(
     send => send.to == peer and send.packet is :signal(sent, about) and sent == kind and about == id
   )
+}
+
+spec fn sends_body<Body>(step: Step<Body>, peer: NodeId, id: MessageId) -> Bool {
+  step.sends.any(send => send.to == peer and send.packet is :full(message) and message.id == id)
+}
+
+// A new message goes whole down each branch, and as an announcement over each spare link. Only a
+// neighbor that has sent or announced it gets a confirmation instead.
+spec fn passes_on<Body>(
+  before: Node<Body>,
+  after: Node<Body>,
+  step: Step<Body>,
+  from: NodeId?,
+) -> Bool {
+  message = step.delivery else return true
+  every peer, link in before.links {
+    if peer == from or (before.searches.get(message.id) is some(search) and search.line.has(peer)) {
+      signals(step, peer, :confirm, message.id)
+    } else {
+      awaits(after, peer, message.id) and match link.role {
+        :branch => sends_body(step, peer, message.id)
+        :spare =>
+          signals(step, peer, :announce, message.id) and not sends_body(step, peer, message.id)
+      }
+    }
+  }
+}
+
+spec fn awaits<Body>(node: Node<Body>, peer: NodeId, id: MessageId) -> Bool {
+  node.links.get(peer) is some(link) and link.unconfirmed.has(id)
+}
+
+// Every reminder that's new, or has a new time, has an alarm for it.
+spec fn wakes_links<Body>(before: Node<Body>, after: Node<Body>, step: Step<Body>) -> Bool {
+  every peer, link in after.links {
+    if link.reminder_due is some(at) {
+      (before.links.get(peer) is some(earlier) and earlier.reminder_due == at)
+        or step.alarms.has(Alarm { at, task: :remind(peer) })
+    }
+  }
 }
 
 // Every search that's new, or has a new deadline, has an alarm for it.
@@ -99,6 +142,7 @@ pub fn Node.recover<Body: Copy + Owned>(
 pub fn Node.publish<Body: Copy + Owned>(edit self, take body: Body, now: Duration) -> Step<Body> {
   claim wakes_searches(old self, self, result)
   claim every id: MessageId { keeps_places(old self, self, id) }
+  claim passes_on(old self, self, result, none) and wakes_links(old self, self, result)
 
   @accept(Message { id: MessageId { origin: @id, number: @published + 1 }, body }, none, now)
 }
@@ -118,6 +162,19 @@ pub fn Node.receive<Body: Copy + Owned>(
 
   claim wakes_searches(old self, self, result)
   claim every id: MessageId { keeps_places(old self, self, id) }
+  claim passes_on(old self, self, result, from) and wakes_links(old self, self, result)
+
+  // A duplicate demotes its link, and tells the other end to do the same.
+  claim if packet is :full(message) and (old @held).has(message.id) {
+    @links[from].role is :spare and signals(result, from, :prune, message.id)
+  }
+
+  claim if packet is :signal(:prune, _) { @links[from].role is :spare }
+
+  // A graft promotes this end too, and is answered.
+  claim if packet is :signal(:graft, id) {
+    @links[from].role is :branch and sends_body(result, from, id) == @held.has(id)
+  }
 
   @links[from].note_packet(packet.confirmed())
   match packet {
@@ -155,6 +212,8 @@ pub fn Node.wake<Body>(edit self, task: Task, now: Duration) -> Step<Body> {
 
   claim wakes_searches(old self, self, result)
   claim every id: MessageId { task == :ask(id) or keeps_places(old self, self, id) }
+
+  claim wakes_links(old self, self, result)
 
   // An alarm that rings early, or twice, changes nothing.
   claim if task is :ask(id) and (old @searches).get(id) is some(search) and now < search.due {
@@ -220,28 +279,51 @@ fn Node.accept<Body: Copy + Owned>(
   from: NodeId?,
   now: Duration,
 ) -> Step<Body> {
+  claim passes_on(old self, self, result, from)
+  claim wakes_links(old self, self, result)
+
   @held[message.id] = message.body
   if message.id.origin == @id { @published = max(@published, message.id.number) }
   search = @searches.swap_remove(message.id)
-  var sends = List<Send<Body>>(), alarms = List<Alarm>()
-  for peer, edit link in @links {
-    if peer == from or (search is some(ended) and ended.line.has(peer)) {
-      sends.push(signal(peer, :confirm, message.id))
-      continue
+  var holders = if search is some(ended) { copy ended.line } else { List<NodeId>() }
+  if from is some(sender) { holders.push(sender) }
+
+  sends: List<Send<Body>> = @links.map((peer, link) => match link.role {
+    _ if holders.has(peer) => signal(peer, :confirm, message.id)
+    :branch => Send { to: peer, packet: :full(message) }
+    :spare => signal(peer, :announce, message.id)
+  })
+
+  alarms = await_confirmations(edit @links, message.id, holders, now, @timing)
+  Step { delivery: message, sends, alarms }
+}
+
+// Has every link wait for its neighbor to confirm a message, apart from those to its holders.
+fn await_confirmations(
+  edit links: Map<NodeId, Link>,
+  id: MessageId,
+  holders: [NodeId],
+  now: Duration,
+  timing: Timing,
+) -> List<Alarm> {
+  claim every peer, link in links { holders.has(peer) or link.unconfirmed.has(id) }
+  claim every peer, link in links {
+    if link.reminder_due is some(at) {
+      ((old links).get(peer) is some(earlier) and earlier.reminder_due == at)
+        or result.has(Alarm { at, task: :remind(peer) })
     }
+  }
 
-    sends.push(match link.role {
-      :branch => Send { to: peer, packet: :full(message) }
-      :spare => signal(peer, :announce, message.id)
-    })
-
-    link.await_confirmation(message.id, now)
-    if link.schedule_reminder(now, @timing) is some(at) {
+  var alarms = List<Alarm>()
+  for peer, edit link in links {
+    if holders.has(peer) { continue }
+    link.await_confirmation(id, now)
+    if link.schedule_reminder(now, timing) is some(at) {
       alarms.push(Alarm { at, task: :remind(peer) })
     }
   }
 
-  Step { delivery: message, sends, alarms }
+  alarms
 }
 
 fn signal<Body>(to: NodeId, kind: Signal, id: MessageId) -> Send<Body> {
