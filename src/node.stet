@@ -44,6 +44,11 @@ pub type Node<Body> {
   // While a neighbor hasn't confirmed a message, a reminder is on its way.
   claim every _, link in @links { link.unconfirmed.is_empty() or link.reminder_due is not none }
 
+  // Only a packet from the neighbor ends that wait.
+  claim every method except [receive] {
+    every peer: NodeId, id: MessageId { not awaits(old self, peer, id) or awaits(self, peer, id) }
+  }
+
 spec fn signals<Body>(step: Step<Body>, peer: NodeId, kind: Signal, id: MessageId) -> Bool {
   step.sends.any(
     send => send.to == peer and send.packet is :signal(sent, about) and sent == kind and about == id
@@ -163,6 +168,16 @@ pub fn Node.receive<Body: Copy + Owned>(
   claim wakes_searches(old self, self, result)
   claim every id: MessageId { keeps_places(old self, self, id) }
   claim passes_on(old self, self, result, from) and wakes_links(old self, self, result)
+
+  // A neighbor is only excused from a message by showing that it has it.
+  claim every peer: NodeId, id: MessageId {
+    not awaits(old self, peer, id)
+      or awaits(self, peer, id)
+      or (peer == from and match packet {
+        :full(message) => message.id == id
+        :signal(kind, about) => about == id and kind is not :graft
+      })
+  }
 
   // A duplicate demotes its link, and tells the other end to do the same.
   claim if packet is :full(message) and (old @held).has(message.id) {
@@ -306,6 +321,11 @@ fn await_confirmations(
   now: Duration,
   timing: Timing,
 ) -> List<Alarm> {
+  claim every peer, link in old links {
+    links.has(peer)
+      and every awaited, _ in link.unconfirmed { links[peer].unconfirmed.has(awaited) }
+  }
+
   claim every peer, link in links { holders.has(peer) or link.unconfirmed.has(id) }
   claim every peer, link in links {
     if link.reminder_due is some(at) {
