@@ -49,67 +49,6 @@ pub type Node<Body> {
     every peer: NodeId, id: MessageId { not awaits(old self, peer, id) or awaits(self, peer, id) }
   }
 
-spec fn signals<Body>(step: Step<Body>, peer: NodeId, kind: Signal, id: MessageId) -> Bool {
-  step.sends.any(
-    send => send.to == peer and send.packet is :signal(sent, about) and sent == kind and about == id
-  )
-}
-
-spec fn sends_body<Body>(step: Step<Body>, peer: NodeId, id: MessageId) -> Bool {
-  step.sends.any(send => send.to == peer and send.packet is :full(message) and message.id == id)
-}
-
-// A new message goes whole down each branch, and as an announcement over each spare link. Only a
-// neighbor that has sent or announced it gets a confirmation instead.
-spec fn passes_on<Body>(
-  before: Node<Body>,
-  after: Node<Body>,
-  step: Step<Body>,
-  from: NodeId?,
-) -> Bool {
-  message = step.delivery else return true
-  every peer, link in before.links {
-    if peer == from or (before.searches.get(message.id) is some(search) and search.line.has(peer)) {
-      signals(step, peer, :confirm, message.id)
-    } else {
-      awaits(after, peer, message.id) and match link.role {
-        :branch => sends_body(step, peer, message.id)
-        :spare =>
-          signals(step, peer, :announce, message.id) and not sends_body(step, peer, message.id)
-      }
-    }
-  }
-}
-
-spec fn awaits<Body>(node: Node<Body>, peer: NodeId, id: MessageId) -> Bool {
-  node.links.get(peer) is some(link) and link.unconfirmed.has(id)
-}
-
-// Every reminder that's new, or has a new time, has an alarm for it.
-spec fn wakes_links<Body>(before: Node<Body>, after: Node<Body>, step: Step<Body>) -> Bool {
-  every peer, link in after.links {
-    if link.reminder_due is some(at) {
-      (before.links.get(peer) is some(earlier) and earlier.reminder_due == at)
-        or step.alarms.has(Alarm { at, task: :remind(peer) })
-    }
-  }
-}
-
-// Every search that's new, or has a new deadline, has an alarm for it.
-spec fn wakes_searches<Body>(before: Node<Body>, after: Node<Body>, step: Step<Body>) -> Bool {
-  every id, search in after.searches {
-    before.searches.get(id)?.due == search.due
-      or step.alarms.has(Alarm { at: search.due, task: :ask(id) })
-  }
-}
-
-// No announcer of this message has moved back in its line.
-spec fn keeps_places<Body>(before: Node<Body>, after: Node<Body>, id: MessageId) -> Bool {
-  earlier = before.searches.get(id) else return true
-  later = after.searches.get(id) else return true
-  earlier.line.size <= later.line.size and later.line[..earlier.line.size] == earlier.line
-}
-
 // Every link starts as a branch, so the first message is a flood.
 pub fn Node.new<Body>(id: NodeId, neighbors: [NodeId], timing: Timing) -> Node<Body> {
   links = Map.of(neighbors, peer => (peer, Link.new(:branch)))
@@ -348,4 +287,67 @@ fn await_confirmations(
 
 fn signal<Body>(to: NodeId, kind: Signal, id: MessageId) -> Send<Body> {
   Send { to, packet: :signal(kind, id) }
+}
+
+// What follows are the terms that the claims above use.
+
+spec fn signals<Body>(step: Step<Body>, peer: NodeId, kind: Signal, id: MessageId) -> Bool {
+  step.sends.any(
+    send => send.to == peer and send.packet is :signal(sent, about) and sent == kind and about == id
+  )
+}
+
+spec fn sends_body<Body>(step: Step<Body>, peer: NodeId, id: MessageId) -> Bool {
+  step.sends.any(send => send.to == peer and send.packet is :full(message) and message.id == id)
+}
+
+// A new message goes whole down each branch, and as an announcement over each spare link. Only a
+// neighbor that has sent or announced it gets a confirmation instead.
+spec fn passes_on<Body>(
+  before: Node<Body>,
+  after: Node<Body>,
+  step: Step<Body>,
+  from: NodeId?,
+) -> Bool {
+  message = step.delivery else return true
+  every peer, link in before.links {
+    if peer == from or (before.searches.get(message.id) is some(search) and search.line.has(peer)) {
+      signals(step, peer, :confirm, message.id)
+    } else {
+      awaits(after, peer, message.id) and match link.role {
+        :branch => sends_body(step, peer, message.id)
+        :spare =>
+          signals(step, peer, :announce, message.id) and not sends_body(step, peer, message.id)
+      }
+    }
+  }
+}
+
+spec fn awaits<Body>(node: Node<Body>, peer: NodeId, id: MessageId) -> Bool {
+  node.links.get(peer) is some(link) and link.unconfirmed.has(id)
+}
+
+// Every reminder that's new, or has a new time, has an alarm for it.
+spec fn wakes_links<Body>(before: Node<Body>, after: Node<Body>, step: Step<Body>) -> Bool {
+  every peer, link in after.links {
+    if link.reminder_due is some(at) {
+      (before.links.get(peer) is some(earlier) and earlier.reminder_due == at)
+        or step.alarms.has(Alarm { at, task: :remind(peer) })
+    }
+  }
+}
+
+// Every search that's new, or has a new deadline, has an alarm for it.
+spec fn wakes_searches<Body>(before: Node<Body>, after: Node<Body>, step: Step<Body>) -> Bool {
+  every id, search in after.searches {
+    before.searches.get(id)?.due == search.due
+      or step.alarms.has(Alarm { at: search.due, task: :ask(id) })
+  }
+}
+
+// No announcer of this message has moved back in its line.
+spec fn keeps_places<Body>(before: Node<Body>, after: Node<Body>, id: MessageId) -> Bool {
+  earlier = before.searches.get(id) else return true
+  later = after.searches.get(id) else return true
+  earlier.line.size <= later.line.size and later.line[..earlier.line.size] == earlier.line
 }
