@@ -41,6 +41,11 @@ pub type Node<Body> {
     }
   }
 
+  // A link is never dropped, whatever its role.
+  claim every method {
+    every peer, _ in old @links { @links.has(peer) }
+  }
+
   // While a neighbor hasn't confirmed a message, a reminder is on its way.
   claim every _, link in @links { link.unconfirmed.is_empty() or link.reminder_due is not none }
 
@@ -101,7 +106,9 @@ pub fn Node.receive<Body: Copy + Owned>(
 
   // Whoever announces a missing message gets a place in the line to be asked for it.
   claim if packet is :signal(:announce, id) and not (old @held).has(id) {
-    @searches.get(id) is some(search) and search.line.has(from)
+    @searches.get(id) is some(search)
+      and search.line.has(from)
+      and ((old @searches).has(id) or search.due <= now + max(@timing.patience, @timing.retry))
   }
 
   claim wakes_searches(old self, self, result)
@@ -166,7 +173,6 @@ pub fn Node.wake<Body>(edit self, task: Task, now: Duration) -> Step<Body> {
 
   claim wakes_searches(old self, self, result)
   claim every id: MessageId { task == :ask(id) or keeps_places(old self, self, id) }
-
   claim wakes_links(old self, self, result)
 
   // An alarm that rings early, or twice, changes nothing.
@@ -345,9 +351,16 @@ spec fn wakes_searches<Body>(before: Node<Body>, after: Node<Body>, step: Step<B
   }
 }
 
-// No announcer of this message has moved back in its line.
+// No announcer of this message has moved back in its line, and only the very first request has
+// changed when the next turn is.
 spec fn keeps_places<Body>(before: Node<Body>, after: Node<Body>, id: MessageId) -> Bool {
   earlier = before.searches.get(id) else return true
   later = after.searches.get(id) else return true
-  earlier.line.size <= later.line.size and later.line[..earlier.line.size] == earlier.line
+  earlier.line.size <= later.line.size
+    and later.line[..earlier.line.size] == earlier.line
+    and if later.has_asked == earlier.has_asked {
+      later.due == earlier.due
+    } else {
+      later.has_asked
+    }
 }
