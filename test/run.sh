@@ -1,0 +1,31 @@
+#!/bin/sh
+# Runs the built program, $PROGRAM, on the scenarios that come with it, and on a large one.
+set -eu
+scenarios=$(dirname "$0")/../scenarios
+
+expect_line() {
+  grep -qE -- "$1" out || { echo "expected '$1', but got:"; tail -n 9 out; exit 1; }
+}
+
+"$PROGRAM" "$scenarios/mend.txt" > out
+expect_line '^ +added +2-4 3-4$'
+expect_line '^tree +5 branches over 6 servers$'
+expect_line '^outcome +every running server has every message$'
+
+"$PROGRAM" "$scenarios/fleet.txt" > out
+expect_line '^deliveries +149,700, of 300 messages$'
+expect_line '^bodies +1\.0[0-9] per delivery'
+
+# The same scenario gives the same run.
+"$PROGRAM" < "$scenarios/fleet.txt" | cmp - out
+
+"$PROGRAM" --summary > out <<END
+servers 2000
+mesh 8
+loss 2%
+at 0s publish any 4000 times 200 every 1s
+at 50.5s crash 0..199
+at 70.5s restart 0..199
+END
+expect_line '^deliveries +399,800, of 200 messages$'
+expect_line '^bodies +1\.[01][0-9] per delivery'
