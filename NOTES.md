@@ -6,6 +6,10 @@
   commits together with the journal can have both. The simulated servers do both in one step.
 - **When may a node forget a message?** The spec doesn't say, so it never does. That lets it answer a
   neighbor that was away for any length of time, but its journal only grows.
+- **Is one tree for all publishers enough?** The spec speaks of one. If several servers publish faster
+  than a message crosses it, their duplicates prune a loop in more than one place, and the tree keeps
+  changing. With 300 servers and 50 messages a second, that costs 1.2 bodies per delivery. A tree for
+  each publisher would avoid it, but would cost a flood for each.
 
 ## What must always hold
 1. No node hands the same message to its application twice, even after a restart.
@@ -15,3 +19,26 @@
 5. Whatever is lost on the way, a message reaches every running server that is connected to a running
    server that has it.
 6. Once the flood has been pruned, each body is sent about once per server.
+
+## Other rules
+- An announcement is repeated until the neighbor confirms that it has the message. A body is only
+  sent again when it's asked for.
+- A branch that announces a message has lost its body, so it's asked at once, if nobody has been yet.
+- A link is also demoted when its neighbor ignores three reminders in a row. It then carries one
+  reminder every `patience`, for as long as it's silent, and new messages' announcements.
+- A restarted node's links are all spare. It announces its whole journal again, and hears again of
+  what it was missing. If every server restarts, the next message has to graft the whole tree.
+- Messages may be handed over in any order, and a publisher hands over its own too.
+- A message is named `ORIGIN:NUMBER`. A server never uses a number twice.
+- A link is shown as a branch if it works and either end sends bodies on it. The timeline lists the
+  net change from one event to the next.
+- Each packet costs 16 bytes, plus its body. It's charged to its message, whenever it's sent.
+- Deliveries and delays leave out the publisher's own, but `reached` counts it. A delay includes the
+  time that a server was down or cut off.
+- The flood in the totals has each server that got a message send it once to its other neighbors.
+- Events at the same time happen in the order of their lines. A packet that's already on its way
+  survives a cut, or its sender's crash.
+- A server that's down publishes nothing. Restarting one that's running crashes it first.
+- A run ends when nothing more can be spread, or when `settle` runs out. Packets that are on their
+  way then still arrive. A run in which some servers miss messages still exits with 0.
+- Times go up to 100 years, a body's size to 2^32 - 1, and counts of servers and repeats to 2^31 - 1.
