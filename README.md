@@ -82,6 +82,6 @@ These hold for any packets and alarms, in any order. They're proved for the simu
 
 ## What's only tested
 - That a message reaches every connected server in the end, despite loss, cuts and crashes. That
-  includes what a reminder sends, and how a restarted node catches up.
+  includes what a reminder sends, the reminders that a restart sets, and how that node catches up.
 - That the flood becomes a tree, and each body is sent about once per server.
 - The simulator, the scenario's format, the drawings and the numbers in the report.
