@@ -22,7 +22,7 @@ pub type Node<Body> {
   pub readonly held: Map<MessageId, Body>,
   pub readonly links: Map<NodeId, Link>,
   pub readonly searches: Map<MessageId, Search>,
-  timing: Timing,
+  pub readonly timing: Timing,
   published: Int,
 }
   // The next number to publish has never been used.
@@ -69,6 +69,10 @@ pub fn Node.recover<Body: Copy + Owned>(
   take saved: Map<MessageId, Body>,
   now: Duration,
 ) -> (Node<Body>, Step<Body>) {
+  claim result.0.id == id and result.0.timing == timing and identical(result.0.held, old saved)
+  claim every peer: NodeId { result.0.links.has(peer) == neighbors.has(peer) }
+  claim starts_over(result.0, result.1, now)
+
   var published = 0
   for message_id, _ in saved {
     if message_id.origin == id { published = max(published, message_id.number) }
@@ -76,8 +80,15 @@ pub fn Node.recover<Body: Copy + Owned>(
 
   var links = Map<NodeId, Link>(), alarms = List<Alarm>()
   for peer in neighbors {
+    invariant every other, link in links { awaits_all(link, other, saved, alarms, now, timing) }
+
     var link = Link.new(:spare)
-    for message_id, _ in saved { link.await_confirmation(message_id, now) }
+    for message_id, _ in saved {
+      invariant every done, _ in saved { _rest.has(done) or link.unconfirmed.get(done) == now }
+
+      link.await_confirmation(message_id, now)
+    }
+
     if link.schedule_reminder(now, timing) is some(at) {
       alarms.push(Alarm { at, task: :remind(peer) })
     }
@@ -326,6 +337,30 @@ spec fn passes_on<Body>(
           signals(step, peer, :announce, message.id) and not sends_body(step, peer, message.id)
       }
     }
+  }
+}
+
+pub spec fn starts_over<Body>(node: Node<Body>, step: Step<Body>, now: Duration) -> Bool {
+  every peer, link in node.links {
+    awaits_all(link, peer, node.held, step.alarms, now, node.timing)
+  }
+}
+
+// The link is spare, and waits for its neighbor to confirm all that's held. Its first reminder
+// rings after `patience`, when all of that is overdue.
+spec fn awaits_all<Body>(
+  link: Link,
+  peer: NodeId,
+  held: Map<MessageId, Body>,
+  alarms: [Alarm],
+  now: Duration,
+  timing: Timing,
+) -> Bool {
+  due = now + timing.patience
+  link.role is :spare and every id, _ in held {
+    link.unconfirmed.get(id) == now
+      and link.reminder_due == due
+      and alarms.has(Alarm { at: due, task: :remind(peer) })
   }
 }
 

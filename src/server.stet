@@ -1,6 +1,6 @@
 // A simulated machine: a node, the disk that outlasts it, and the application that it serves.
 import ./link { Timing }
-import ./node { Node, Step, Task }
+import ./node { Node, Step, Task, starts_over }
 import ./wire { Message, MessageId, NodeId, Packet }
 
 pub type Input<Body> = publish(Body) | packet(NodeId, Packet<Body>) | alarm(Task)
@@ -23,6 +23,13 @@ pub type Server<Body> {
   claim every id, _ in @journal { @handed.any(message => message.id == id) }
   claim if @node is some(node) {
     every id: MessageId { node.held.has(id) == @journal.has(id) }
+  }
+
+  // A running node has the server's own name and timing, and a link to each of its neighbors.
+  claim if @node is some(node) {
+    node.id == @id
+      and node.timing == @timing
+      and every peer: NodeId { node.links.has(peer) == @neighbors.has(peer) }
   }
 
   // The record of hand-overs is never cut short or rewritten.
@@ -75,6 +82,8 @@ pub fn Server.crash<Body>(edit self) { @node = none }
 
 // Starts a new node from the journal alone. A server that's running crashes first.
 pub fn Server.restart<Body: Copy + Owned>(edit self, now: Duration) -> Step<Body> {
+  claim @node is some(node) and starts_over(node, result, now)
+
   (node, step) = Node.recover(@id, @neighbors, @timing, @journal, now)
   @node = node
   step

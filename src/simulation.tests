@@ -70,6 +70,22 @@ test "a body that's lost on a branch is sent again on it, and the tree stays as 
   expect simulation.tallies.values()[1].delays == [90ms, 90ms]
 }
 
+// Server 1 misses a burst of messages, and the publisher restarts before it can catch up.
+fn play_backlog(count: Int) -> Simulation {
+  play("""
+    servers 2
+    link 0 1 10ms
+    at 0s crash 1
+    at 1s publish 0 100 times {count} every 100us
+    at 2s restart 0..1
+    """)
+}
+
+test "a restarted server passes on its whole journal, however long it is" {
+  count = each(1, 150, 3000)
+  expect play_backlog(count).servers[1].handed.size == count
+}
+
 test "on a steady network, one flood leaves a spanning tree that sends each body once" (seed: u8) {
   simulation = play("""
     servers 40
