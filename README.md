@@ -79,10 +79,12 @@ These hold for any packets and alarms, in any order. They're proved for the simu
   down every branch. A neighbor that has already sent or announced it gets a confirmation instead.
 - A duplicate demotes its link, and sends a prune, which demotes the other end.
 - A running node keeps a reminder set for a neighbor until that neighbor shows that it has the message.
+- A reminder announces every message that's overdue, however many there are, and sets the next one.
+  After three that went unanswered, it demotes the link, and announces just one.
 - A restarted node's links are all spare, and it sets a reminder of its whole journal for each one.
 
 ## What's only tested
 - That a message reaches every connected server in the end, despite loss, cuts and crashes. That
-  includes what a reminder sends, and how a restarted node catches up.
+  includes how a restarted node catches up.
 - That the flood becomes a tree, and each body is sent about once per server.
 - The simulator, the scenario's format, the drawings and the numbers in the report.

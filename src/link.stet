@@ -20,7 +20,7 @@ pub type Link {
   pub role: Role,
   pub readonly unconfirmed: Map<MessageId, Duration> = Map(),  // When each was last mentioned.
   pub readonly reminder_due: Duration? = none,
-  unanswered: Size = 0,
+  pub readonly unanswered: Size = 0,  // The reminders since the neighbor's last packet.
 }
 
 pub fn Link.new(role: Role) -> Link { Link { role } }
@@ -42,6 +42,16 @@ pub fn Link.schedule_reminder(edit self, now: Duration, timing: Timing) -> Durat
 
 // Returns the messages to announce again, if the reminder is due.
 pub fn Link.remind(edit self, now: Duration, timing: Timing) -> List<MessageId> {
+  // Only a message that's announced counts as having been mentioned again.
+  claim every id: MessageId {
+    @unconfirmed.get(id)
+      == if old @unanswered < max_unanswered and result.has(id) {
+        now
+      } else {
+        (old @unconfirmed).get(id)
+      }
+  }
+
   due = @reminder_due else return []
   if now < due { return [] }
   @reminder_due = none

@@ -191,6 +191,15 @@ pub fn Node.wake<Body>(edit self, task: Task, now: Duration) -> Step<Body> {
     identical(self, old self)
   }
 
+  // A reminder that's due is sent, and until then the link is left as it is.
+  claim if task is :remind(peer) and (old @links).get(peer) is some(link) {
+    if link.reminder_due is some(due) and due <= now and not link.unconfirmed.is_empty() {
+      reminds(link, @links[peer], peer, result, now, @timing)
+    } else {
+      result.sends.is_empty() and @links[peer].role == link.role
+    }
+  }
+
   match task {
     :ask(id) => @ask_next(id, now)
     :remind(peer) => @remind(peer, now)
@@ -362,6 +371,39 @@ spec fn awaits_all<Body>(
       and link.reminder_due == due
       and alarms.has(Alarm { at: due, task: :remind(peer) })
   }
+}
+
+// A reminder announces every message that's overdue, however many there are. A neighbor that has
+// ignored three in a row is demoted, and gets just one number. Either way, another reminder is set.
+spec fn reminds<Body>(
+  before: Link,
+  after: Link,
+  peer: NodeId,
+  step: Step<Body>,
+  now: Duration,
+  timing: Timing,
+) -> Bool {
+  next = now + time_to_answer(after, timing)
+  after.reminder_due == next
+    and step.alarms.has(Alarm { at: next, task: :remind(peer) })
+    and if before.unanswered < 3 {
+      after.role == before.role
+        and after.unanswered == before.unanswered + (if step.sends.is_empty() { 0 } else { 1 })
+        and every id, mentioned in before.unconfirmed {
+          is_overdue = mentioned <= now - time_to_answer(before, timing)
+          signals(step, peer, :announce, id) == is_overdue
+            and after.unconfirmed.get(id) == if is_overdue { now } else { mentioned }
+        }
+    } else {
+      after.role is :spare
+        and after.unanswered == before.unanswered
+        and step.sends.size == 1
+        and before.unconfirmed.any((id, _) => signals(step, peer, :announce, id))
+    }
+}
+
+spec fn time_to_answer(link: Link, timing: Timing) -> Duration {
+  if link.role is :branch { timing.retry } else { timing.patience }
 }
 
 spec fn awaits<Body>(node: Node<Body>, peer: NodeId, id: MessageId) -> Bool {

@@ -149,3 +149,11 @@ test "a branch that announces a message is asked at once, and then takes its tur
     expect node.wake(:ask(second), now).sends == [signal(peer, :graft, second)]
   }
 }
+
+test "a reminder announces every message that's overdue, however many there are" {
+  ids = List.filled_by(each(1, 51, 3000), index => MessageId { origin: 9, number: index + 1 })
+  var node = new_node()
+  for id in ids { _ = node.receive(1, :full(message(id)), 0s) }
+  announcements: List<Send<Text>> = ids.map(id => signal(2, :announce, id))
+  expect node.wake(:remind(2), 30ms).sends == announcements
+}

@@ -81,9 +81,13 @@ fn play_backlog(count: Int) -> Simulation {
     """)
 }
 
-test "a restarted server passes on its whole journal, however long it is" {
+test "a restarted server passes on its whole journal in one go, however long it is" {
   count = each(1, 150, 3000)
-  expect play_backlog(count).servers[1].handed.size == count
+  simulation = play_backlog(count)
+  expect simulation.servers[1].handed.size == count
+
+  // It all comes at once. Each end waits 300ms, and the three packets take 10ms each.
+  for _, tally in simulation.tallies { expect tally.delays == [2630ms - tally.published_at] }
 }
 
 test "on a steady network, one flood leaves a spanning tree that sends each body once" (seed: u8) {
