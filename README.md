@@ -77,7 +77,9 @@ These hold for any packets and alarms, in any order. They're proved for the simu
   that announcer to the back. Nobody else's place gets worse.
 - A new message goes as an announcement, and not as a body, over every demoted link. It goes whole
   down every branch. A neighbor that has already sent or announced it gets a confirmation instead.
-- A duplicate demotes its link, and sends a prune, which demotes the other end.
+- A duplicate demotes its link, and sends a prune, which demotes the other end. A new body or a
+  request promotes the link that brought it. Links start as branches, and only these, asking, silence
+  and a restart change their roles.
 - A running node keeps a reminder set for a neighbor until that neighbor shows that it has the message.
 - A reminder announces every message that's overdue, however many there are, and sets the next one.
   After three that went unanswered, it demotes the link, and announces just one.

@@ -56,6 +56,8 @@ pub type Node<Body> {
 
 // Every link starts as a branch, so the first message is a flood.
 pub fn Node.new<Body>(id: NodeId, neighbors: [NodeId], timing: Timing) -> Node<Body> {
+  claim every _, link in result.links { link.role is :branch }
+
   links = Map.of(neighbors, peer => (peer, Link.new(:branch)))
   Node { id, held: Map(), links, searches: Map(), timing, published: 0 }
 }
@@ -103,6 +105,7 @@ pub fn Node.publish<Body: Copy + Owned>(edit self, take body: Body, now: Duratio
   claim wakes_searches(old self, self, result)
   claim every id: MessageId { keeps_places(old self, self, id) }
   claim passes_on(old self, self, result, none) and wakes_links(old self, self, result)
+  claim keeps_roles(old self, self, none)
 
   @accept(Message { id: MessageId { origin: @id, number: @published + 1 }, body }, none, now)
 }
@@ -143,10 +146,23 @@ pub fn Node.receive<Body: Copy + Owned>(
 
   claim if packet is :signal(:prune, _) { @links[from].role is :spare }
 
+  // A new body promotes the link that brought it.
+  claim if packet is :full(message) and not (old @held).has(message.id) {
+    @links[from].role is :branch
+  }
+
   // A graft promotes this end too, and is answered.
   claim if packet is :signal(:graft, id) {
     @links[from].role is :branch and sends_body(result, from, id) == @held.has(id)
   }
+
+  // Nothing else changes a link's role, and any packet shows that its sender is reachable.
+  claim keeps_roles(
+    old self,
+    self,
+    if packet is :signal(:announce | :confirm, _) { none } else { from },
+  )
+  claim @links[from].unanswered == 0
 
   @links[from].note_packet(packet.confirmed())
   match packet {
@@ -199,6 +215,12 @@ pub fn Node.wake<Body>(edit self, task: Task, now: Duration) -> Step<Body> {
       result.sends.is_empty() and @links[peer].role == link.role
     }
   }
+
+  // No other link changes its role.
+  claim keeps_roles(old self, self, match task {
+    :ask(id) => (old @searches).get(id)?.line.first()
+    :remind(peer) => peer
+  })
 
   match task {
     :ask(id) => @ask_next(id, now)
@@ -408,6 +430,10 @@ spec fn time_to_answer(link: Link, timing: Timing) -> Duration {
 
 spec fn awaits<Body>(node: Node<Body>, peer: NodeId, id: MessageId) -> Bool {
   node.links.get(peer) is some(link) and link.unconfirmed.has(id)
+}
+
+spec fn keeps_roles<Body>(before: Node<Body>, after: Node<Body>, except: NodeId?) -> Bool {
+  every peer, link in before.links { peer == except or after.links.get(peer)?.role == link.role }
 }
 
 // Every reminder that's new, or has a new time, has an alarm for it.

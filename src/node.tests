@@ -80,6 +80,14 @@ test "a message that comes in time promotes no spare link" {
   expect node.links[2].role == :spare
 }
 
+test "a new body promotes the link that brought it, and no other" {
+  var node = pruned_node()
+  _ = node.receive(1, :full(message(second)), 1s)
+  own = MessageId { origin: 0, number: 1 }
+  expect node.publish("setting 1", 2s).sends
+    == [full(1, own), signal(2, :announce, own), signal(3, :announce, own)]
+}
+
 test "a graft gets the message, and those that follow it" {
   var node = pruned_node()
   expect node.receive(2, :signal(:graft, first), 1s).sends == [full(2, first)]
