@@ -8,8 +8,9 @@
   neighbor that was away for any length of time, but its journal only grows.
 - **Is one tree for all publishers enough?** The spec speaks of one. If several servers publish faster
   than a message crosses it, their duplicates prune a loop in more than one place, and the tree keeps
-  changing. With 300 servers and 50 messages a second, that costs 1.2 bodies per delivery. A tree for
-  each publisher would avoid it, but would cost a flood for each.
+  changing. With 300 servers and 50 messages a second, that costs 1.1 bodies per delivery, and a
+  median delay of about 300ms. A tree for each publisher would avoid it, but would cost a flood for
+  each.
 
 ## What must always hold
 1. No node hands the same message to its application twice, even after a restart.

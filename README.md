@@ -21,10 +21,10 @@ bytes for each message. Here is part of it:
 The second prints only the totals:
 
     deliveries  149,700, of 300 messages
-    delay       median 143.2ms, 99th percentile 17142.0ms, slowest 30574.8ms
+    delay       median 146.9ms, 99th percentile 17146.1ms, slowest 30573.1ms
     bodies      1.06 per delivery (a flood: 5.01)
-    sent        651,583,344 bytes (a flood: 3,013,204,800)
-    wasted      50,388,144 bytes: 19,847,072 duplicate, 14,329,088 lost, 16,211,984 signals
+    sent        652,013,040 bytes (a flood: 3,013,204,800)
+    wasted      50,817,840 bytes: 20,120,160 duplicate, 14,517,840 lost, 16,179,840 signals
     tree        500 branches over 500 servers, with 1 loop
     outcome     every running server has every message
 
@@ -74,7 +74,8 @@ These hold for any packets and alarms, in any order. They're proved for the simu
   running, it does hand over each body that's new to it, and each that it publishes.
 - A running node keeps every announcer of a missing message in a line, with an alarm set, until it
   has the message. When the alarm rings, it asks the first in line, promotes that link, and moves
-  that announcer to the back. Nobody else's place gets worse.
+  that announcer to the back. Nobody else's place gets worse. A branch that announces it is asked at
+  once if nobody has been yet, and a spare link only after `patience`.
 - A new message goes as an announcement, and not as a body, over every demoted link. It goes whole
   down every branch. A neighbor that has already sent or announced it gets a confirmation instead.
 - A duplicate demotes its link, and sends a prune, which demotes the other end. A new body or a

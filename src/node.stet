@@ -125,6 +125,20 @@ pub fn Node.receive<Body: Copy + Owned>(
       and ((old @searches).has(id) or search.due <= now + max(@timing.patience, @timing.retry))
   }
 
+  // A branch is asked at once, if nobody has been yet. Otherwise the tree gets its `patience`.
+  claim if packet is :signal(:announce, id) and not (old @held).has(id) {
+    had_asked = (old @searches).get(id)?.has_asked else false
+    if (old @links)[from].role is :branch and not had_asked {
+      signals(result, from, :graft, id)
+        and @searches[id].has_asked
+        and @searches[id].due == now + @timing.retry
+    } else {
+      result.sends.is_empty()
+        and @searches[id].has_asked == had_asked
+        and @searches[id].due == ((old @searches).get(id)?.due else (now + @timing.patience))
+    }
+  }
+
   claim wakes_searches(old self, self, result)
   claim every id: MessageId { keeps_places(old self, self, id) }
   claim passes_on(old self, self, result, from) and wakes_links(old self, self, result)
@@ -195,6 +209,8 @@ pub fn Node.wake<Body>(edit self, task: Task, now: Duration) -> Step<Body> {
     signals(result, search.line[0], :graft, id)
       and @links[search.line[0]].role is :branch
       and @searches[id].line == search.line[1..] + [search.line[0]]
+      and @searches[id].has_asked
+      and @searches[id].due == now + @timing.retry
       and result.alarms.has(Alarm { at: now + @timing.retry, task })
   }
 
@@ -235,12 +251,8 @@ fn Node.hear_of<Body>(edit self, id: MessageId, announcer: NodeId, now: Duration
   // all the nodes further down lose patience and graft.
   was_lost = @links[announcer].role is :branch
   if edit @searches.get(id) is some(search) {
-    is_new = search.join(announcer)
-    return if is_new and was_lost and not search.has_asked {
-      @ask(id, announcer, now)
-    } else {
-      Step {}
-    }
+    search.join(announcer)
+    return if was_lost and not search.has_asked { @ask(id, announcer, now) } else { Step {} }
   }
 
   due = now + @timing.patience

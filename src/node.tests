@@ -165,3 +165,10 @@ test "a reminder announces every message that's overdue, however many there are"
   announcements: List<Send<Text>> = ids.map(id => signal(2, :announce, id))
   expect node.wake(:remind(2), 30ms).sends == announcements
 }
+
+test "an announcer whose link has since become a branch is asked as soon as it repeats itself" {
+  var node = pruned_node()
+  _ = node.receive(2, :signal(:announce, second), 1s)
+  _ = node.receive(2, :signal(:graft, first), 1010ms)
+  expect node.receive(2, :signal(:announce, second), 1020ms).sends == [signal(2, :graft, second)]
+}

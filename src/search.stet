@@ -10,12 +10,9 @@ pub type Search {
 
 pub fn Search.new(announcer: NodeId, due: Duration) -> Search { Search { line: [announcer], due } }
 
-// A new announcer joins the back of the line. One that repeats itself keeps its place, and
-// this returns false.
-pub fn Search.join(edit self, announcer: NodeId) -> Bool {
-  if @line.has(announcer) { return false }
-  @line.push(announcer)
-  true
+// A new announcer joins the back of the line. One that repeats itself keeps its place.
+pub fn Search.join(edit self, announcer: NodeId) {
+  if not @line.has(announcer) { @line.push(announcer) }
 }
 
 // Returns the announcer whose turn it is, and sends it to the back of the line.
