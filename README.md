@@ -78,6 +78,9 @@ These hold for any packets and alarms, in any order. They're proved for the simu
   once if nobody has been yet, and a spare link only after `patience`.
 - A new message goes as an announcement, and not as a body, over every demoted link. It goes whole
   down every branch. A neighbor that has already sent or announced it gets a confirmation instead.
+- A node sends each neighbor one packet for a new message, and after that sends its body only when
+  asked. It sends the very body that it handed over, even after a restart, and never announces or
+  confirms a message that it lacks.
 - A duplicate demotes its link, and sends a prune, which demotes the other end. A new body or a
   request promotes the link that brought it. Links start as branches, and only these, asking, silence
   and a restart change their roles.

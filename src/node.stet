@@ -33,6 +33,16 @@ pub type Node<Body> {
     not @held.has(id) and search.line.all(peer => @links.has(peer))
   }
 
+  // It only reminds its neighbors of what it has.
+  claim every _, link in @links {
+    every id, _ in link.unconfirmed { @held.has(id) }
+  }
+
+  // A body that it holds is never dropped or changed.
+  claim every method {
+    every id, body in old @held { @held.has(id) and identical(@held[id], body) }
+  }
+
   // It never gives up on a message, or on an announcer, until it has the message.
   claim every method {
     every id, search in old @searches {
@@ -106,6 +116,8 @@ pub fn Node.publish<Body: Copy + Owned>(edit self, take body: Body, now: Duratio
   claim every id: MessageId { keeps_places(old self, self, id) }
   claim passes_on(old self, self, result, none) and wakes_links(old self, self, result)
   claim keeps_roles(old self, self, none)
+  claim is_honest(self, result)
+  claim result.delivery?.id.origin == @id
 
   @accept(Message { id: MessageId { origin: @id, number: @published + 1 }, body }, none, now)
 }
@@ -142,6 +154,19 @@ pub fn Node.receive<Body: Copy + Owned>(
   claim wakes_searches(old self, self, result)
   claim every id: MessageId { keeps_places(old self, self, id) }
   claim passes_on(old self, self, result, from) and wakes_links(old self, self, result)
+  claim is_honest(self, result)
+
+  // Apart from passing a new message on, it sends at most an answer, and a body only when asked.
+  claim if result.delivery is none {
+    result.sends.size <= 1 and every send in result.sends {
+      send.to == from and (send.packet is :signal(_, _) or packet is :signal(:graft, _))
+    }
+  }
+
+  // A message that it has is confirmed whenever it's announced, which ends the reminders.
+  claim if packet is :signal(:announce, id) and (old @held).has(id) {
+    signals(result, from, :confirm, id)
+  }
 
   // A neighbor is only excused from a message by showing that it has it.
   claim every peer: NodeId, id: MessageId {
@@ -217,6 +242,10 @@ pub fn Node.wake<Body>(edit self, task: Task, now: Duration) -> Step<Body> {
   claim wakes_searches(old self, self, result)
   claim every id: MessageId { task == :ask(id) or keeps_places(old self, self, id) }
   claim wakes_links(old self, self, result)
+  claim is_honest(self, result)
+
+  // No alarm sends a body, or hands one over.
+  claim result.delivery is none and result.sends.all(send => send.packet is :signal(_, _))
 
   // An alarm that rings early, or twice, changes nothing.
   claim if task is :ask(id) and (old @searches).get(id) is some(search) and now < search.due {
@@ -293,6 +322,7 @@ fn Node.accept<Body: Copy + Owned>(
   from: NodeId?,
   now: Duration,
 ) -> Step<Body> {
+  proved require not @held.has(message.id)
   claim passes_on(old self, self, result, from)
   claim wakes_links(old self, self, result)
 
@@ -361,8 +391,19 @@ spec fn sends_body<Body>(step: Step<Body>, peer: NodeId, id: MessageId) -> Bool 
   step.sends.any(send => send.to == peer and send.packet is :full(message) and message.id == id)
 }
 
+// Packets only go to neighbors, and none of them misleads. A body is the one that's held, and only
+// a request names a message that the node lacks.
+pub spec fn is_honest<Body>(node: Node<Body>, step: Step<Body>) -> Bool {
+  every send in step.sends {
+    node.links.has(send.to) and match send.packet {
+      :full(message) => node.held.has(message.id) and identical(node.held[message.id], message.body)
+      :signal(kind, id) => node.held.has(id) == (kind is not :graft)
+    }
+  }
+}
+
 // A new message goes whole down each branch, and as an announcement over each spare link. Only a
-// neighbor that has sent or announced it gets a confirmation instead.
+// neighbor that has sent or announced it gets a confirmation instead. Nothing else is sent.
 spec fn passes_on<Body>(
   before: Node<Body>,
   after: Node<Body>,
@@ -370,9 +411,9 @@ spec fn passes_on<Body>(
   from: NodeId?,
 ) -> Bool {
   message = step.delivery else return true
-  every peer, link in before.links {
+  step.sends.size == before.links.size and every peer, link in before.links {
     if peer == from or (before.searches.get(message.id) is some(search) and search.line.has(peer)) {
-      signals(step, peer, :confirm, message.id)
+      signals(step, peer, :confirm, message.id) and not sends_body(step, peer, message.id)
     } else {
       awaits(after, peer, message.id) and match link.role {
         :branch => sends_body(step, peer, message.id)

@@ -25,6 +25,12 @@ pub type Server<Body> {
     every id: MessageId { node.held.has(id) == @journal.has(id) }
   }
 
+  // Each body is saved and held just as it was handed over.
+  claim every message in @handed { identical(@journal[message.id], message.body) }
+  claim if @node is some(node) {
+    every id, body in node.held { identical(@journal[id], body) }
+  }
+
   // A running node has the server's own name and timing, and a link to each of its neighbors.
   claim if @node is some(node) {
     node.id == @id
