@@ -88,6 +88,10 @@ These hold for any packets and alarms, in any order. They're proved for the simu
 - A reminder announces every message that's overdue, however many there are, and sets the next one.
   After three that went unanswered, it demotes the link, and announces just one.
 - A restarted node's links are all spare, and it sets a reminder of its whole journal for each one.
+- Over a whole simulated run, with any losses, cuts, crashes and restarts, no server ever stops
+  announcing a message to a neighbor that lacks it, or asks one that lacks it. So if a run ends before
+  its time is up, any two running neighbors whose link isn't cut have the same messages, and what's
+  missing really is out of reach.
 
 ## What's only tested
 - That a message reaches every connected server in the end, despite loss, cuts and crashes. That

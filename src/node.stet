@@ -84,6 +84,7 @@ pub fn Node.recover<Body: Copy + Owned>(
   claim result.0.id == id and result.0.timing == timing and identical(result.0.held, old saved)
   claim every peer: NodeId { result.0.links.has(peer) == neighbors.has(peer) }
   claim starts_over(result.0, result.1, now)
+  claim result.0.searches.is_empty() and result.1.sends.is_empty()
 
   var published = 0
   for message_id, _ in saved {
@@ -118,6 +119,7 @@ pub fn Node.publish<Body: Copy + Owned>(edit self, take body: Body, now: Duratio
   claim keeps_roles(old self, self, none)
   claim is_honest(self, result)
   claim result.delivery?.id.origin == @id
+  claim learns_nothing(old self, self)
 
   @accept(Message { id: MessageId { origin: @id, number: @published + 1 }, body }, none, now)
 }
@@ -170,12 +172,14 @@ pub fn Node.receive<Body: Copy + Owned>(
 
   // A neighbor is only excused from a message by showing that it has it.
   claim every peer: NodeId, id: MessageId {
-    not awaits(old self, peer, id)
-      or awaits(self, peer, id)
-      or (peer == from and match packet {
-        :full(message) => message.id == id
-        :signal(kind, about) => about == id and kind is not :graft
-      })
+    not awaits(old self, peer, id) or awaits(self, peer, id) or (peer == from and shows(packet, id))
+  }
+
+  // Nor is it taken to have a message for any other reason.
+  claim every peer: NodeId, id: MessageId {
+    not believes(self, peer, id)
+      or believes(old self, peer, id)
+      or (peer == from and shows(packet, id))
   }
 
   // A duplicate demotes its link, and tells the other end to do the same.
@@ -242,7 +246,7 @@ pub fn Node.wake<Body>(edit self, task: Task, now: Duration) -> Step<Body> {
   claim wakes_searches(old self, self, result)
   claim every id: MessageId { task == :ask(id) or keeps_places(old self, self, id) }
   claim wakes_links(old self, self, result)
-  claim is_honest(self, result)
+  claim is_honest(self, result) and learns_nothing(old self, self)
 
   // No alarm sends a body, or hands one over.
   claim result.delivery is none and result.sends.all(send => send.packet is :signal(_, _))
@@ -483,6 +487,25 @@ spec fn time_to_answer(link: Link, timing: Timing) -> Duration {
 
 spec fn awaits<Body>(node: Node<Body>, peer: NodeId, id: MessageId) -> Bool {
   node.links.get(peer) is some(link) and link.unconfirmed.has(id)
+}
+
+// The packet says that its sender has this message.
+pub spec fn shows<Body>(packet: Packet<Body>, id: MessageId) -> Bool {
+  match packet {
+    :full(message) => message.id == id
+    :signal(kind, about) => about == id and kind is not :graft
+  }
+}
+
+// The node acts as if this neighbor has the message. It would ask it for the message, or else it
+// has the message too, and won't mention it again.
+pub spec fn believes<Body>(node: Node<Body>, peer: NodeId, id: MessageId) -> Bool {
+  (node.searches.get(id) is some(search) and search.line.has(peer))
+    or (node.held.has(id) and node.links.has(peer) and not awaits(node, peer, id))
+}
+
+spec fn learns_nothing<Body>(before: Node<Body>, after: Node<Body>) -> Bool {
+  every peer: NodeId, id: MessageId { not believes(after, peer, id) or believes(before, peer, id) }
 }
 
 spec fn keeps_roles<Body>(before: Node<Body>, after: Node<Body>, except: NodeId?) -> Bool {

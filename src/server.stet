@@ -1,6 +1,6 @@
 // A simulated machine: a node, the disk that outlasts it, and the application that it serves.
 import ./link { Timing }
-import ./node { Node, Step, Task, starts_over }
+import ./node { Node, Step, Task, believes, shows, starts_over }
 import ./wire { Message, MessageId, NodeId, Packet }
 
 pub type Input<Body> = publish(Body) | packet(NodeId, Packet<Body>) | alarm(Task)
@@ -10,7 +10,7 @@ pub type Server<Body> {
   pub readonly neighbors: List<NodeId>,
   pub readonly node: Node<Body>?,            // This is none while the server is down.
   pub readonly handed: List<Message<Body>>,  // All that the application has ever been given.
-  journal: Map<MessageId, Body>,
+  pub readonly journal: Map<MessageId, Body>,
   timing: Timing,
 }
   // The application is never handed the same message twice, even after a restart.
@@ -38,6 +38,11 @@ pub type Server<Body> {
       and every peer: NodeId { node.links.has(peer) == @neighbors.has(peer) }
   }
 
+  // Nothing is ever lost from the journal.
+  claim every method {
+    every id, _ in old @journal { @journal.has(id) }
+  }
+
   // The record of hand-overs is never cut short or rewritten.
   claim every method {
     (old @handed).size <= @handed.size
@@ -49,6 +54,8 @@ pub fn Server.new<Body: Copy + Owned>(
   neighbors: [NodeId],
   timing: Timing,
 ) -> Server<Body> {
+  claim trusts_nobody(result)
+
   node: Node<Body> = Node.new(id, neighbors, timing)
   Server { id, neighbors: copy neighbors, node, handed: [], journal: Map(), timing }
 }
@@ -69,6 +76,15 @@ pub fn Server.handle<Body: Copy + Owned>(
     @handed.size == (old @handed).size + 1 and identical(@handed[@handed.size - 1].body, body)
   }
 
+  // It only comes to believe what a packet shows, and only shows what it has saved.
+  claim every peer: NodeId, id: MessageId {
+    not trusts(self, peer, id)
+      or trusts(old self, peer, id)
+      or (input is :packet(from, packet) and from == peer and shows(packet, id))
+  }
+
+  claim if result is some(step) { shows_only_saved(self, step) }
+
   edit node = @node else return none
   step = match input {
     :publish(body) => node.publish(body, now)
@@ -84,13 +100,35 @@ pub fn Server.handle<Body: Copy + Owned>(
   step
 }
 
-pub fn Server.crash<Body>(edit self) { @node = none }
+pub fn Server.crash<Body>(edit self) {
+  claim trusts_nobody(self)
+
+  @node = none
+}
 
 // Starts a new node from the journal alone. A server that's running crashes first.
 pub fn Server.restart<Body: Copy + Owned>(edit self, now: Duration) -> Step<Body> {
   claim @node is some(node) and starts_over(node, result, now)
+  claim trusts_nobody(self) and result.sends.is_empty()
 
   (node, step) = Node.recover(@id, @neighbors, @timing, @journal, now)
   @node = node
   step
+}
+
+// What follows are the terms that the claims above use.
+
+// The server is running, and acts as if this neighbor has the message.
+pub spec fn trusts<Body>(server: Server<Body>, peer: NodeId, id: MessageId) -> Bool {
+  server.node is some(node) and believes(node, peer, id)
+}
+
+spec fn trusts_nobody<Body>(server: Server<Body>) -> Bool {
+  every peer: NodeId, id: MessageId { not trusts(server, peer, id) }
+}
+
+pub spec fn shows_only_saved<Body>(server: Server<Body>, step: Step<Body>) -> Bool {
+  every send in step.sends {
+    every id: MessageId { not shows(send.packet, id) or server.journal.has(id) }
+  }
 }

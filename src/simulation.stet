@@ -1,9 +1,9 @@
 // Runs servers over the simulated network, on a simulated clock. A seed always gives the same run.
 import random { Rng }
 import ./network { Network }
-import ./node { Step }
+import ./node { Step, shows }
 import ./scenario { BodySize, Event, Scenario }
-import ./server { Input, Server }
+import ./server { Input, Server, shows_only_saved, trusts }
 import ./tally { Tallies, Tally, count_sent }
 import ./topology { Pair, neighbor_lists }
 import ./tree { Tree }
@@ -24,6 +24,14 @@ pub type Simulation {
   publishers: Rng,
   patience: Duration,
 }
+  claim every index, server in @servers { server.id == index }
+
+  // No server is ever wrong to think that a neighbor has a message, and no packet in flight lies.
+  claim every server in @servers {
+    every peer: NodeId, id: MessageId { not trusts(server, peer, id) or has(@servers, peer, id) }
+  }
+
+  claim every pending in @agenda.items() { is_true(@servers, pending.input) }
 
 pub fn Simulation.new(scenario: Scenario) -> Simulation {
   neighbors = neighbor_lists(scenario.servers, scenario.latencies.keys())
@@ -38,6 +46,8 @@ pub fn Simulation.new(scenario: Scenario) -> Simulation {
 
 // Runs all of a scenario's events, and then finishes.
 pub fn Simulation.run(edit self, scenario: Scenario) -> Bool {
+  claim if result { has_spread(self) }
+
   for timed in scenario.events {
     @run_until(timed.at)
     @apply(timed.event)
@@ -76,6 +86,8 @@ pub fn Simulation.run_until(edit self, time: Duration) {
 
 // Runs until nothing is left to spread, or for at most `limit`. Returns false if that ran out.
 pub fn Simulation.finish(edit self, limit: Duration) -> Bool {
+  claim if result { has_spread(self) }
+
   deadline = @now + limit
   while not @is_settled() and @now < deadline { @run_until(min(@now + @patience, deadline)) }
 
@@ -110,6 +122,8 @@ fn Simulation.is_working(self, pair: Pair) -> Bool {
 // Whether every message has been confirmed over every link that works. A body may also be on its
 // way over one that has just failed.
 fn Simulation.is_settled(self) -> Bool {
+  claim if result { has_spread(self) }
+
   if @agenda.unordered().any(pending => pending.input is :packet(_, :full(_))) { return false }
   @servers.all(server => {
     node = server.node else return true
@@ -134,6 +148,8 @@ fn Simulation.publish(edit self, origin: NodeId, size: BodySize) -> MessageId? {
 }
 
 fn Simulation.dispatch(edit self, pending: Pending) {
+  proved require is_true(@servers, pending.input)
+
   @now = pending.at
   step = @servers[pending.to].handle(pending.input, @now) else return
   if pending.input is :packet(_, :full(message)) {
@@ -150,6 +166,9 @@ fn Simulation.dispatch(edit self, pending: Pending) {
 }
 
 fn Simulation.carry_out(edit self, id: NodeId, step: Step<BodySize>) {
+  proved require id < @servers.size and shows_only_saved(@servers[id], step)
+  claim identical(@servers, old @servers)
+
   for send in step.sends {
     count_sent(edit @tallies, send.packet)
     if @network.transit(id, send.to) is some(delay) {
@@ -161,6 +180,35 @@ fn Simulation.carry_out(edit self, id: NodeId, step: Step<BodySize>) {
 }
 
 fn Simulation.schedule(edit self, at: Duration, to: NodeId, input: Input<BodySize>) {
+  proved require is_true(@servers, input)
+
   @scheduled += 1
   @agenda.push(Pending { at, order: @scheduled, to, input }, is_sooner)
+}
+
+// What follows are the terms that the claims above use.
+
+spec fn has(servers: [Server<BodySize>], holder: NodeId, id: MessageId) -> Bool {
+  holder < servers.size and servers[holder].journal.has(id)
+}
+
+// If this is a packet, its sender has whatever it shows.
+spec fn is_true(servers: [Server<BodySize>], input: Input<BodySize>) -> Bool {
+  :packet(from, packet) = input else return true
+  every id: MessageId { not shows(packet, id) or has(servers, from, id) }
+}
+
+// Each running server's messages have reached every running neighbor that isn't cut off from it.
+spec fn has_spread(simulation: Simulation) -> Bool {
+  servers = simulation.servers
+  every server in servers {
+    every peer in server.neighbors {
+      if server.node is not none
+          and peer < servers.size
+          and servers[peer].node is not none
+          and not simulation.network.is_cut(Pair(server.id, peer)) {
+        every id, _ in server.journal { servers[peer].journal.has(id) }
+      }
+    }
+  }
 }
