@@ -92,6 +92,7 @@ These hold for any packets and alarms, in any order. They're proved for the simu
   announcing a message to a neighbor that lacks it, or asks one that lacks it. So if a run ends before
   its time is up, any two running neighbors whose link isn't cut have the same messages, and what's
   missing really is out of reach.
+- The tree has a link as a branch just when it works and either end sends bodies on it.
 
 ## What's only tested
 - That a message reaches every connected server in the end, despite loss, cuts and crashes. That

@@ -101,10 +101,25 @@ pub fn Simulation.finish(edit self, limit: Duration) -> Bool {
 }
 
 pub fn Simulation.tree(self) -> Tree {
+  // A link is shown as a branch just when it works, and either end sends bodies on it.
+  claim every pair in result.branches { is_branch(self, pair) }
+  claim every a: NodeId, b: NodeId { not feeds(self, a, b) or result.branches.has(Pair(a, b)) }
+
   var branches = Set<Pair>()
-  for server in @servers {
+  for index, server in @servers {
+    invariant every pair in branches { is_branch(self, pair) }
+    invariant every a in 0..index {
+      every b: NodeId { not feeds(self, a, b) or branches.has(Pair(a, b)) }
+    }
+
     node = server.node else continue
+    spec earlier = branches
     for peer, link in node.links {
+      invariant every kept in earlier { branches.has(kept) }
+      invariant every b: NodeId {
+        _rest.has(b) or not feeds(self, index, b) or branches.has(Pair(index, b))
+      }
+
       pair = Pair(node.id, peer)
       if link.role is :branch and @is_working(pair) { branches.add(pair) }
     }
@@ -198,17 +213,30 @@ spec fn is_true(servers: [Server<BodySize>], input: Input<BodySize>) -> Bool {
   every id: MessageId { not shows(packet, id) or has(servers, from, id) }
 }
 
-// Each running server's messages have reached every running neighbor that isn't cut off from it.
+// Both ends are running, and the link between them isn't cut.
+spec fn works(simulation: Simulation, a: NodeId, b: NodeId) -> Bool {
+  simulation.servers.get(a)?.node is not none
+    and simulation.servers.get(b)?.node is not none
+    and not simulation.network.is_cut(Pair(a, b))
+}
+
+// One server sends bodies to the other, over a link that works.
+spec fn feeds(simulation: Simulation, from: NodeId, to: NodeId) -> Bool {
+  works(simulation, from, to)
+    and simulation.servers[from].node is some(node)
+    and node.links.get(to)?.role == :branch
+}
+
+spec fn is_branch(simulation: Simulation, pair: Pair) -> Bool {
+  feeds(simulation, pair.low, pair.high) or feeds(simulation, pair.high, pair.low)
+}
+
+// Each server's messages have reached every neighbor to which it has a working link.
 spec fn has_spread(simulation: Simulation) -> Bool {
-  servers = simulation.servers
-  every server in servers {
+  every server in simulation.servers {
     every peer in server.neighbors {
-      if server.node is not none
-          and peer < servers.size
-          and servers[peer].node is not none
-          and not simulation.network.is_cut(Pair(server.id, peer)) {
-        every id, _ in server.journal { servers[peer].journal.has(id) }
-      }
+      not works(simulation, server.id, peer)
+        or every id, _ in server.journal { has(simulation.servers, peer, id) }
     }
   }
 }

@@ -38,6 +38,15 @@ test "a spare link is grafted in place of a server that has crashed" {
   expect tallies[1].lost() == 2 and tallies[2].lost() == 0
 }
 
+test "a link is a branch if either end sends bodies on it, as long as it works" {
+  // A restarted server's end is spare, and the other end hasn't been told.
+  restarted = "servers 2\nlink 0 1\nat 0s restart {each(0, 1)}\n"
+  expect play(restarted).tree().branches == Set.of([Pair(0, 1)])
+
+  event = each("restart 0..1", "cut 0 1", "crash 0", "crash 1")
+  expect play("{restarted}at 1s {event}").tree().branches.is_empty()
+}
+
 test "a server that's down publishes nothing" {
   expect play("{triangle}at 0s crash 0..2\nat 1s publish {each("0", "any")} 100").tallies.is_empty()
 }
