@@ -93,6 +93,8 @@ These hold for any packets and alarms, in any order. They're proved for the simu
   its time is up, any two running neighbors whose link isn't cut have the same messages, and what's
   missing really is out of reach.
 - The tree has a link as a branch just when it works and either end sends bodies on it.
+- A run starts with its scenario's latencies, loss, jitter and timing. A packet takes its link's
+  latency plus at most the jitter, and one that's sent over a cut link is lost.
 
 ## What's only tested
 - That a message reaches every connected server in the end, despite loss, cuts and crashes. That

@@ -8,7 +8,7 @@ pub type Percent = F64 where 0.0 <= it <= 100.0
 pub type Network {
   pub readonly latencies: Map<Pair, Duration>,  // This has every link.
   pub loss: Percent,
-  jitter: Duration,
+  pub readonly jitter: Duration,
   cut: Set<Pair>,
   rng: Rng,
 }
@@ -24,6 +24,11 @@ pub fn Network.new(
 
 // Returns how long a packet that's sent now takes to arrive, or none if it's lost.
 pub fn Network.transit(edit self, from: NodeId, to: NodeId) -> Duration? {
+  claim if (old self).is_cut(Pair(from, to)) { result is none }
+  claim if result is some(delay) {
+    @latencies[Pair(from, to)] <= delay <= @latencies[Pair(from, to)] + @jitter
+  }
+
   pair = Pair(from, to)
   if @is_cut(pair) or @rng.chance(@loss / 100.0) { return none }
   @latencies[pair] + random_duration(edit @rng, 0s, @jitter)

@@ -34,6 +34,14 @@ pub type Simulation {
   claim every pending in @agenda.items() { is_true(@servers, pending.input) }
 
 pub fn Simulation.new(scenario: Scenario) -> Simulation {
+  // The run gets the scenario's own links and settings.
+  claim result.network.latencies == scenario.latencies
+    and identical(result.network.loss, scenario.loss)
+    and result.network.jitter == scenario.jitter
+
+  claim result.servers.size == scenario.servers
+  claim every server in result.servers { server.node?.timing == scenario.timing }
+
   neighbors = neighbor_lists(scenario.servers, scenario.latencies.keys())
   packets = random.stream(scenario.seed, 1)
   Simulation {

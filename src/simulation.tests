@@ -79,6 +79,40 @@ test "a body that's lost on a branch is sent again on it, and the tree stays as 
   expect simulation.tallies.values()[1].delays == [90ms, 90ms]
 }
 
+// Returns the delay of each of 200 messages over one link.
+fn delays_with(settings: Str) -> List<Duration> {
+  simulation = play("servers 2\nlink 0 1 10ms\nat 0s publish 0 100 times 200 every 1s\n{settings}")
+  simulation.tallies.values().flat_map(tally => copy tally.delays)
+}
+
+test "the scenario's jitter is added to each packet's delay" {
+  expect delays_with("") == List.filled(200, 10ms)
+
+  delays = delays_with("jitter 5ms")
+  expect delays.all(delay => 10ms <= delay <= 15ms)
+  expect delays.any(delay => delay < 11ms) and delays.any(delay => delay > 14ms)
+}
+
+test "the scenario's loss holds up that share of the messages" {
+  expect 35 < delays_with(each("loss 25%", "at 0s loss 25%")).count(delay => delay > 10ms) < 65
+}
+
+test "the seed decides each packet's fate" {
+  setting = each("jitter 5ms", "loss 25%")
+  expect delays_with("{setting}\nseed 2") == delays_with("{setting}\nseed 2")
+  expect delays_with("{setting}\nseed 2") != delays_with("{setting}\nseed 3")
+}
+
+fn publishers_with(seed: Int) -> List<NodeId> {
+  simulation = play("servers 4\nseed {seed}\nat 0s crash 1\nat 0s publish any 1 times 30 every 1s")
+  simulation.tallies.keys().map(id => id.origin)
+}
+
+test "`any` is a running server that the seed chooses" {
+  expect publishers_with(1).size == 30 and Set.of(publishers_with(1)) == Set.of([0, 2, 3])
+  expect publishers_with(1) != publishers_with(2)
+}
+
 // Server 1 misses a burst of messages, and the publisher restarts before it can catch up.
 fn play_backlog(count: Int) -> Simulation {
   play("""
