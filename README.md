@@ -84,7 +84,9 @@ These hold for any packets and alarms, in any order. They're proved for the simu
 - A duplicate demotes its link, and sends a prune, which demotes the other end. A new body or a
   request promotes the link that brought it. Links start as branches, and only these, asking, silence
   and a restart change their roles.
-- A running node keeps a reminder set for a neighbor until that neighbor shows that it has the message.
+- A running node keeps a reminder set for a neighbor until that neighbor shows that it has the message,
+  and no longer. It's due within `retry` on a branch and `patience` on a spare link, and no packet
+  or new message puts it off.
 - A reminder announces every message that's overdue, however many there are, and sets the next one.
   After three that went unanswered, it demotes the link, and announces just one.
 - A restarted node's links are all spare, and it sets a reminder of its whole journal for each one.

@@ -59,6 +59,16 @@ pub type Node<Body> {
   // While a neighbor hasn't confirmed a message, a reminder is on its way.
   claim every _, link in @links { link.unconfirmed.is_empty() or link.reminder_due is not none }
 
+  // Nothing puts that reminder off, or counts as its having been ignored, until it rings.
+  claim every method except [wake, remind] {
+    every peer, link in old @links {
+      @links[peer].unanswered <= link.unanswered
+        and if link.reminder_due is some(due) {
+          @links[peer].reminder_due is some(still) and still <= due
+        }
+    }
+  }
+
   // Only a packet from the neighbor ends that wait.
   claim every method except [receive] {
     every peer: NodeId, id: MessageId { not awaits(old self, peer, id) or awaits(self, peer, id) }
@@ -115,7 +125,7 @@ pub fn Node.recover<Body: Copy + Owned>(
 pub fn Node.publish<Body: Copy + Owned>(edit self, take body: Body, now: Duration) -> Step<Body> {
   claim wakes_searches(old self, self, result)
   claim every id: MessageId { keeps_places(old self, self, id) }
-  claim passes_on(old self, self, result, none) and wakes_links(old self, self, result)
+  claim passes_on(old self, self, result, none, now) and wakes_links(old self, self, result)
   claim keeps_roles(old self, self, none)
   claim is_honest(self, result)
   claim result.delivery?.id.origin == @id
@@ -155,7 +165,7 @@ pub fn Node.receive<Body: Copy + Owned>(
 
   claim wakes_searches(old self, self, result)
   claim every id: MessageId { keeps_places(old self, self, id) }
-  claim passes_on(old self, self, result, from) and wakes_links(old self, self, result)
+  claim passes_on(old self, self, result, from, now) and wakes_links(old self, self, result)
   claim is_honest(self, result)
 
   // Apart from passing a new message on, it sends at most an answer, and a body only when asked.
@@ -175,7 +185,10 @@ pub fn Node.receive<Body: Copy + Owned>(
     not awaits(old self, peer, id) or awaits(self, peer, id) or (peer == from and shows(packet, id))
   }
 
-  // Nor is it taken to have a message for any other reason.
+  // Once it has shown that, the reminders stop.
+  claim every id: MessageId { not shows(packet, id) or not awaits(self, from, id) }
+
+  // It isn't taken to have a message for any other reason.
   claim every peer: NodeId, id: MessageId {
     not believes(self, peer, id)
       or believes(old self, peer, id)
@@ -206,6 +219,9 @@ pub fn Node.receive<Body: Copy + Owned>(
     if packet is :signal(:announce | :confirm, _) { none } else { from },
   )
   claim @links[from].unanswered == 0
+  claim every peer, link in old @links {
+    peer == from or @links[peer].unanswered == link.unanswered
+  }
 
   @links[from].note_packet(packet.confirmed())
   match packet {
@@ -327,7 +343,7 @@ fn Node.accept<Body: Copy + Owned>(
   now: Duration,
 ) -> Step<Body> {
   proved require not @held.has(message.id)
-  claim passes_on(old self, self, result, from)
+  claim passes_on(old self, self, result, from, now)
   claim wakes_links(old self, self, result)
 
   @held[message.id] = message.body
@@ -359,7 +375,7 @@ fn await_confirmations(
       and every awaited, _ in link.unconfirmed { links[peer].unconfirmed.has(awaited) }
   }
 
-  claim every peer, link in links { holders.has(peer) or link.unconfirmed.has(id) }
+  claim every peer, link in links { holders.has(peer) or starts_waiting(link, id, now, timing) }
   claim every peer, link in links {
     if link.reminder_due is some(at) {
       ((old links).get(peer) is some(earlier) and earlier.reminder_due == at)
@@ -413,13 +429,14 @@ spec fn passes_on<Body>(
   after: Node<Body>,
   step: Step<Body>,
   from: NodeId?,
+  now: Duration,
 ) -> Bool {
   message = step.delivery else return true
   step.sends.size == before.links.size and every peer, link in before.links {
     if peer == from or (before.searches.get(message.id) is some(search) and search.line.has(peer)) {
       signals(step, peer, :confirm, message.id) and not sends_body(step, peer, message.id)
     } else {
-      awaits(after, peer, message.id) and match link.role {
+      starts_waiting(after.links[peer], message.id, now, after.timing) and match link.role {
         :branch => sends_body(step, peer, message.id)
         :spare =>
           signals(step, peer, :announce, message.id) and not sends_body(step, peer, message.id)
@@ -479,6 +496,13 @@ spec fn reminds<Body>(
         and step.sends.size == 1
         and before.unconfirmed.any((id, _) => signals(step, peer, :announce, id))
     }
+}
+
+// The wait for the neighbor to confirm this message begins now, and a reminder is due by its end.
+spec fn starts_waiting(link: Link, id: MessageId, now: Duration, timing: Timing) -> Bool {
+  link.unconfirmed.get(id) == now
+    and link.reminder_due is some(due)
+    and due <= now + time_to_answer(link, timing)
 }
 
 spec fn time_to_answer(link: Link, timing: Timing) -> Duration {

@@ -172,3 +172,26 @@ test "an announcer whose link has since become a branch is asked as soon as it r
   _ = node.receive(2, :signal(:graft, first), 1010ms)
   expect node.receive(2, :signal(:announce, second), 1020ms).sends == [signal(2, :graft, second)]
 }
+
+test "any packet that shows a message ends its reminders, but a request doesn't" {
+  var node = new_node()
+  _ = node.receive(1, :full(message(first)), 0s)
+  packet: Packet<Text> = each(
+    :full(message(first)),
+    :signal(:announce, first),
+    :signal(:confirm, first),
+    :signal(:prune, first),
+  )
+  _ = node.receive(2, packet, 1ms)
+  _ = node.receive(3, :signal(:graft, first), 1ms)
+  expect node.wake(:remind(2), 1s) == Step {}
+  expect node.wake(:remind(3), 1s).sends == [signal(3, :announce, first)]
+}
+
+test "a body that's sent on a new branch brings that link's reminder forward" {
+  var node = pruned_node()
+  for peer in 2..=3 { _ = node.wake(:remind(peer), 30ms) }
+  _ = node.publish("setting 1", 1s)
+  _ = node.receive(2, :signal(:graft, first), 1s)
+  expect node.publish("setting 2", 1010ms).alarms == [Alarm { at: 1040ms, task: :remind(2) }]
+}
