@@ -94,6 +94,8 @@ These hold for any packets and alarms, in any order. They're proved for the simu
   announcing a message to a neighbor that lacks it, or asks one that lacks it. So if a run ends before
   its time is up, any two running neighbors whose link isn't cut have the same messages, and what's
   missing really is out of reach.
+- Until a run is wound up, the simulator has an alarm set for every running server's every search and
+  reminder, at the very time that it's due.
 - The tree has a link as a branch just when it works and either end sends bodies on it.
 - A run starts with its scenario's latencies, loss, jitter and timing. A packet takes its link's
   latency plus at most the jitter, and one that's sent over a cut link is lost.

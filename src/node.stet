@@ -94,6 +94,7 @@ pub fn Node.recover<Body: Copy + Owned>(
   claim result.0.id == id and result.0.timing == timing and identical(result.0.held, old saved)
   claim every peer: NodeId { result.0.links.has(peer) == neighbors.has(peer) }
   claim starts_over(result.0, result.1, now)
+  claim every alarm: Alarm { not needs(result.0, alarm) or result.1.alarms.has(alarm) }
   claim result.0.searches.is_empty() and result.1.sends.is_empty()
 
   var published = 0
@@ -279,6 +280,11 @@ pub fn Node.wake<Body>(edit self, task: Task, now: Duration) -> Step<Body> {
     } else {
       result.sends.is_empty() and @links[peer].role == link.role
     }
+  }
+
+  // An alarm that has rung is only waited for again if it's set again.
+  claim every alarm: Alarm {
+    if alarm.task == task and alarm.at <= now and needs(self, alarm) { result.alarms.has(alarm) }
   }
 
   // No other link changes its role.
@@ -534,6 +540,14 @@ spec fn learns_nothing<Body>(before: Node<Body>, after: Node<Body>) -> Bool {
 
 spec fn keeps_roles<Body>(before: Node<Body>, after: Node<Body>, except: NodeId?) -> Bool {
   every peer, link in before.links { peer == except or after.links.get(peer)?.role == link.role }
+}
+
+// The node is waiting for this alarm, to go on with a search or to send a reminder.
+pub spec fn needs<Body>(node: Node<Body>, alarm: Alarm) -> Bool {
+  match alarm.task {
+    :ask(id) => node.searches.get(id)?.due == alarm.at
+    :remind(peer) => node.links.get(peer)?.reminder_due == alarm.at
+  }
 }
 
 // Every reminder that's new, or has a new time, has an alarm for it.

@@ -1,6 +1,6 @@
 // A simulated machine: a node, the disk that outlasts it, and the application that it serves.
 import ./link { Timing }
-import ./node { Node, Step, Task, believes, shows, starts_over }
+import ./node { Alarm, Node, Step, Task, believes, needs, shows, starts_over }
 import ./wire { Message, MessageId, NodeId, Packet }
 
 pub type Input<Body> = publish(Body) | packet(NodeId, Packet<Body>) | alarm(Task)
@@ -55,6 +55,7 @@ pub fn Server.new<Body: Copy + Owned>(
   timing: Timing,
 ) -> Server<Body> {
   claim trusts_nobody(result)
+  claim every alarm: Alarm { not waits_for(result, alarm) }
 
   node: Node<Body> = Node.new(id, neighbors, timing)
   Server { id, neighbors: copy neighbors, node, handed: [], journal: Map(), timing }
@@ -85,6 +86,14 @@ pub fn Server.handle<Body: Copy + Owned>(
 
   claim if result is some(step) { shows_only_saved(self, step) }
 
+  // Each alarm that it waits for is set now, unless it was set before and hasn't just rung.
+  claim every alarm: Alarm {
+    not waits_for(self, alarm)
+      or (result is some(step) and step.alarms.has(alarm))
+      or (waits_for(old self, alarm)
+        and not (input is :alarm(task) and task == alarm.task and alarm.at <= now))
+  }
+
   edit node = @node else return none
   step = match input {
     :publish(body) => node.publish(body, now)
@@ -110,6 +119,7 @@ pub fn Server.crash<Body>(edit self) {
 pub fn Server.restart<Body: Copy + Owned>(edit self, now: Duration) -> Step<Body> {
   claim @node is some(node) and starts_over(node, result, now)
   claim trusts_nobody(self) and result.sends.is_empty()
+  claim every alarm: Alarm { not waits_for(self, alarm) or result.alarms.has(alarm) }
 
   (node, step) = Node.recover(@id, @neighbors, @timing, @journal, now)
   @node = node
@@ -131,4 +141,8 @@ pub spec fn shows_only_saved<Body>(server: Server<Body>, step: Step<Body>) -> Bo
   every send in step.sends {
     every id: MessageId { not shows(send.packet, id) or server.journal.has(id) }
   }
+}
+
+pub spec fn waits_for<Body>(server: Server<Body>, alarm: Alarm) -> Bool {
+  server.node is some(node) and needs(node, alarm)
 }

@@ -1,9 +1,9 @@
 // Runs servers over the simulated network, on a simulated clock. A seed always gives the same run.
 import random { Rng }
 import ./network { Network }
-import ./node { Step, shows }
+import ./node { Alarm, Step, shows }
 import ./scenario { BodySize, Event, Scenario }
-import ./server { Input, Server, shows_only_saved, trusts }
+import ./server { Input, Server, shows_only_saved, trusts, waits_for }
 import ./tally { Tallies, Tally, count_sent }
 import ./topology { Pair, neighbor_lists }
 import ./tree { Tree }
@@ -42,6 +42,9 @@ pub fn Simulation.new(scenario: Scenario) -> Simulation {
   claim result.servers.size == scenario.servers
   claim every server in result.servers { server.node?.timing == scenario.timing }
 
+  // Events and time keep this true. It's not the type's claim, since `finish` drops the alarms.
+  claim is_armed(result)
+
   neighbors = neighbor_lists(scenario.servers, scenario.latencies.keys())
   packets = random.stream(scenario.seed, 1)
   Simulation {
@@ -66,6 +69,8 @@ pub fn Simulation.run(edit self, scenario: Scenario) -> Bool {
 
 // Makes an event happen now. Returns the number of the message that it published, if any.
 pub fn Simulation.apply(edit self, event: Event) -> ignorable MessageId? {
+  claim if is_armed(old self) { is_armed(self) }
+
   match event {
     :publish(chosen, size) => return @publish(try (chosen else @any_running()), size)
     :crash(group) => for id in group.first..=group.last { @servers[id].crash() }
@@ -84,8 +89,11 @@ pub fn Simulation.apply(edit self, event: Event) -> ignorable MessageId? {
 
 pub fn Simulation.run_until(edit self, time: Duration) {
   require time >= @now
+  claim if is_armed(old self) { is_armed(self) }
 
   while @agenda.peek() is some(next) and next.at <= time {
+    invariant if is_armed(old self) { is_armed(self) }
+
     @dispatch(@agenda.pop(is_sooner) else panic("the agenda has a next item"))
   }
 
@@ -162,6 +170,8 @@ fn Simulation.any_running(edit self) -> NodeId? {
 }
 
 fn Simulation.publish(edit self, origin: NodeId, size: BodySize) -> MessageId? {
+  claim if is_armed(old self) { is_armed(self) }
+
   step = try @servers[origin].handle(:publish(size), @now)
   message = step.delivery else panic("a node delivers its own messages")
   flood_bodies = @servers[origin].neighbors.size
@@ -172,6 +182,11 @@ fn Simulation.publish(edit self, origin: NodeId, size: BodySize) -> MessageId? {
 
 fn Simulation.dispatch(edit self, pending: Pending) {
   proved require is_true(@servers, pending.input)
+  claim every id: NodeId, alarm: Alarm {
+    if is_forgotten(self, id, alarm) {
+      is_forgotten(old self, id, alarm) and not rings(pending, id, alarm)
+    }
+  }
 
   @now = pending.at
   step = @servers[pending.to].handle(pending.input, @now) else return
@@ -191,6 +206,8 @@ fn Simulation.dispatch(edit self, pending: Pending) {
 fn Simulation.carry_out(edit self, id: NodeId, step: Step<BodySize>) {
   proved require id < @servers.size and shows_only_saved(@servers[id], step)
   claim identical(@servers, old @servers)
+  claim every alarm in step.alarms { is_set(self, id, alarm) }
+  claim keeps_alarms(old self, self)
 
   for send in step.sends {
     count_sent(edit @tallies, send.packet)
@@ -204,6 +221,8 @@ fn Simulation.carry_out(edit self, id: NodeId, step: Step<BodySize>) {
 
 fn Simulation.schedule(edit self, at: Duration, to: NodeId, input: Input<BodySize>) {
   proved require is_true(@servers, input)
+  claim keeps_alarms(old self, self)
+  claim if input is :alarm(task) { is_set(self, to, Alarm { at, task }) }
 
   @scheduled += 1
   @agenda.push(Pending { at, order: @scheduled, to, input }, is_sooner)
@@ -219,6 +238,33 @@ spec fn has(servers: [Server<BodySize>], holder: NodeId, id: MessageId) -> Bool 
 spec fn is_true(servers: [Server<BodySize>], input: Input<BodySize>) -> Bool {
   :packet(from, packet) = input else return true
   every id: MessageId { not shows(packet, id) or has(servers, from, id) }
+}
+
+spec fn rings(pending: Pending, id: NodeId, alarm: Alarm) -> Bool {
+  pending.to == id
+    and pending.at == alarm.at
+    and pending.input is :alarm(task)
+    and task == alarm.task
+}
+
+spec fn is_set(simulation: Simulation, id: NodeId, alarm: Alarm) -> Bool {
+  simulation.agenda.items().any(pending => rings(pending, id, alarm))
+}
+
+spec fn keeps_alarms(before: Simulation, after: Simulation) -> Bool {
+  every id: NodeId, alarm: Alarm { not is_set(before, id, alarm) or is_set(after, id, alarm) }
+}
+
+// This server would wait for the alarm forever.
+spec fn is_forgotten(simulation: Simulation, id: NodeId, alarm: Alarm) -> Bool {
+  id < simulation.servers.size
+    and waits_for(simulation.servers[id], alarm)
+    and not is_set(simulation, id, alarm)
+}
+
+// Every running server's searches and reminders have their alarms on the agenda.
+spec fn is_armed(simulation: Simulation) -> Bool {
+  every id: NodeId, alarm: Alarm { not is_forgotten(simulation, id, alarm) }
 }
 
 // Both ends are running, and the link between them isn't cut.

@@ -79,6 +79,14 @@ test "a body that's lost on a branch is sent again on it, and the tree stays as 
   expect simulation.tallies.values()[1].delays == [90ms, 90ms]
 }
 
+test "a hub reminds every one of its many neighbors" {
+  spokes = List.filled_by(5000, index => "link 0 {index + 1} 10ms").join("\n")
+  simulation = play("servers 5001\n{spokes}\nloss 100%\nat 0s publish 0 100\nat 0s loss 0%")
+
+  // The reminders leave after 30ms, and then three packets take 10ms each.
+  expect simulation.tallies.values()[0].delays == List.filled(5000, 60ms)
+}
+
 // Returns the delay of each of 200 messages over one link.
 fn delays_with(settings: Str) -> List<Duration> {
   simulation = play("servers 2\nlink 0 1 10ms\nat 0s publish 0 100 times 200 every 1s\n{settings}")
