@@ -43,5 +43,6 @@
   survives a cut, or its sender's crash.
 - A server that's down publishes nothing. Restarting one that's running crashes it first.
 - A run ends when nothing more can be spread, or when `settle` runs out. Packets that are on their
-  way then still arrive. A run in which some servers miss messages still exits with 0.
+  way then still arrive, and so do those that they set off, but no alarm rings. A run in which some
+  servers miss messages still exits with 0.
 - Times go up to 100 years, a body's size to 2^32 - 1, and counts of servers and repeats to 2^31 - 1.

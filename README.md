@@ -98,7 +98,8 @@ These hold for any packets and alarms, in any order. They're proved for the simu
   reminder, at the very time that it's due.
 - The tree has a link as a branch just when it works and either end sends bodies on it.
 - A run starts with its scenario's latencies, loss, jitter and timing. A packet takes its link's
-  latency plus at most the jitter, and one that's sent over a cut link is lost.
+  latency plus at most the jitter, and one that's sent over a cut link is lost. A cut or a heal leaves
+  the links that it doesn't name as they were.
 
 ## What's only tested
 - That a message reaches every connected server in the end, despite loss, cuts and crashes. That

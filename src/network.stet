@@ -9,7 +9,7 @@ pub type Network {
   pub readonly latencies: Map<Pair, Duration>,  // This has every link.
   pub loss: Percent,
   pub readonly jitter: Duration,
-  cut: Set<Pair>,
+  pub readonly cut: Set<Pair>,
   rng: Rng,
 }
 
@@ -24,7 +24,7 @@ pub fn Network.new(
 
 // Returns how long a packet that's sent now takes to arrive, or none if it's lost.
 pub fn Network.transit(edit self, from: NodeId, to: NodeId) -> Duration? {
-  claim if (old self).is_cut(Pair(from, to)) { result is none }
+  claim if @cut.has(Pair(from, to)) { result is none }
   claim if result is some(delay) {
     @latencies[Pair(from, to)] <= delay <= @latencies[Pair(from, to)] + @jitter
   }
@@ -37,12 +37,20 @@ pub fn Network.transit(edit self, from: NodeId, to: NodeId) -> Duration? {
 pub fn Network.is_cut(self, pair: Pair) -> Bool { @cut.has(pair) }
 
 pub fn Network.cut_between(edit self, a: Group, b: Group) {
+  claim every pair: Pair {
+    @cut.has(pair) == ((old @cut).has(pair) or (@latencies.has(pair) and pair.joins(a, b)))
+  }
+
   for pair, _ in @latencies {
     if pair.joins(a, b) { @cut.add(pair) }
   }
 }
 
 pub fn Network.heal_between(edit self, a: Group, b: Group) {
+  claim every pair: Pair {
+    @cut.has(pair) == ((old @cut).has(pair) and not pair.joins(a, b))
+  }
+
   @cut.retain(pair => not pair.joins(a, b))
 }
 

@@ -271,7 +271,7 @@ spec fn is_armed(simulation: Simulation) -> Bool {
 spec fn works(simulation: Simulation, a: NodeId, b: NodeId) -> Bool {
   simulation.servers.get(a)?.node is not none
     and simulation.servers.get(b)?.node is not none
-    and not simulation.network.is_cut(Pair(a, b))
+    and not simulation.network.cut.has(Pair(a, b))
 }
 
 // One server sends bodies to the other, over a link that works.

@@ -59,10 +59,37 @@ test "a body that outlives its publisher is still spread" {
 }
 
 test "a run that can't settle stops at its limit" {
+  limit = each(5s, 5050ms)
   var simulation = Simulation.new(parse("{triangle}loss 100%"))
   simulation.apply(:publish(0, 100))
-  expect not simulation.finish(5s)
-  expect simulation.now == 5s
+  expect not simulation.finish(limit)
+  expect simulation.now == limit
+}
+
+test "packets still arrive once time is up, and so do those that they set off" {
+  simulation = play("{triangle}settle 0s\nat 0s publish 0 100")
+  expect simulation.tallies.values()[0].delays == [10ms, 20ms]
+}
+
+test "a packet that's on its way survives a cut, or its sender's crash" {
+  simulation =
+    play("servers 2\nlink 0 1 10ms\nat 0s publish 0 100\nat 5ms {each("cut 0 1", "crash 0")}")
+  expect simulation.tallies.values()[0].delays == [10ms]
+}
+
+test "when every server has restarted, the next message grafts the whole tree" {
+  simulation = play("""
+    servers 30
+    mesh 4
+    at 0s publish 0 100
+    at 1s restart 0..29
+    at 5s publish 0 100 times 2 every 20s
+    """)
+  expect simulation.tree().describe() == "29 branches over 30 servers"
+
+  tallies = simulation.tallies.values()
+  expect tallies[1].delays.all(delay => delay > simulation.patience)
+  expect tallies[2].bodies == 29 and tallies[2].delays.all(delay => delay < simulation.patience)
 }
 
 test "a body that's lost on a branch is sent again on it, and the tree stays as it was" {
@@ -186,6 +213,49 @@ fn Happening.event(self, size: BodySize) -> Event {
     :cut(a, b) => :cut(only(a), only(b))
     :heal(a, b) => :heal(only(a), only(b))
     :loss(percent) => :loss(F64(percent))
+  }
+}
+
+// Each two ids are the ends of a range of servers.
+type Fault = crash(Id, Id) | restart(Id, Id) | cut(Id, Id, Id, Id) | heal(Id, Id, Id, Id)
+
+fn span(a: Id, b: Id) -> Group { Group { first: min(a, b), last: max(a, b) } }
+
+test "a fault affects just the servers and links that it names" (faults: List<Fault>) {
+  var simulation = Simulation.new(parse("servers 6\nmesh 5"))
+  var is_up = [true; 6], has_restarted = [false; 6], is_cut = [[false; 6]; 6]
+  for fault in faults {
+    match fault {
+      :crash(a, b) | :restart(a, b) => {
+        simulation.apply(
+          if fault is :crash(_, _) { :crash(span(a, b)) } else { :restart(span(a, b)) }
+        )
+        for id in min(a, b)..=max(a, b) {
+          is_up[id] = fault is :restart(_, _)
+          has_restarted[id] = is_up[id]
+        }
+      }
+      :cut(a, b, c, d) | :heal(a, b, c, d) => {
+        cuts = fault is :cut(_, _, _, _)
+        simulation.apply(
+          if cuts { :cut(span(a, b), span(c, d)) } else { :heal(span(a, b), span(c, d)) }
+        )
+        for one in min(a, b)..=max(a, b) {
+          for other in min(c, d)..=max(c, d) {
+            is_cut[one][other] = cuts
+            is_cut[other][one] = cuts
+          }
+        }
+      }
+    }
+
+    for id, server in simulation.servers {
+      expect (server.node is not none) == is_up[id]
+      for peer in server.neighbors {
+        expect simulation.network.is_cut(Pair(id, peer)) == is_cut[id][peer]
+        expect (server.node?.links[peer].role == :spare) == has_restarted[id]
+      }
+    }
   }
 }
 
