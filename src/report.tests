@@ -37,3 +37,18 @@ test "the totals say where the waste went" {
 test "there's no average of no deliveries" {
   expect totals([stuck]).contains("bodies      - per delivery (a flood: -)")
 }
+
+test "the median, the 99th percentile and the slowest are told apart" {
+  many = Tally {
+    published_at: 0s,
+    size: 1,
+    delays: List.filled_by(200, index => (200 - index) * 1ms),
+    bodies: 200,
+  }
+
+  expect totals([many]).lines()[1]
+    == "delay       median 100.0ms, 99th percentile 198.0ms, slowest 200.0ms"
+
+  table_text = message_table(Map.of_pairs([(MessageId { origin: 0, number: 1 }, many)]), 201)
+  expect table_text.contains("201/201  100.0ms  200.0ms")
+}

@@ -183,6 +183,51 @@ test "on a steady network, one flood leaves a spanning tree that sends each body
   }
 }
 
+// Returns how long the quickest path from a server takes to each of them.
+fn quickest_paths(simulation: Simulation, origin: NodeId) -> List<Duration> {
+  var best = List.filled(simulation.servers.size, 1h)
+  best[origin] = 0s
+  for _ in simulation.servers {
+    for pair, latency in simulation.network.latencies {
+      best[pair.low] = min(best[pair.low], best[pair.high] + latency)
+      best[pair.high] = min(best[pair.high], best[pair.low] + latency)
+    }
+  }
+
+  best
+}
+
+test "the flood and the tree that it leaves both take the quickest paths, even years into a run" (
+  seed: u8,
+  origin: Id,
+) {
+  simulation = play("servers 20\nmesh 4\nseed {seed}\nat 0s publish {origin} 100 times 2 every 50y")
+  tallies = simulation.tallies.values()
+
+  // Each of the 40 links carries the flood both ways, apart from the 19 that brought it first.
+  expect tallies.map(tally => (tally.bodies, tally.duplicates)) == [(61, 42), (19, 0)]
+  for tally in tallies {
+    expect tally.delays == quickest_paths(simulation, origin).sorted()[1..]
+    expect tally.flood_bodies == 61
+  }
+}
+
+test "each packet is charged to its own message, even after later ones are published" {
+  simulation = play("""
+    servers 2
+    link 0 1 10ms
+    loss 100%
+    at 0s publish 0 100
+    at 0s loss 0%
+    at 1ms publish 0 200
+    """)
+
+  // The first needs a reminder, a request and a second body, which is confirmed at 70ms. By then a
+  // second reminder has left, at 60ms, and that's confirmed too.
+  expect simulation.tallies.values().map(tally => (tally.bodies, tally.lost(), tally.signals))
+    == [(2, 1, 5), (1, 0, 1)]
+}
+
 test "on a lossy network, each body is still sent about once per server" {
   tallies = play("""
     servers 100
@@ -306,6 +351,9 @@ test "once all is mended, every server has been handed each published message ex
 
   expect simulation.finish(10m)
   expect sizes_handed(simulation) == List.filled(6, published)
+
+  // Each delivery was counted once, and no body arrived that hadn't been sent.
+  for _, tally in simulation.tallies { expect tally.delays.size == 5 and tally.lost() >= 0 }
 
   // With nothing left to spread, the nodes fall silent.
   simulation.run_until(simulation.now + 1m)
