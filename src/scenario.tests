@@ -35,6 +35,41 @@ test "the timing follows from the slowest link, which a mesh leaves as it was gi
     == Timing { patience: 800ms, retry: 80ms }
 }
 
+test "the defaults are those in README.md" {
+  defaults = "latency 5ms 20ms\njitter 0s\nloss 0%\nseed 1\nsettle 60s"
+  expect parse("servers 20\nmesh 4") == parse("servers 20\nmesh 4\n{defaults}")
+  expect parse("servers 1\nretry 7ms").timing == Timing { patience: 70ms, retry: 7ms }
+  expect parse("servers 1").timing == Timing { patience: 100ms, retry: 10ms }
+}
+
+test "the seed draws a mesh of the given degree, with latencies from all over their range" {
+  mesh_text = "servers 100\nmesh 8\nlatency 30ms 90ms"
+  links = parse(mesh_text).latencies
+  expect links.size == 400 and links.all((_, latency) => 30ms <= latency <= 90ms)
+  expect links.any((_, latency) => latency < 33ms) and links.any((_, latency) => latency > 87ms)
+  expect links.keys() != parse("{mesh_text}\nseed 2").latencies.keys()
+}
+
+test "each kind of event is read" {
+  (one, others) = (Group { first: 0, last: 0 }, Group { first: 1, last: 2 })
+  (words, event) = each(
+    ("publish 2 0", Event.publish(2, 0)),
+    ("publish any 4294967295", Event.publish(none, u32.max_value())),
+    ("crash 0", Event.crash(one)),
+    ("restart 1..2", Event.restart(others)),
+    ("cut 1..2 0", Event.cut(others, one)),
+    ("heal 0 1..2", Event.heal(one, others)),
+    ("loss 100%", Event.loss(100.0)),
+    ("show", Event.show),
+  )
+  expect parse("servers 3\nmesh 2\nat 1s {words}").events == [Timed { at: 1s, event, line: 3 }]
+}
+
+test "the last repeat may be 100 years away" {
+  expect parse("servers 1\nat 0s show times 3 every 50y").events.map(timed => timed.at)
+    == [0s, 50 * 365 * 24h, 100 * 365 * 24h]
+}
+
 test "events are sorted by time, and then by line" {
   scenario = parse("""
     servers 4
@@ -74,6 +109,12 @@ test "a mistake is reported with its line" {
     ("at 1s show times 3 every 50y", "the last one is over 100 years away"),
     ("at 1s crash 2..1", "expected the lower server first, but found `2..1`"),
     ("at 1s heal 0..1 2", "there's no link between 0..1 and 2"),
+    ("at 1s cut 2 1", "there's no link between 2 and 1"),
+    (
+      "at 1s publish 0 4294967296",
+      "expected a number from 0 to 4294967295, but found `4294967296`",
+    ),
+    ("seed -1", "expected a whole number, but found `-1`"),
     ("at 1s dance", "expected an event, such as `publish 0 1000` or `cut 0 1`, but found `dance`"),
     ("crash 1", "expected a setting, `link A B` or `at TIME EVENT`, but found `crash 1`"),
   )
