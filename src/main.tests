@@ -1,5 +1,5 @@
 // These tests run the real main on a simulated machine.
-import server/scenarios { CommandResult, run_command }
+import server/scenarios { CommandResult, run_command, write_file }
 
 const triangle = """
   servers 3
@@ -64,6 +64,54 @@ test "a run prints the changing tree, the delays and the waste" with scenarios {
   })
 }
 
+test "the timeline names every kind of event, and notices a server that had no branch"
+    with scenarios {
+  events = """
+    servers 3
+    link 0 1 10ms
+    loss 2.5%
+    at 0s loss 0%
+    at 1s crash 2
+    at 2s crash 0..1
+    at 3s publish 0 1
+    at 3s publish any 1
+    at 4s restart 0..2
+    at 5s cut 0 1
+    at 6s heal 0 1
+    """
+  with_tool(() => {
+    expect run_command("", input: events).stdout.lines().first_items(15).join("\n") == """
+      3 servers, 1 link, 2.5% loss, patience 300ms, retry 30ms
+
+         0.000s  loss becomes 0%
+         1.000s  crash 2
+                   leaving 1 branch over 2 servers
+         2.000s  crash 0..1
+                   dropped 0-1
+                   leaving 0 branches over 0 servers
+         3.000s  server 0 is down, and publishes nothing
+         3.000s  every server is down, so nothing is published
+         4.000s  restart 0..2
+                   leaving 0 branches over 3 servers, in 3 pieces
+         5.000s  cut between 0 and 1
+         6.000s  heal between 0 and 1
+         6.000s  the run ends
+      """
+  })
+}
+
+test "a run goes on for as long as `settle` allows, with or without its timeline" with scenarios {
+  (settle, outcome) = each(
+    ("80s", "time ran out, and 1 running server lacks messages"),
+    ("100s", "every running server has every message"),
+  )
+  lost = "servers 2\nlink 0 1\nretry 90s\nloss 100%\nat 0s publish 0 1\nat 0s loss 0%"
+  with_tool(() => {
+    expect run_command(each("", "--summary"), input: "{lost}\nsettle {settle}").stdout
+      .ends_with("outcome     {outcome}\n")
+  })
+}
+
 test "a summary has the same totals as the whole run" with scenarios {
   with_tool(() => {
     whole = run_command("triangle.txt").stdout
@@ -82,12 +130,26 @@ test "the outcome says why a message didn't arrive" with scenarios {
   })
 }
 
+test "the outcome counts a server that lacks only one message, and not one that's down"
+    with scenarios {
+  with_tool(() => {
+    expect outcome_of("at 0s publish 0 1 times 2 every 1s\nat 500ms cut 0 1")
+      == "outcome     1 running server lacks messages that are out of reach"
+    expect outcome_of("at 0s crash 1\nat 0s publish 0 1")
+      == "outcome     every running server has every message"
+  })
+}
+
 test "a bad scenario exits with 1, and a bad command line with 2" with scenarios {
   with_tool(() => {
     expect run_command("", input: "servers 2\nlink 0 2") == CommandResult {
       exit_code: 1,
       stderr: "mendcast: line 2: expected a number from 0 to 1, but found `2`\n",
     }
+
+    write_file("binary.txt", [u8(0xff)])
+    expect run_command("binary.txt")
+      == CommandResult { exit_code: 1, stderr: "mendcast: the scenario isn't UTF-8\n" }
 
     expect run_command("nothing.txt") == CommandResult {
       exit_code: 2,

@@ -39,3 +39,10 @@ test "changes are listed in order" {
   tree([true; 4], [(1, 2), (0, 3)]).print_changes(earlier, line => lines.push(line))
   expect lines == ["dropped 0-1 2-3", "added   0-3"]
 }
+
+test "a long list of changes goes on over more lines" {
+  var lines = List<Text>()
+  star = tree([true; 13], List.filled_by(12, index => (0, 12 - index)))
+  star.print_changes(tree([true; 13], []), line => lines.push(line))
+  expect lines == ["added   0-1 0-2 0-3 0-4 0-5 0-6 0-7 0-8 0-9 0-10", "added   0-11 0-12"]
+}
