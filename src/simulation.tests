@@ -111,7 +111,8 @@ test "a hub reminds every one of its many neighbors" {
   simulation = play("servers 5001\n{spokes}\nloss 100%\nat 0s publish 0 100\nat 0s loss 0%")
 
   // The reminders leave after 30ms, and then three packets take 10ms each.
-  expect simulation.tallies.values()[0].delays == List.filled(5000, 60ms)
+  tally = simulation.tallies.values()[0]
+  expect tally.delays == List.filled(5000, 60ms) and tally.lost() == 5000
 }
 
 // Returns the delay of each of 200 messages over one link.

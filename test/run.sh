@@ -29,3 +29,15 @@ at 70.5s restart 0..199
 END
 expect_line '^deliveries +399,800, of 200 messages$'
 expect_line '^bodies +1\.[01][0-9] per delivery'
+
+# A long backlog crosses a lossy mesh, although every server that had it has restarted.
+"$PROGRAM" --summary > out <<END
+servers 10
+mesh 3
+loss 10%
+at 0s crash 5..9
+at 1s publish 0 100 times 20000 every 1ms
+at 30s restart 0..9
+END
+expect_line '^deliveries +180,000, of 20,000 messages$'
+expect_line '^outcome +every running server has every message$'
