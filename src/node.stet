@@ -1,6 +1,6 @@
 // The rules that each node follows. A node has no clock, disk or socket: its host tells it what
 // happened, and carries out the Step that it returns.
-import ./link { Link, Timing }
+import ./link { Link, Role, Timing }
 import ./search { Search }
 import ./wire { Message, MessageId, NodeId, Packet, Signal }
 
@@ -59,14 +59,9 @@ pub type Node<Body> {
   // While a neighbor hasn't confirmed a message, a reminder is on its way.
   claim every _, link in @links { link.unconfirmed.is_empty() or link.reminder_due is not none }
 
-  // Nothing puts that reminder off, or counts as its having been ignored, until it rings.
+  // Nothing puts that reminder off until it rings.
   claim every method except [wake, remind] {
-    every peer, link in old @links {
-      @links[peer].unanswered <= link.unanswered
-        and if link.reminder_due is some(due) {
-          @links[peer].reminder_due is some(still) and still <= due
-        }
-    }
+    every peer, link in old @links { keeps_pace(link, @links[peer]) }
   }
 
   // Only a packet from the neighbor ends that wait.
@@ -150,18 +145,14 @@ pub fn Node.receive<Body: Copy + Owned>(
       and ((old @searches).has(id) or search.due <= now + max(@timing.patience, @timing.retry))
   }
 
-  // A branch is asked at once, if nobody has been yet. Otherwise the tree gets its `patience`.
   claim if packet is :signal(:announce, id) and not (old @held).has(id) {
-    had_asked = (old @searches).get(id)?.has_asked else false
-    if (old @links)[from].role is :branch and not had_asked {
-      signals(result, from, :graft, id)
-        and @searches[id].has_asked
-        and @searches[id].due == now + @timing.retry
-    } else {
-      result.sends.is_empty()
-        and @searches[id].has_asked == had_asked
-        and @searches[id].due == ((old @searches).get(id)?.due else (now + @timing.patience))
-    }
+    asks_or_waits((old @searches).get(id), @searches[id], (old @links)[from].role, @timing, now)
+  }
+
+  // The request goes out just when the search counts it as its first.
+  claim if packet is :signal(:announce, id) and not (old @held).has(id) {
+    is_first = @searches[id].has_asked and (old @searches).get(id)?.has_asked != true
+    if is_first { signals(result, from, :graft, id) } else { result.sends.is_empty() }
   }
 
   claim wakes_searches(old self, self, result)
@@ -253,6 +244,7 @@ pub fn Node.wake<Body>(edit self, task: Task, now: Duration) -> Step<Body> {
   // back.
   claim if task is :ask(id) and (old @searches).get(id) is some(search) and search.due <= now {
     signals(result, search.line[0], :graft, id)
+      and result.sends.size == 1
       and @links[search.line[0]].role is :branch
       and @searches[id].line == search.line[1..] + [search.line[0]]
       and @searches[id].has_asked
@@ -281,6 +273,8 @@ pub fn Node.wake<Body>(edit self, task: Task, now: Duration) -> Step<Body> {
       result.sends.is_empty() and @links[peer].role == link.role
     }
   }
+
+  claim every peer, link in old @links { task == :remind(peer) or keeps_pace(link, @links[peer]) }
 
   // An alarm that has rung is only waited for again if it's set again.
   claim every alarm: Alarm {
@@ -511,6 +505,16 @@ spec fn starts_waiting(link: Link, id: MessageId, now: Duration, timing: Timing)
     and due <= now + time_to_answer(link, timing)
 }
 
+// The reminder is due no later, each message in it is as overdue as it was, and the neighbor is no
+// closer to being called silent.
+spec fn keeps_pace(before: Link, after: Link) -> Bool {
+  after.unanswered <= before.unanswered
+    and (if before.reminder_due is some(due) { after.reminder_due is some(still) and still <= due })
+    and every id, mentioned in before.unconfirmed {
+      not after.unconfirmed.has(id) or after.unconfirmed[id] == mentioned
+    }
+}
+
 spec fn time_to_answer(link: Link, timing: Timing) -> Duration {
   if link.role is :branch { timing.retry } else { timing.patience }
 }
@@ -557,6 +561,23 @@ spec fn wakes_links<Body>(before: Node<Body>, after: Node<Body>, step: Step<Body
       (before.links.get(peer) is some(earlier) and earlier.reminder_due == at)
         or step.alarms.has(Alarm { at, task: :remind(peer) })
     }
+  }
+}
+
+// A branch that announces a message is asked at once, if nobody has been yet. Otherwise the search
+// goes on as it was, and a new one gives the tree its `patience`.
+spec fn asks_or_waits(
+  before: Search?,
+  after: Search,
+  role: Role,
+  timing: Timing,
+  now: Duration,
+) -> Bool {
+  had_asked = before?.has_asked else false
+  if role is :branch and not had_asked {
+    after.has_asked and after.due == now + timing.retry
+  } else {
+    after.has_asked == had_asked and after.due == (before?.due else (now + timing.patience))
   }
 }
 
