@@ -11,6 +11,9 @@
   changing. With 300 servers and 50 messages a second, that costs 1.1 bodies per delivery, and a
   median delay of about 300ms. A tree for each publisher would avoid it, but would cost a flood for
   each.
+- **Do fewer bodies matter more than a shorter delay?** The spec's aim is fewer bodies, so a branch is
+  asked at once even if it first announced the message as a spare. Leaving that one to wait its turn
+  would give the same run a median delay of about 180ms, but 1.2 bodies per delivery.
 
 ## What must always hold
 1. No node hands the same message to its application twice, even after a restart.

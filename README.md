@@ -69,13 +69,14 @@ uses no clock, disk or socket, so another host could run it, with bodies of any 
 src/server.stet is the simulated host, and src/simulation.stet runs those over src/network.stet.
 
 ## What's proved
-These hold for any packets and alarms, in any order. They're proved for the simulator's type of body.
+A node's rules hold for any packets and alarms, in any order. They're proved for the simulator's type
+of body.
 - A server never hands its application the same message twice, even after a restart. While it's
   running, it does hand over each body that's new to it, and each that it publishes.
 - A running node keeps every announcer of a missing message in a line, with an alarm set, until it
   has the message. When the alarm rings, it asks the first in line, promotes that link, and moves
-  that announcer to the back. Nobody else's place gets worse. A branch that announces it is asked at
-  once if nobody has been yet, and a spare link only after `patience`.
+  that announcer to the back. Nobody else's place gets worse. The first request goes out as soon as a
+  branch announces the message, or else after `patience`.
 - A new message goes as an announcement, and not as a body, over every demoted link. It goes whole
   down every branch. A neighbor that has already sent or announced it gets a confirmation instead.
 - A node sends each neighbor one packet for a new message, and after that sends its body only when
@@ -84,25 +85,33 @@ These hold for any packets and alarms, in any order. They're proved for the simu
 - A duplicate demotes its link, and sends a prune, which demotes the other end. A new body or a
   request promotes the link that brought it. Links start as branches, and only these, asking, silence
   and a restart change their roles.
-- A running node keeps a reminder set for a neighbor until that neighbor shows that it has the message,
-  and no longer. It's due within `retry` on a branch and `patience` on a spare link, and no packet
-  or new message puts it off.
+- A running node goes on reminding a neighbor of a message until that neighbor shows that it has it,
+  and no longer. A new message's reminder is due within `retry` on a branch, or `patience` on a spare
+  link, and other traffic doesn't put it off.
 - A reminder announces every message that's overdue, however many there are, and sets the next one.
   After three that went unanswered, it demotes the link, and announces just one.
 - A restarted node's links are all spare, and it sets a reminder of its whole journal for each one.
-- Over a whole simulated run, with any losses, cuts, crashes and restarts, no server ever stops
-  announcing a message to a neighbor that lacks it, or asks one that lacks it. So if a run ends before
-  its time is up, any two running neighbors whose link isn't cut have the same messages, and what's
-  missing really is out of reach.
-- Until a run is wound up, the simulator has an alarm set for every running server's every search and
-  reminder, at the very time that it's due.
-- The tree has a link as a branch just when it works and either end sends bodies on it.
-- A run starts with its scenario's latencies, loss, jitter and timing. A packet takes its link's
-  latency plus at most the jitter, and one that's sent over a cut link is lost. A cut or a heal leaves
-  the links that it doesn't name as they were.
+
+These hold for a whole simulated run, with any losses, cuts, crashes and restarts.
+- No running server is ever wrong to think that a neighbor has a message. So if the simulator finds
+  that a run has settled, each running server's messages have reached all its running neighbors that
+  aren't cut off from it. That a run does settle is only tested.
+- Until the run is being finished, every running server's searches and reminders have their alarms
+  set, for just when they're due. Ringing them in order is only tested.
+- The tree has a link as a branch just when it works and either end sends bodies on it. Drawing it is
+  only tested.
+- A run starts with its scenario's latencies, loss, jitter and timing. A packet that arrives takes its
+  link's latency plus at most the jitter, and one that's sent over a cut link is lost. That loss and
+  jitter come out as often and as large as they should is only tested.
 
 ## What's only tested
 - That a message reaches every connected server in the end, despite loss, cuts and crashes. That
-  includes how a restarted node catches up.
-- That the flood becomes a tree, and each body is sent about once per server.
-- The simulator, the scenario's format, the drawings and the numbers in the report.
+  includes how a restarted node catches up, with a backlog of up to 20,000 messages.
+- That the flood becomes a tree, and each body is sent about once per server. Without loss or jitter,
+  the delays are compared with the quickest paths.
+- That servers get the neighbors that the scenario gives them, that each packet is put on the
+  network, and that each event affects just the servers and links that it names.
+- The scenario's format, the timeline, the outcome's wording and the numbers in the report.
+
+A node checks at run time that a packet or a reminder names one of its neighbors, and panics if not.
+Indexes and arithmetic that the compiler can't prove safe are checked at run time too.
