@@ -38,6 +38,21 @@ test "a spare link is grafted in place of a server that has crashed" {
   expect tallies[1].lost() == 2 and tallies[2].lost() == 0
 }
 
+test "a dead server gets no bodies, even while it's being asked for a message that only it has" {
+  // The restart makes server 0's links spare, so its last message is only announced.
+  simulation = play("""
+    {triangle}
+    at 0s restart 0
+    at 1s publish 0 100
+    at 1s crash 0
+    at 2s publish 1 100 times 10 every 1s
+    """)
+
+  // Both neighbors send one body to the dead server, and then give up on it.
+  expect simulation.tallies.values()[1..].map(tally => tally.lost())
+    == [2, 0, 0, 0, 0, 0, 0, 0, 0, 0]
+}
+
 test "a link is a branch if either end sends bodies on it, as long as it works" {
   // A restarted server's end is spare, and the other end hasn't been told.
   restarted = "servers 2\nlink 0 1\nat 0s restart {each(0, 1)}\n"
