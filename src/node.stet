@@ -56,6 +56,14 @@ pub type Node<Body> {
     every peer, _ in old @links { @links.has(peer) }
   }
 
+  // A neighbor that has ignored three reminders doesn't start getting bodies until it's heard from.
+  claim every method except [receive] {
+    every peer, link in old @links {
+      @links[peer].unanswered >= link.unanswered
+        and if link.unanswered >= 3 and link.role is :spare { @links[peer].role is :spare }
+    }
+  }
+
   // While a neighbor hasn't confirmed a message, a reminder is on its way.
   claim every _, link in @links { link.unconfirmed.is_empty() or link.reminder_due is not none }
 

@@ -353,6 +353,25 @@ test "whatever stays down or cut, connected servers end up with the same message
   }
 }
 
+test "whatever stays down or cut, bodies soon stop being sent to it" (
+  seed: u8,
+  history: List<(Gap, Happening)>,
+) {
+  var simulation = live_through(seed, history).0
+  simulation.apply(:loss(0.0))
+
+  // In the first round, each server finds out which of its neighbors are gone.
+  for round in 0..2 {
+    var ids = List<MessageId>()
+    for origin in 0..6 {
+      if simulation.apply(:publish(origin, 100)) is some(id) { ids.push(id) }
+    }
+
+    simulation.run_until(simulation.now + 10s)
+    if round > 0 { expect ids.all(id => simulation.tallies[id].lost() == 0) }
+  }
+}
+
 test "once all is mended, every server has been handed each published message exactly once" (
   seed: u8,
   history: List<(Gap, Happening)>,
