@@ -31,7 +31,8 @@
   So later messages go whole along it in both directions.
 - A branch that announces a message has lost its body, so it's asked at once, if nobody has been yet.
 - A link is also demoted when its neighbor ignores three reminders in a row. It then carries one
-  reminder every `patience`, for as long as it's silent, and new messages' announcements.
+  reminder every `patience`, for as long as it's silent, and new messages' announcements. It's still
+  asked for the messages that it announced, but only its answer promotes the link.
 - A restarted node's links are all spare. It announces its whole journal again, and hears again of
   what it was missing. If every server restarts, the next message has to graft the whole tree.
 - Messages may be handed over in any order, and a publisher hands over its own too.

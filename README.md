@@ -74,9 +74,9 @@ of body.
 - A server never hands its application the same message twice, even after a restart. While it's
   running, it does hand over each body that's new to it, and each that it publishes.
 - A running node keeps every announcer of a missing message in a line, with an alarm set, until it
-  has the message. When the alarm rings, it asks the first in line, promotes that link, and moves
-  that announcer to the back. Nobody else's place gets worse. The first request goes out as soon as a
-  branch announces the message, or else after `patience`.
+  has the message. When the alarm rings, it asks the first in line, promotes that link unless it's
+  silent, and moves that announcer to the back. Nobody else's place gets worse. The first request
+  goes out as soon as a branch announces the message, or else after `patience`.
 - A new message goes as an announcement, and not as a body, over every demoted link. It goes whole
   down every branch. A neighbor that has already sent or announced it gets a confirmation instead.
 - A node sends each neighbor one packet for a new message, and after that sends its body only when
@@ -89,7 +89,8 @@ of body.
   and no longer. A new message's reminder is due within `retry` on a branch, or `patience` on a spare
   link, and other traffic doesn't put it off.
 - A reminder announces every message that's overdue, however many there are, and sets the next one.
-  After three that went unanswered, it demotes the link, and announces just one.
+  After three that went unanswered, it demotes the link, and announces just one. That silent link
+  stays spare until its neighbor is heard from.
 - A restarted node's links are all spare, and it sets a reminder of its whole journal for each one.
 
 These hold for a whole simulated run, with any losses, cuts, crashes and restarts.

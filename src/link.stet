@@ -25,6 +25,8 @@ pub type Link {
 
 pub fn Link.new(role: Role) -> Link { Link { role } }
 
+pub fn Link.is_silent(self) -> Bool { @unanswered >= max_unanswered }
+
 pub fn Link.await_confirmation(edit self, id: MessageId, now: Duration) { @unconfirmed[id] = now }
 
 pub fn Link.note_packet(edit self, confirmed: MessageId?) {
@@ -58,7 +60,7 @@ pub fn Link.remind(edit self, now: Duration, timing: Timing) -> List<MessageId> 
   if @unconfirmed.is_empty() { return [] }
 
   // An unreachable neighbor gets no bodies, and just one number, however much it has missed.
-  if @unanswered >= max_unanswered {
+  if @is_silent() {
     @role = :spare
     return [@unconfirmed.key_at(0)]
   }

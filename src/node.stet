@@ -248,12 +248,12 @@ pub fn Node.receive<Body: Copy + Owned>(
 }
 
 pub fn Node.wake<Body>(edit self, task: Task, now: Duration) -> Step<Body> {
-  // When a search is due, the first in line is asked, its link is promoted, and it goes to the
-  // back.
+  // When a search is due, the first in line is asked, its link is promoted unless it's silent, and
+  // it goes to the back.
   claim if task is :ask(id) and (old @searches).get(id) is some(search) and search.due <= now {
     signals(result, search.line[0], :graft, id)
       and result.sends.size == 1
-      and @links[search.line[0]].role is :branch
+      and (@links[search.line[0]].role is :branch or (old @links)[search.line[0]].unanswered >= 3)
       and @searches[id].line == search.line[1..] + [search.line[0]]
       and @searches[id].has_asked
       and @searches[id].due == now + @timing.retry
@@ -332,7 +332,10 @@ fn Node.ask_next<Body>(edit self, id: MessageId, now: Duration) -> Step<Body> {
 fn Node.ask<Body>(edit self, id: MessageId, announcer: NodeId, now: Duration) -> Step<Body> {
   due = now + @timing.retry
   @searches[id].await_answer(due)
-  @links[announcer].role = :branch
+
+  // A silent announcer is probably gone. If it isn't, its answer will promote the link.
+  edit link = @links[announcer]
+  if not link.is_silent() { link.role = :branch }
   Step { sends: [signal(announcer, :graft, id)], alarms: [Alarm { at: due, task: :ask(id) }] }
 }
 

@@ -139,6 +139,18 @@ test "a silent neighbor is demoted, and gets one number at a time until it answe
   expect node.wake(:remind(2), 320ms).sends == both
 }
 
+test "a silent announcer is still asked, and its answer promotes its link" {
+  var node = new_node()
+  _ = node.receive(1, :full(message(first)), 0s)
+  _ = node.receive(2, :signal(:announce, second), 0s)
+  for now in [30ms, 60ms, 90ms, 120ms] { _ = node.wake(:remind(2), now) }
+
+  expect node.wake(:ask(second), 130ms).sends == [signal(2, :graft, second)]
+  expect node.links[2].role == :spare
+  _ = node.receive(2, :full(message(second)), 150ms)
+  expect node.links[2].role == :branch
+}
+
 test "a branch that announces a message is asked at once, and then takes its turn" {
   var node = pruned_node()
   for peer in [1, 3] { _ = node.receive(peer, :signal(:graft, first), 0s) }
