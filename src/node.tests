@@ -185,6 +185,16 @@ test "an announcer whose link has since become a branch is asked as soon as it r
   expect node.receive(2, :signal(:announce, second), 1020ms).sends == [signal(2, :graft, second)]
 }
 
+test "an announcer that's asked at once isn't asked again before those that were waiting" {
+  var node = pruned_node()
+  for peer in 1..=3 { _ = node.receive(peer, :signal(:announce, second), 1s) }
+  _ = node.receive(1, :signal(:graft, first), 1010ms)
+  expect node.receive(1, :signal(:announce, second), 1020ms).sends == [signal(1, :graft, second)]
+  for (now, peer) in [(1050ms, 2), (1080ms, 3), (1110ms, 1)] {
+    expect node.wake(:ask(second), now).sends == [signal(peer, :graft, second)]
+  }
+}
+
 test "any packet that shows a message ends its reminders, but a request doesn't" {
   var node = new_node()
   _ = node.receive(1, :full(message(first)), 0s)
