@@ -164,6 +164,7 @@ pub fn Node.receive<Body: Copy + Owned>(
   }
 
   claim wakes_searches(old self, self, result)
+  claim uses_up_turns(self, result)
   claim every id: MessageId { keeps_places(old self, self, id) }
   claim passes_on(old self, self, result, from, now) and wakes_links(old self, self, result)
   claim is_honest(self, result)
@@ -261,6 +262,7 @@ pub fn Node.wake<Body>(edit self, task: Task, now: Duration) -> Step<Body> {
   }
 
   claim wakes_searches(old self, self, result)
+  claim uses_up_turns(self, result)
   claim every id: MessageId { task == :ask(id) or keeps_places(old self, self, id) }
   claim wakes_links(old self, self, result)
   claim is_honest(self, result) and learns_nothing(old self, self)
@@ -597,6 +599,13 @@ spec fn wakes_searches<Body>(before: Node<Body>, after: Node<Body>, step: Step<B
   every id, search in after.searches {
     before.searches.get(id)?.due == search.due
       or step.alarms.has(Alarm { at: search.due, task: :ask(id) })
+  }
+}
+
+// Whoever is asked for a message is then last in its line, so all the others come first.
+spec fn uses_up_turns<Body>(node: Node<Body>, step: Step<Body>) -> Bool {
+  every send in step.sends {
+    if send.packet is :signal(:graft, id) { node.searches.get(id)?.line.last() == send.to }
   }
 }
 
