@@ -30,6 +30,7 @@
 - A new body promotes the link that brought it, since the other end already treats that as a branch.
   So later messages go whole along it in both directions.
 - A branch that announces a message has lost its body, so it's asked at once, if nobody has been yet.
+  That counts as its turn.
 - A link is also demoted when its neighbor ignores three reminders in a row. It then carries one
   reminder every `patience`, for as long as it's silent, and new messages' announcements. It's still
   asked for the messages that it announced, but only its answer promotes the link.

@@ -21,11 +21,11 @@ bytes for each message. Here is part of it:
 The second prints only the totals:
 
     deliveries  149,700, of 300 messages
-    delay       median 146.9ms, 99th percentile 17146.1ms, slowest 30573.1ms
+    delay       median 167.1ms, 99th percentile 17146.8ms, slowest 30573.1ms
     bodies      1.06 per delivery (a flood: 5.01)
-    sent        652,013,040 bytes (a flood: 3,013,204,800)
-    wasted      50,817,840 bytes: 20,120,160 duplicate, 14,517,840 lost, 16,179,840 signals
-    tree        500 branches over 500 servers, with 1 loop
+    sent        651,393,776 bytes (a flood: 3,013,204,800)
+    wasted      50,198,576 bytes: 19,859,120 duplicate, 14,341,136 lost, 15,998,320 signals
+    tree        499 branches over 500 servers
     outcome     every running server has every message
 
 Every byte is wasted but the first copy that each server gets. *Signals* are the packets that carry
@@ -74,9 +74,9 @@ of body.
 - A server never hands its application the same message twice, even after a restart. While it's
   running, it does hand over each body that's new to it, and each that it publishes.
 - A running node keeps every announcer of a missing message in a line, with an alarm set, until it
-  has the message. When the alarm rings, it asks the first in line, promotes that link unless it's
-  silent, and moves that announcer to the back. Nobody else's place gets worse. The first request
-  goes out as soon as a branch announces the message, or else after `patience`.
+  has the message. When the alarm rings, it asks the first in line, and promotes that link unless
+  it's silent. Whoever is asked goes to the back, and nobody else's place gets worse. The first
+  request goes out as soon as a branch announces the message, or else after `patience`.
 - A new message goes as an announcement, and not as a body, over every demoted link. It goes whole
   down every branch. A neighbor that has already sent or announced it gets a confirmation instead.
 - A node sends each neighbor one packet for a new message, and after that sends its body only when

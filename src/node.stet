@@ -165,7 +165,11 @@ pub fn Node.receive<Body: Copy + Owned>(
 
   claim wakes_searches(old self, self, result)
   claim uses_up_turns(self, result)
-  claim every id: MessageId { keeps_places(old self, self, id) }
+  claim every id: MessageId {
+    keeps_places(old self, self, id)
+      or (signals(result, from, :graft, id) and moves_back(old self, self, id, from))
+  }
+
   claim passes_on(old self, self, result, from, now) and wakes_links(old self, self, result)
   claim is_honest(self, result)
 
@@ -324,16 +328,15 @@ fn Node.hear_of<Body>(edit self, id: MessageId, announcer: NodeId, now: Duration
 }
 
 fn Node.ask_next<Body>(edit self, id: MessageId, now: Duration) -> Step<Body> {
-  edit search = @searches.get(id) else return Step {}
+  search = @searches.get(id) else return Step {}
   if now < search.due { return Step {} }
-  announcer = search.take_turn()
-  @ask(id, announcer, now)
+  @ask(id, search.line[0], now)
 }
 
 // The message has failed to arrive, so this promotes the link to an announcer, and asks for it.
 fn Node.ask<Body>(edit self, id: MessageId, announcer: NodeId, now: Duration) -> Step<Body> {
   due = now + @timing.retry
-  @searches[id].await_answer(due)
+  @searches[id].await_answer(announcer, due)
 
   // A silent announcer is probably gone. If it isn't, its answer will promote the link.
   edit link = @links[announcer]
@@ -607,6 +610,19 @@ spec fn uses_up_turns<Body>(node: Node<Body>, step: Step<Body>) -> Bool {
   every send in step.sends {
     if send.packet is :signal(:graft, id) { node.searches.get(id)?.line.last() == send.to }
   }
+}
+
+// This announcer has gone to the back of the message's line, and the others are in the same order.
+spec fn moves_back<Body>(
+  before: Node<Body>,
+  after: Node<Body>,
+  id: MessageId,
+  peer: NodeId,
+) -> Bool {
+  before.searches.get(id) is some(earlier)
+    and earlier.line.find(peer) is some(place)
+    and after.searches.get(id) is some(later)
+    and later.line == earlier.line[..place] + earlier.line[place + 1..] + [peer]
 }
 
 // No announcer of this message has moved back in its line, and only the very first request has

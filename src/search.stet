@@ -15,14 +15,16 @@ pub fn Search.join(edit self, announcer: NodeId) {
   if not @line.has(announcer) { @line.push(announcer) }
 }
 
-// Returns the announcer whose turn it is, and sends it to the back of the line.
-pub fn Search.take_turn(edit self) -> NodeId {
-  announcer = @line.remove(0)
-  @line.push(announcer)
-  announcer
-}
+// An announcer that's asked has had its turn, so it goes to the back of the line.
+pub fn Search.await_answer(edit self, announcer: NodeId, until: Duration) {
+  claim @due == until and @has_asked and @line.last() == announcer
+  claim every peer: NodeId { @line.has(peer) == (old @line).has(peer) }
+  claim (old @line).find(announcer) is some(place)
+    and @line == (old @line)[..place] + (old @line)[place + 1..] + [announcer]
 
-pub fn Search.await_answer(edit self, until: Duration) {
+  place = @line.find(announcer) else panic("only an announcer is asked")
+  @line.remove(place)
+  @line.push(announcer)
   @due = until
   @has_asked = true
 }
