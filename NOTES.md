@@ -1,6 +1,14 @@
 # Notes
 
 ## Open questions
+- **Should a node slow down when a neighbor stays silent?** The spec gives no pace, so it never does.
+  It sends a reminder every `patience`, and a request every `retry` for each message that it's missing.
+  A day with 50 of 500 servers down costs 490 MB of signals. A server that announces 2,000 messages and
+  dies is sent 2.8 GB of requests in an hour, which takes a minute to simulate. Backing off would save
+  most of that, but a server that came back would take longer to catch up.
+- **How large may a scenario be?** The spec gives no limit, so a huge `servers` or `times` is accepted,
+  and uses up the machine's memory. A limit would refuse it with a message, but might refuse a run
+  that a larger machine could do.
 - **What if a server dies between saving a message and handing it over?** The spec forbids a second
   hand-over, so the message is saved first, and such a crash would skip it. Only an application that
   commits together with the journal can have both. The simulated servers do both in one step.
@@ -50,4 +58,7 @@
 - A run ends when nothing more can be spread, or when `settle` runs out. Packets that are on their
   way then still arrive, and so do those that they set off, but no alarm rings. A run in which some
   servers miss messages still exits with 0.
+- Whether a run can end is checked once every `patience`, so the time of its end may be that much
+  later than its last delivery.
+- Delays are printed to 0.1ms, so one below 50us shows as `0.0ms`.
 - Times go up to 100 years, a body's size to 2^32 - 1, and counts of servers and repeats to 2^31 - 1.

@@ -61,7 +61,8 @@ It begins with `servers`, its other lines may be in any order, and `#` starts a 
 end it with words such as `times 100 every 1s`.
 
 Memory grows with servers × messages, and nothing limits it. 1,000 servers and 2,000 messages take
-about 8 seconds and 330 MB.
+about 8 seconds and 330 MB. Long outages take time too, since every reminder and request to an absent
+server is simulated. A day with 50 of 500 servers down takes about 6 seconds.
 
 ## The code
 src/node.stet has the rules, with its links and searches in src/link.stet and src/search.stet. A node
@@ -86,8 +87,9 @@ of body.
   request promotes the link that brought it. Links start as branches, and only these, asking, silence
   and a restart change their roles.
 - A running node goes on reminding a neighbor of a message until that neighbor shows that it has it,
-  and no longer. A new message's reminder is due within `retry` on a branch, or `patience` on a spare
-  link, and other traffic doesn't put it off.
+  and no longer. A message is overdue after `retry` on a branch, or `patience` on a spare link. A
+  link's next reminder is due within that time of each new message, and other traffic doesn't put it
+  off. A message that isn't overdue yet waits for the reminder after that.
 - A reminder announces every message that's overdue, however many there are, and sets the next one.
   After three that went unanswered, it demotes the link, and announces just one. That silent link
   stays spare until its neighbor is heard from.
@@ -101,9 +103,9 @@ These hold for a whole simulated run, with any losses, cuts, crashes and restart
   set, for just when they're due. Ringing them in order is only tested.
 - The tree has a link as a branch just when it works and either end sends bodies on it. Drawing it is
   only tested.
-- A run starts with its scenario's latencies, loss, jitter and timing. A packet that arrives takes its
-  link's latency plus at most the jitter, and one that's sent over a cut link is lost. That loss and
-  jitter come out as often and as large as they should is only tested.
+- A run starts with its scenario's latencies, loss, jitter and timing. The network gives a packet its
+  link's latency plus at most the jitter, and loses one that's sent over a cut link. That the packet
+  then arrives on time, and that loss and jitter come out as they should, is only tested.
 
 ## What's only tested
 - That a message reaches every connected server in the end, despite loss, cuts and crashes. That
