@@ -1,27 +1,9 @@
 # Notes
 
 ## Open questions
-- **Should a node slow down when a neighbor stays silent?** The spec gives no pace, so it never does.
-  It sends a reminder every `patience`, and a request every `retry` for each message that it's missing.
-  A day with 50 of 500 servers down costs 490 MB of signals. A server that announces 2,000 messages and
-  dies is sent 2.8 GB of requests in an hour, which takes a minute to simulate. Backing off would save
-  most of that, but a server that came back would take longer to catch up.
 - **How large may a scenario be?** The spec gives no limit, so a huge `servers` or `times` is accepted,
   and uses up the machine's memory. A limit would refuse it with a message, but might refuse a run
   that a larger machine could do.
-- **What if a server dies between saving a message and handing it over?** The spec forbids a second
-  hand-over, so the message is saved first, and such a crash would skip it. Only an application that
-  commits together with the journal can have both. The simulated servers do both in one step.
-- **When may a node forget a message?** The spec doesn't say, so it never does. That lets it answer a
-  neighbor that was away for any length of time, but its journal only grows.
-- **Is one tree for all publishers enough?** The spec speaks of one. If several servers publish faster
-  than a message crosses it, their duplicates prune a loop in more than one place, and the tree keeps
-  changing. With 300 servers and 50 messages a second, that costs 1.1 bodies per delivery, and a
-  median delay of about 300ms. A tree for each publisher would avoid it, but would cost a flood for
-  each.
-- **Do fewer bodies matter more than a shorter delay?** The spec's aim is fewer bodies, so a branch is
-  asked at once even if it first announced the message as a spare. Leaving that one to wait its turn
-  would give the same run a median delay of about 180ms, but 1.2 bodies per delivery.
 
 ## What must always hold
 1. No node hands the same message to its application twice, even after a restart.
@@ -31,6 +13,10 @@
 5. Whatever is lost on the way, a message reaches every running server that is connected to a running
    server that has it.
 6. Once the flood has been pruned, each body is sent about once per server.
+7. A node never gives up on a missing message or a silent neighbor, and no wait is longer than the
+   largest of `backoff`, `patience` and `retry`.
+8. Once a neighbor is heard from, or a missing message is announced again, its reminders or requests
+   are back at full pace.
 
 ## Other rules
 - An announcement is repeated until the neighbor confirms that it has the message. A body is only
@@ -39,9 +25,25 @@
   So later messages go whole along it in both directions.
 - A branch that announces a message has lost its body, so it's asked at once, if nobody has been yet.
   That counts as its turn.
-- A link is also demoted when its neighbor ignores three reminders in a row. It then carries one
-  reminder every `patience`, for as long as it's silent, and new messages' announcements. It's still
+- A link is also demoted when its neighbor ignores three reminders in a row. For as long as it's
+  silent, it then carries reminders of just one number, and new messages' announcements. It's still
   asked for the messages that it announced, but only its answer promotes the link.
+- The wait after each of the first ten one-number reminders is `patience`. It doubles for each further
+  ten, up to `backoff`, which never shortens a wait. A new message is announced at once, and neither
+  counts nor brings the reminder forward.
+- Any packet from the neighbor starts that count again. If the wait had grown, the next reminder is
+  brought forward to at most `patience` from then.
+- The wait after each of the first ten requests for a message is `retry`, whoever is asked, and it
+  doubles in the same way. Any announcement of the message starts that count again. If it has been
+  asked for, the next request is brought forward to at most `retry` from then. Nobody's turn changes.
+- A message is saved before it's handed over, so a crash between the two skips it, and never repeats
+  it. The simulated servers do both in one step.
+- A node forgets nothing. It can answer a neighbor that was away for any length of time, and its
+  journal only grows.
+- One tree serves all publishers. If several publish faster than a message crosses it, their duplicates
+  prune a loop in more than one place, and the tree keeps changing.
+- Fewer bodies matter more than a shorter delay. So a branch is asked at once even if it first
+  announced the message as a spare.
 - A restarted node's links are all spare. It announces its whole journal again, and hears again of
   what it was missing. If every server restarts, the next message has to graft the whole tree.
 - Messages may be handed over in any order, and a publisher hands over its own too.
