@@ -47,6 +47,7 @@ It begins with `servers`, its other lines may be in any order, and `#` starts a 
 | `seed 7` | Decides everything that's random | `1` |
 | `retry 50ms` | How long a neighbor gets to answer. Below a round trip, it causes duplicates | The slowest round trip + 10ms |
 | `patience 1s` | How long the tree gets to bring a message that has been announced | 10 × `retry` |
+| `backoff 1m` | The most that a wait may grow to when nobody answers. It never shortens one, so with `0s` none grows | `20s` |
 | `settle 5m` | The longest that the run goes on after the last event | `60s` |
 
 | Event | Meaning |

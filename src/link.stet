@@ -11,6 +11,23 @@ pub type Interval = Duration where it > 0s
 pub data Timing {
   patience: Interval,  // How long the tree gets to bring a message that has been announced.
   retry: Interval,     // How long a neighbor gets to answer. It should exceed a round trip.
+  backoff: Duration,   // The most that either wait may grow to.
+}
+
+const tries_per_doubling = 10
+
+// Returns how long to wait after this many tries in a row have gone unanswered.
+pub fn Timing.wait_after(self, tries: Int, usual: Interval) -> Duration {
+  claim usual <= result <= max(usual, @backoff)
+  claim if tries <= 10 { result == usual }
+
+  var wait: Duration = usual, tries_left = tries
+  while tries_left > tries_per_doubling and wait < @backoff {
+    wait = min(wait * 2, @backoff)
+    tries_left -= tries_per_doubling
+  }
+
+  wait
 }
 
 // A neighbor that ignores this many reminders in a row is taken to be unreachable.

@@ -159,3 +159,45 @@ test "a bad scenario exits with 1, and a bad command line with 2" with scenarios
     expect run_command("--loud").exit_code == 2
   })
 }
+
+test "an announcer that comes back after an hour is asked again within `retry`" with scenarios {
+  input = """
+    servers 2
+    link 0 1 10ms
+    at 0s restart 0
+    at 1s publish 0 100
+    at 1s crash 0
+    at 1h restart 0
+    """
+  with_tool(() => {
+    expect run_command("", input: input) == CommandResult {
+      stdout: """
+        2 servers, 1 link, 0% loss, patience 300ms, retry 30ms
+
+           0.000s  restart 0
+           1.000s  server 0 publishes 0:1, 100 bytes
+           1.000s  crash 0
+                     dropped 0-1
+                     leaving 0 branches over 1 server
+        3600.000s  restart 0
+                     added   0-1
+                     leaving 1 branch over 2 servers
+        3600.600s  the run ends
+                   0
+                   └─ 1
+
+        message      at  reached       median      slowest  bodies  duplicate  lost  wasted bytes
+            0:1  1.000s      2/2  3599360.0ms  3599360.0ms       1          0     0         4,304
+
+        deliveries  1, of 1 message
+        delay       median 3599360.0ms, 99th percentile 3599360.0ms, slowest 3599360.0ms
+        bodies      1.00 per delivery (a flood: 1.00)
+        sent        4,420 bytes (a flood: 116)
+        wasted      4,304 bytes: 0 duplicate, 0 lost, 4,304 signals
+        tree        1 branch over 2 servers
+        outcome     every running server has every message
+
+        """,
+    }
+  })
+}

@@ -128,7 +128,10 @@ pub fn Node.recover<Body: Copy + Owned>(
 
 pub fn Node.publish<Body: Copy + Owned>(edit self, take body: Body, now: Duration) -> Step<Body> {
   claim wakes_searches(old self, self, result)
-  claim every id: MessageId { keeps_places(old self, self, id) }
+  claim every id: MessageId {
+    keeps_places(old self, self, id) and keeps_turn(old self, self, id)
+  }
+
   claim passes_on(old self, self, result, none, now) and wakes_links(old self, self, result)
   claim keeps_roles(old self, self, none)
   claim is_honest(self, result)
@@ -168,6 +171,11 @@ pub fn Node.receive<Body: Copy + Owned>(
   claim every id: MessageId {
     keeps_places(old self, self, id)
       or (signals(result, from, :graft, id) and moves_back(old self, self, id, from))
+  }
+
+  // Only an announcement of a message changes the pace of its requests.
+  claim every id: MessageId {
+    (packet is :signal(:announce, about) and about == id) or keeps_turn(old self, self, id)
   }
 
   claim passes_on(old self, self, result, from, now) and wakes_links(old self, self, result)
@@ -254,20 +262,24 @@ pub fn Node.receive<Body: Copy + Owned>(
 
 pub fn Node.wake<Body>(edit self, task: Task, now: Duration) -> Step<Body> {
   // When a search is due, the first in line is asked, its link is promoted unless it's silent, and
-  // it goes to the back.
+  // it goes to the back. The wait for its answer grows with the count of requests.
   claim if task is :ask(id) and (old @searches).get(id) is some(search) and search.due <= now {
     signals(result, search.line[0], :graft, id)
       and result.sends.size == 1
       and (@links[search.line[0]].role is :branch or (old @links)[search.line[0]].unanswered >= 3)
       and @searches[id].line == search.line[1..] + [search.line[0]]
       and @searches[id].has_asked
-      and @searches[id].due == now + @timing.retry
-      and result.alarms.has(Alarm { at: now + @timing.retry, task })
+      and @searches[id].requests == search.requests + 1
+      and @searches[id].due == now + @timing.wait_after(@searches[id].requests, @timing.retry)
+      and result.alarms.has(Alarm { at: @searches[id].due, task })
   }
 
   claim wakes_searches(old self, self, result)
   claim uses_up_turns(self, result)
-  claim every id: MessageId { task == :ask(id) or keeps_places(old self, self, id) }
+  claim every id: MessageId {
+    task == :ask(id) or (keeps_places(old self, self, id) and keeps_turn(old self, self, id))
+  }
+
   claim wakes_links(old self, self, result)
   claim is_honest(self, result) and learns_nothing(old self, self)
 
@@ -315,7 +327,9 @@ fn Node.hear_of<Body>(edit self, id: MessageId, announcer: NodeId, now: Duration
   was_lost = @links[announcer].role is :branch
   if edit @searches.get(id) is some(search) {
     search.join(announcer)
-    return if was_lost and not search.has_asked { @ask(id, announcer, now) } else { Step {} }
+    if was_lost and not search.has_asked { return @ask(id, announcer, now) }
+    at = search.resume_pace(now, @timing) else return Step {}
+    return Step { alarms: [Alarm { at, task: :ask(id) }] }
   }
 
   due = now + @timing.patience
@@ -335,8 +349,8 @@ fn Node.ask_next<Body>(edit self, id: MessageId, now: Duration) -> Step<Body> {
 
 // The message has failed to arrive, so this promotes the link to an announcer, and asks for it.
 fn Node.ask<Body>(edit self, id: MessageId, announcer: NodeId, now: Duration) -> Step<Body> {
-  due = now + @timing.retry
-  @searches[id].await_answer(announcer, due)
+  @searches[id].await_answer(announcer, now, @timing)
+  due = @searches[id].due
 
   // A silent announcer is probably gone. If it isn't, its answer will promote the link.
   edit link = @links[announcer]
@@ -580,8 +594,9 @@ spec fn wakes_links<Body>(before: Node<Body>, after: Node<Body>, step: Step<Body
   }
 }
 
-// A branch that announces a message is asked at once, if nobody has been yet. Otherwise the search
-// goes on as it was, and a new one gives the tree its `patience`.
+// A branch that announces a message is asked at once, if nobody has been yet. Otherwise the count
+// of requests starts again. Once there has been one, the next is due within `retry`. Until then the
+// search goes on as it was, and a new one gives the tree its `patience`.
 spec fn asks_or_waits(
   before: Search?,
   after: Search,
@@ -589,11 +604,12 @@ spec fn asks_or_waits(
   timing: Timing,
   now: Duration,
 ) -> Bool {
-  had_asked = before?.has_asked else false
-  if role is :branch and not had_asked {
-    after.has_asked and after.due == now + timing.retry
+  if before is some(earlier) and earlier.has_asked {
+    after.has_asked and after.requests == 0 and after.due == min(earlier.due, now + timing.retry)
+  } else if role is :branch {
+    after.has_asked and after.requests == 1 and after.due == now + timing.retry
   } else {
-    after.has_asked == had_asked and after.due == (before?.due else (now + timing.patience))
+    not after.has_asked and after.due == (before?.due else (now + timing.patience))
   }
 }
 
@@ -625,16 +641,18 @@ spec fn moves_back<Body>(
     and later.line == earlier.line[..place] + earlier.line[place + 1..] + [peer]
 }
 
-// No announcer of this message has moved back in its line, and only the very first request has
-// changed when the next turn is.
+// No announcer of this message has moved back in its line.
 spec fn keeps_places<Body>(before: Node<Body>, after: Node<Body>, id: MessageId) -> Bool {
   earlier = before.searches.get(id) else return true
   later = after.searches.get(id) else return true
-  earlier.line.size <= later.line.size
-    and later.line[..earlier.line.size] == earlier.line
-    and if later.has_asked == earlier.has_asked {
-      later.due == earlier.due
-    } else {
-      later.has_asked
-    }
+  earlier.line.size <= later.line.size and later.line[..earlier.line.size] == earlier.line
+}
+
+// The next request for this message is due when it was, and none has been counted.
+spec fn keeps_turn<Body>(before: Node<Body>, after: Node<Body>, id: MessageId) -> Bool {
+  earlier = before.searches.get(id) else return true
+  later = after.searches.get(id) else return true
+  later.due == earlier.due
+    and later.has_asked == earlier.has_asked
+    and later.requests == earlier.requests
 }

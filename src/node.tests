@@ -2,7 +2,7 @@ const first = MessageId { origin: 9, number: 1 }
 const second = MessageId { origin: 9, number: 2 }
 
 fn new_node() -> Node<Text> {
-  Node.new(0, [1, 2, 3], Timing { patience: 100ms, retry: 30ms })
+  Node.new(0, [1, 2, 3], Timing { patience: 100ms, retry: 30ms, backoff: 1s })
 }
 
 fn message(id: MessageId) -> Message<Text> { Message { id, body: "setting {id.number}" } }
@@ -216,4 +216,58 @@ test "a body that's sent on a new branch brings that link's reminder forward" {
   _ = node.publish("setting 1", 1s)
   _ = node.receive(2, :signal(:graft, first), 1s)
   expect node.publish("setting 2", 1010ms).alarms == [Alarm { at: 1040ms, task: :remind(2) }]
+}
+
+// Rings this task's alarm each time that it's set, and returns the waits from one to the next.
+fn ring(edit node: Node<Text>, task: Task, from: Duration, times: Int) -> List<Duration> {
+  var now = from, waits = List<Duration>()
+  for _ in 0..times {
+    step = node.wake(task, now)
+    if step.sends.size != 1 or step.alarms.size != 1 { panic("it sends one packet, and goes on") }
+    waits.push(step.alarms[0].at - now)
+    now = step.alarms[0].at
+  }
+
+  waits
+}
+
+fn ten_of_each(waits: [Duration]) -> List<Duration> {
+  waits.flat_map(wait => List.filled(10, wait))
+}
+
+test "the wait doubles after every ten requests, whoever is asked, up to `backoff`" {
+  var node = pruned_node()
+  for peer in 1..=each(1, 3) { _ = node.receive(peer, :signal(:announce, second), 1s) }
+  expect ring(edit node, :ask(second), 1100ms, 80)
+    == ten_of_each([30ms, 60ms, 120ms, 240ms, 480ms, 960ms, 1s, 1s])
+}
+
+// Returns a node that has asked servers 1 and 2 by turns, 21 times. It asks 2 next, at 2120ms.
+fn node_with_slow_search() -> Node<Text> {
+  var node = pruned_node()
+  for peer in 1..=2 { _ = node.receive(peer, :signal(:announce, second), 1s) }
+  _ = ring(edit node, :ask(second), 1100ms, 21)
+  node
+}
+
+test "any announcement of a message brings its requests back to full pace, in the same order" {
+  var node = node_with_slow_search()
+  expect node.receive(each(1..=3), :signal(:announce, second), 2010ms)
+    == Step { alarms: [Alarm { at: 2040ms, task: :ask(second) }] }
+  expect node.wake(:ask(second), 2040ms).sends == [signal(2, :graft, second)]
+  expect ring(edit node, :ask(second), 2070ms, 10) == List.filled(9, 30ms) + [60ms]
+}
+
+test "an announcement doesn't put off a request that's nearly due, but starts the count again" {
+  var node = node_with_slow_search()
+  expect node.receive(1, :signal(:announce, second), each(2090ms, 2119ms)) == Step {}
+  expect ring(edit node, :ask(second), 2120ms, 20) == ten_of_each([30ms, 60ms])
+}
+
+test "other packets from an announcer leave its message's requests as slow as they were" {
+  var node = node_with_slow_search()
+  third = MessageId { origin: 9, number: 3 }
+  _ = node.receive(1, :signal(each(Signal.all), each(first, third)), 2010ms)
+  expect node.wake(:ask(second), 2119ms) == Step {}
+  expect ring(edit node, :ask(second), 2120ms, 1) == [120ms]
 }

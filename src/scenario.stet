@@ -50,6 +50,7 @@ type Draft {
   seed: u64 = 1,
   patience: Interval? = none,
   retry: Interval? = none,
+  backoff: Duration = 20s,
   settle: Duration = 60s,
   settings_seen: Set<Text> = Set(),
   events: List<Timed> = [],
@@ -112,6 +113,7 @@ fn Draft.add_setting(edit self, words: [Str]) {
     ["seed", seed] => @seed = seed.to_u64() else fail expected("a whole number", seed)
     ["patience", length] => @patience = parse_interval(length)
     ["retry", length] => @retry = parse_interval(length)
+    ["backoff", length] => @backoff = parse_duration(length)
     ["settle", length] => @settle = parse_duration(length)
     else => fail expected("a setting, `link A B` or `at TIME EVENT`", words.join(" "))
   }
@@ -171,7 +173,7 @@ fn finish(take draft: Draft) -> Scenario {
     jitter: draft.jitter,
     loss: draft.loss,
     seed: draft.seed,
-    timing: Timing { patience: draft.patience else (retry * 10), retry },
+    timing: Timing { patience: draft.patience else (retry * 10), retry, backoff: draft.backoff },
     settle: draft.settle,
     events,
   }

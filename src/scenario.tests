@@ -16,6 +16,7 @@ test "settings are read, around comments and blank lines" {
     seed 9
     patience 1s
     retry 40ms
+    backoff 3s
     settle 5s
     """)
   expect scenario == Scenario {
@@ -24,7 +25,7 @@ test "settings are read, around comments and blank lines" {
     jitter: 1ms,
     loss: 2.5,
     seed: 9,
-    timing: Timing { patience: 1s, retry: 40ms },
+    timing: Timing { patience: 1s, retry: 40ms, backoff: 3s },
     settle: 5s,
     events: [],
   }
@@ -32,14 +33,14 @@ test "settings are read, around comments and blank lines" {
 
 test "the timing follows from the slowest link, which a mesh leaves as it was given" {
   expect parse("servers 3\nmesh 2\nlink 0 1 30ms\njitter 5ms").timing
-    == Timing { patience: 800ms, retry: 80ms }
+    == Timing { patience: 800ms, retry: 80ms, backoff: 20s }
 }
 
 test "the defaults are those in README.md" {
-  defaults = "latency 5ms 20ms\njitter 0s\nloss 0%\nseed 1\nsettle 60s"
+  defaults = "latency 5ms 20ms\njitter 0s\nloss 0%\nseed 1\nbackoff 20s\nsettle 60s"
   expect parse("servers 20\nmesh 4") == parse("servers 20\nmesh 4\n{defaults}")
-  expect parse("servers 1\nretry 7ms").timing == Timing { patience: 70ms, retry: 7ms }
-  expect parse("servers 1").timing == Timing { patience: 100ms, retry: 10ms }
+  expect parse("servers 1\nretry 7ms").timing == Timing { patience: 70ms, retry: 7ms, backoff: 20s }
+  expect parse("servers 1").timing == Timing { patience: 100ms, retry: 10ms, backoff: 20s }
 }
 
 test "the seed draws a mesh of the given degree, with latencies from all over their range" {
@@ -105,6 +106,7 @@ test "a mistake is reported with its line" {
     ("loss 5", "expected a share from 0% to 100%, but found `5`"),
     ("loss NaN%", "expected a share from 0% to 100%, but found `NaN%`"),
     ("retry 0s", "expected a time above zero, but found `0s`"),
+    ("backoff -1s", "expected a time from 0s to 100y, such as 250ms, but found `-1s`"),
     ("at -1s show", "expected a time from 0s to 100y, such as 250ms, but found `-1s`"),
     ("at 1s show times 3 every 50y", "the last one is over 100 years away"),
     ("at 1s crash 2..1", "expected the lower server first, but found `2..1`"),

@@ -1,7 +1,7 @@
 import ./node { Send }
 
 fn new_server() -> Server<Text> {
-  Server.new(0, [1, 2], Timing { patience: 100ms, retry: 30ms })
+  Server.new(0, [1, 2], Timing { patience: 100ms, retry: 30ms, backoff: 1s })
 }
 
 const news: Message<Text> = Message { id: MessageId { origin: 9, number: 1 }, body: "news" }

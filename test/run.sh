@@ -41,3 +41,24 @@ at 30s restart 0..9
 END
 expect_line '^deliveries +180,000, of 20,000 messages$'
 expect_line '^outcome +every running server has every message$'
+
+# A server announces 2,000 messages and dies. Its neighbor asks for them for an hour.
+"$PROGRAM" --summary > out <<END
+servers 2
+link 0 1 10ms
+at 0s restart 0
+at 1s publish 0 100 times 2000 every 0s
+at 1s crash 0
+at 1h show
+END
+cmp - out <<END
+2 servers, 1 link, 0% loss, patience 300ms, retry 30ms
+
+deliveries  0, of 2,000 messages
+delay       median -, 99th percentile -, slowest -
+bodies      - per delivery (a flood: -)
+sent        8,512,000 bytes (a flood: 232,000)
+wasted      8,512,000 bytes: 0 duplicate, 0 lost, 8,512,000 signals
+tree        0 branches over 1 server
+outcome     1 running server lacks messages that are out of reach
+END
