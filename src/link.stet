@@ -46,17 +46,28 @@ pub fn Link.is_silent(self) -> Bool { @unanswered >= max_unanswered }
 
 pub fn Link.await_confirmation(edit self, id: MessageId, now: Duration) { @unconfirmed[id] = now }
 
-pub fn Link.note_packet(edit self, confirmed: MessageId?) {
+// Returns the time for a new alarm, if the wait had grown and the reminder now comes sooner.
+pub fn Link.note_packet(
+  edit self,
+  confirmed: MessageId?,
+  now: Duration,
+  timing: Timing,
+) -> Duration? {
+  may_have_grown = @silent_reminders() > 0
   @unanswered = 0
   if confirmed is some(id) { @unconfirmed.swap_remove(id) }
+  if may_have_grown and @reminder_due is not none {
+    @remind_by(now + timing.patience)
+  } else {
+    none
+  }
 }
 
-// Returns the time for a new alarm, if a reminder is needed and none is due by then.
+// Returns the time for a new alarm, if a reminder is needed and none is due by then. A silent
+// neighbor's is never brought forward.
 pub fn Link.schedule_reminder(edit self, now: Duration, timing: Timing) -> Duration? {
-  due = now + @pause(timing)
-  if @unconfirmed.is_empty() or (@reminder_due is some(earlier) and earlier <= due) { return none }
-  @reminder_due = due
-  due
+  if @unconfirmed.is_empty() or (@is_silent() and @reminder_due is not none) { return none }
+  @remind_by(now + timing.wait_after(@silent_reminders(), @pause(timing)))
 }
 
 // Returns the messages to announce again, if the reminder is due.
@@ -79,6 +90,7 @@ pub fn Link.remind(edit self, now: Duration, timing: Timing) -> List<MessageId> 
   // An unreachable neighbor gets no bodies, and just one number, however much it has missed.
   if @is_silent() {
     @role = :spare
+    @unanswered += 1
     return [@unconfirmed.key_at(0)]
   }
 
@@ -88,6 +100,16 @@ pub fn Link.remind(edit self, now: Duration, timing: Timing) -> List<MessageId> 
   if not overdue.is_empty() { @unanswered += 1 }
   overdue
 }
+
+// Returns the time for a new alarm, unless a reminder is already due by then.
+fn Link.remind_by(edit self, due: Duration) -> Duration? {
+  if @reminder_due is some(earlier) and earlier <= due { return none }
+  @reminder_due = due
+  due
+}
+
+// The reminders of just one number, since the neighbor's last packet.
+fn Link.silent_reminders(self) -> Size { max(@unanswered - max_unanswered, 0) }
 
 // A body is confirmed at once, but an announcement only when the tree has brought its message.
 fn Link.pause(self, timing: Timing) -> Duration {

@@ -201,3 +201,118 @@ test "an announcer that comes back after an hour is asked again within `retry`" 
     }
   })
 }
+
+test "a server that comes back after an hour waits for the next slow reminder" with scenarios {
+  input = """
+    servers 2
+    link 0 1 10ms
+    at 0s crash 1
+    at 1s publish 0 100
+    at 1h restart 1
+    """
+  with_tool(() => {
+    expect run_command("", input: input) == CommandResult {
+      stdout: """
+        2 servers, 1 link, 0% loss, patience 300ms, retry 30ms
+
+           0.000s  crash 1
+                     dropped 0-1
+                     leaving 0 branches over 1 server
+           1.000s  server 0 publishes 0:1, 100 bytes
+        3600.000s  restart 1
+                     added   0-1
+                     leaving 1 branch over 2 servers
+        3602.700s  the run ends
+                   0
+                   └─ 1
+
+        message      at  reached       median      slowest  bodies  duplicate  lost  wasted bytes
+            0:1  1.000s      2/2  3601450.0ms  3601450.0ms       2          0     1         3,908
+
+        deliveries  1, of 1 message
+        delay       median 3601450.0ms, 99th percentile 3601450.0ms, slowest 3601450.0ms
+        bodies      2.00 per delivery (a flood: 1.00)
+        sent        4,024 bytes (a flood: 116)
+        wasted      3,908 bytes: 0 duplicate, 116 lost, 3,792 signals
+        tree        1 branch over 2 servers
+        outcome     every running server has every message
+
+        """,
+    }
+  })
+}
+
+test "with `backoff 0s`, reminders never slow down" with scenarios {
+  input = """
+    servers 2
+    link 0 1 10ms
+    backoff 0s
+    at 0s crash 1
+    at 1s publish 0 100
+    at 1h restart 1
+    """
+  with_tool(() => {
+    expect run_command("-s", input: input) == CommandResult {
+      stdout: """
+        2 servers, 1 link, 0% loss, patience 300ms, retry 30ms
+
+        deliveries  1, of 1 message
+        delay       median 3599550.0ms, 99th percentile 3599550.0ms, slowest 3599550.0ms
+        bodies      2.00 per delivery (a flood: 1.00)
+        sent        192,296 bytes (a flood: 116)
+        wasted      192,180 bytes: 0 duplicate, 116 lost, 192,064 signals
+        tree        1 branch over 2 servers
+        outcome     every running server has every message
+
+        """,
+    }
+  })
+}
+
+test "a new message doesn't hurry a slow reminder, but a packet from the neighbor does"
+    with scenarios {
+  input = """
+    servers 2
+    link 0 1 10ms
+    backoff 1m
+    at 0s cut 0 1
+    at 1s publish 0 100
+    at 5m publish 0 100
+    at 10m heal 0 1
+    at 10m publish 1 100
+    """
+  with_tool(() => {
+    expect run_command("", input: input) == CommandResult {
+      stdout: """
+        2 servers, 1 link, 0% loss, patience 300ms, retry 30ms
+
+           0.000s  cut between 0 and 1
+                     dropped 0-1
+                     leaving 0 branches over 2 servers, in 2 pieces
+           1.000s  server 0 publishes 0:1, 100 bytes
+         300.000s  server 0 publishes 0:2, 100 bytes
+         600.000s  heal between 0 and 1
+                     added   0-1
+                     leaving 1 branch over 2 servers
+         600.000s  server 1 publishes 1:1, 100 bytes
+         600.600s  the run ends
+                   0
+                   └─ 1
+
+        message        at  reached      median     slowest  bodies  duplicate  lost  wasted bytes
+            0:1    1.000s      2/2  599340.0ms  599340.0ms       2          0     1         1,460
+            0:2  300.000s      2/2  300340.0ms  300340.0ms       1          0     0            96
+            1:1  600.000s      2/2      10.0ms      10.0ms       1          0     0            16
+
+        deliveries  3, of 3 messages
+        delay       median 300340.0ms, 99th percentile 599340.0ms, slowest 599340.0ms
+        bodies      1.33 per delivery (a flood: 1.00)
+        sent        1,920 bytes (a flood: 348)
+        wasted      1,572 bytes: 0 duplicate, 116 lost, 1,456 signals
+        tree        1 branch over 2 servers
+        outcome     every running server has every message
+
+        """,
+    }
+  })
+}

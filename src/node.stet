@@ -72,7 +72,12 @@ pub type Node<Body> {
     every peer, link in old @links { keeps_pace(link, @links[peer]) }
   }
 
-  // Only a packet from the neighbor ends that wait.
+  // Only a packet from a silent neighbor brings its reminder forward.
+  claim every method except [receive, wake, remind] {
+    every peer, link in old @links { stays_slow(link, @links[peer]) }
+  }
+
+  // Only a packet from the neighbor ends the wait for a confirmation.
   claim every method except [receive] {
     every peer: NodeId, id: MessageId { not awaits(old self, peer, id) or awaits(self, peer, id) }
   }
@@ -233,11 +238,18 @@ pub fn Node.receive<Body: Copy + Owned>(
   )
   claim @links[from].unanswered == 0
   claim every peer, link in old @links {
-    peer == from or @links[peer].unanswered == link.unanswered
+    peer == from or (@links[peer].unanswered == link.unanswered and stays_slow(link, @links[peer]))
   }
 
-  @links[from].note_packet(packet.confirmed())
-  match packet {
+  // That ends a wait that had grown. Otherwise the sender's reminder stays as it was.
+  claim @links[from].reminder_due == match (old @links)[from].reminder_due {
+    some(due) if (old @links)[from].unanswered > 3 => min(due, now + @timing.patience)
+    some(due) => due
+    none => none
+  }
+
+  reminder = @links[from].note_packet(packet.confirmed(), now, @timing)
+  var step: Step<Body> = match packet {
     :full(message) if @held.has(message.id) => {
       @links[from].role = :spare
       Step { sends: [signal(from, :prune, message.id)] }
@@ -254,10 +266,15 @@ pub fn Node.receive<Body: Copy + Owned>(
     :signal(:confirm, _) => Step {}
     :signal(:graft, id) => {
       @links[from].role = :branch
-      body = @held.get(id) else return Step {}
-      Step { sends: [Send { to: from, packet: :full(Message { id, body }) }] }
+      match @held.get(id) {
+        some(body) => Step { sends: [Send { to: from, packet: :full(Message { id, body }) }] }
+        none => Step {}
+      }
     }
   }
+
+  if reminder is some(at) { step.alarms.push(Alarm { at, task: :remind(from) }) }
+  step
 }
 
 pub fn Node.wake<Body>(edit self, task: Task, now: Duration) -> Step<Body> {
@@ -500,7 +517,8 @@ spec fn awaits_all<Body>(
 }
 
 // A reminder announces every message that's overdue, however many there are. A neighbor that has
-// ignored three in a row is demoted, and gets just one number. Either way, another reminder is set.
+// ignored three in a row is demoted, and gets just one number. Either way, another reminder is set,
+// and the wait for it grows with the count of those that had one number.
 spec fn reminds<Body>(
   before: Link,
   after: Link,
@@ -509,7 +527,13 @@ spec fn reminds<Body>(
   now: Duration,
   timing: Timing,
 ) -> Bool {
-  next = now + time_to_answer(after, timing)
+  next = now
+    + if before.unanswered < 3 {
+      time_to_answer(after, timing)
+    } else {
+      timing.wait_after(after.unanswered - 3, timing.patience)
+    }
+
   after.reminder_due == next
     and step.alarms.has(Alarm { at: next, task: :remind(peer) })
     and if before.unanswered < 3 {
@@ -522,17 +546,22 @@ spec fn reminds<Body>(
         }
     } else {
       after.role is :spare
-        and after.unanswered == before.unanswered
+        and after.unanswered == before.unanswered + 1
         and step.sends.size == 1
         and before.unconfirmed.any((id, _) => signals(step, peer, :announce, id))
     }
 }
 
-// The wait for the neighbor to confirm this message begins now, and a reminder is due by its end.
+// The wait for the neighbor to confirm this message begins now, and a reminder is on its way. It's
+// due by the end of that wait, unless the neighbor is silent.
 spec fn starts_waiting(link: Link, id: MessageId, now: Duration, timing: Timing) -> Bool {
   link.unconfirmed.get(id) == now
     and link.reminder_due is some(due)
-    and due <= now + time_to_answer(link, timing)
+    and (link.unanswered >= 3 or due <= now + time_to_answer(link, timing))
+}
+
+spec fn stays_slow(before: Link, after: Link) -> Bool {
+  before.unanswered < 3 or before.reminder_due is none or after.reminder_due == before.reminder_due
 }
 
 // The reminder is due no later, each message in it is as overdue as it was, and the neighbor is no

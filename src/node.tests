@@ -271,3 +271,54 @@ test "other packets from an announcer leave its message's requests as slow as th
   expect node.wake(:ask(second), 2119ms) == Step {}
   expect ring(edit node, :ask(second), 2120ms, 1) == [120ms]
 }
+
+// Returns a node whose server 2 has ignored three reminders. The next is due at 120ms.
+fn node_with_silent_link() -> Node<Text> {
+  var node = new_node()
+  _ = node.receive(1, :full(message(first)), 0s)
+  _ = ring(edit node, :remind(2), 30ms, 3)
+  node
+}
+
+test "the wait doubles after every ten reminders of one number, up to `backoff`" {
+  var node = node_with_silent_link()
+  expect ring(edit node, :remind(2), 120ms, 60) == ten_of_each([100ms, 200ms, 400ms, 800ms, 1s, 1s])
+}
+
+// Returns a node that has sent server 2 one number 21 times. The next is due at 3520ms.
+fn node_with_slow_link() -> Node<Text> {
+  var node = node_with_silent_link()
+  _ = ring(edit node, :remind(2), 120ms, 21)
+  node
+}
+
+test "a new message is announced to a silent neighbor, and neither counts nor hurries a reminder" {
+  var node = node_with_slow_link()
+  step = node.receive(1, :full(message(second)), 3200ms)
+  expect step.sends.has(signal(2, :announce, second)) and step.alarms.is_empty()
+  expect ring(edit node, :remind(2), 3520ms, 10) == List.filled(9, 400ms) + [800ms]
+}
+
+test "any packet from a silent neighbor brings its reminders back to full pace" {
+  var node = node_with_slow_link()
+  packet: Packet<Text> = each(:full(message(second)), :signal(each(Signal.all), second))
+  expect node.receive(2, packet, 3200ms).alarms.has(Alarm { at: 3300ms, task: :remind(2) })
+
+  usual = if node.links[2].role is :branch { 30ms } else { 100ms }
+  expect ring(edit node, :remind(2), 3300ms, 14)
+    == List.filled(3, usual) + ten_of_each([100ms]) + [200ms]
+}
+
+test "a packet doesn't put off a reminder that's nearly due, but starts the count again" {
+  var node = node_with_slow_link()
+  expect node.receive(2, :signal(:prune, second), each(3420ms, 3519ms)) == Step {}
+  expect ring(edit node, :remind(2), 3520ms, 14) == List.filled(13, 100ms) + [200ms]
+}
+
+test "a packet doesn't hurry a reminder whose wait hadn't grown, even if it's beyond `patience`" {
+  var node: Node<Text> = Node.new(0, [1, 2], Timing { patience: 10ms, retry: 1s, backoff: 20s })
+  _ = node.receive(1, :full(message(first)), 0s)
+  reminders = each(0..=3)
+  _ = ring(edit node, :remind(2), 1s, reminders)
+  expect node.receive(2, :signal(:confirm, second), reminders * 1s + 1ms) == Step {}
+}
