@@ -104,6 +104,7 @@ pub fn Node.recover<Body: Copy + Owned>(
   claim starts_over(result.0, result.1, now)
   claim every alarm: Alarm { not needs(result.0, alarm) or result.1.alarms.has(alarm) }
   claim result.0.searches.is_empty() and result.1.sends.is_empty()
+  claim rings_soon(result.1, now, timing)
 
   var published = 0
   for message_id, _ in saved {
@@ -133,6 +134,7 @@ pub fn Node.recover<Body: Copy + Owned>(
 
 pub fn Node.publish<Body: Copy + Owned>(edit self, take body: Body, now: Duration) -> Step<Body> {
   claim wakes_searches(old self, self, result)
+  claim rings_soon(result, now, @timing)
   claim every id: MessageId {
     keeps_places(old self, self, id) and keeps_turn(old self, self, id)
   }
@@ -172,6 +174,7 @@ pub fn Node.receive<Body: Copy + Owned>(
   }
 
   claim wakes_searches(old self, self, result)
+  claim rings_soon(result, now, @timing)
   claim uses_up_turns(self, result)
   claim every id: MessageId {
     keeps_places(old self, self, id)
@@ -292,6 +295,7 @@ pub fn Node.wake<Body>(edit self, task: Task, now: Duration) -> Step<Body> {
   }
 
   claim wakes_searches(old self, self, result)
+  claim rings_soon(result, now, @timing)
   claim uses_up_turns(self, result)
   claim every id: MessageId {
     task == :ask(id) or (keeps_places(old self, self, id) and keeps_turn(old self, self, id))
@@ -392,6 +396,13 @@ fn Node.accept<Body: Copy + Owned>(
   proved require not @held.has(message.id)
   claim passes_on(old self, self, result, from, now)
   claim wakes_links(old self, self, result)
+  claim keeps_roles(old self, self, none) and rings_soon(result, now, @timing)
+  claim every peer, link in old @links { peer != from or identical(@links[peer], link) }
+  claim every peer: NodeId, id: MessageId {
+    not believes(self, peer, id)
+      or believes(old self, peer, id)
+      or (peer == from and id == message.id)
+  }
 
   @held[message.id] = message.body
   if message.id.origin == @id { @published = max(@published, message.id.number) }
@@ -422,6 +433,7 @@ fn await_confirmations(
       and every awaited, _ in link.unconfirmed { links[peer].unconfirmed.has(awaited) }
   }
 
+  claim every peer, link in old links { not holders.has(peer) or identical(links[peer], link) }
   claim every peer, link in links { holders.has(peer) or starts_waiting(link, id, now, timing) }
   claim every peer, link in links {
     if link.reminder_due is some(at) {
@@ -610,6 +622,13 @@ pub spec fn needs<Body>(node: Node<Body>, alarm: Alarm) -> Bool {
   match alarm.task {
     :ask(id) => node.searches.get(id)?.due == alarm.at
     :remind(peer) => node.links.get(peer)?.reminder_due == alarm.at
+  }
+}
+
+// No wait is longer than the longest of the three settings.
+spec fn rings_soon<Body>(step: Step<Body>, now: Duration, timing: Timing) -> Bool {
+  every alarm in step.alarms {
+    alarm.at <= now + max(timing.backoff, max(timing.patience, timing.retry))
   }
 }
 
