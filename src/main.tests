@@ -316,3 +316,40 @@ test "a new message doesn't hurry a slow reminder, but a packet from the neighbo
     }
   })
 }
+
+test "with `settle 0s`, a message crosses only the link that it's already on" with scenarios {
+  input = """
+    servers 4
+    link 0 1 1s
+    link 1 2 1s
+    link 2 3 1s
+    settle 0s
+    at 0s publish 0 100
+    """
+  with_tool(() => {
+    expect run_command("", input: input) == CommandResult {
+      stdout: """
+        4 servers, 3 links, 0% loss, patience 20.1s, retry 2.01s
+
+           0.000s  server 0 publishes 0:1, 100 bytes
+           1.000s  the run ends
+                   0
+                   └─ 1
+                      └─ 2
+                         └─ 3
+
+        message      at  reached    median   slowest  bodies  duplicate  lost  wasted bytes
+            0:1  0.000s      2/4  1000.0ms  1000.0ms       1          0     0             0
+
+        deliveries  1, of 1 message
+        delay       median 1000.0ms, 99th percentile 1000.0ms, slowest 1000.0ms
+        bodies      1.00 per delivery (a flood: 2.00)
+        sent        116 bytes (a flood: 232)
+        wasted      0 bytes: 0 duplicate, 0 lost, 0 signals
+        tree        3 branches over 4 servers
+        outcome     time ran out, and 2 running servers lack messages
+
+        """,
+    }
+  })
+}
