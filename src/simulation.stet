@@ -102,7 +102,17 @@ pub fn Simulation.run_until(edit self, time: Duration) {
 
 // Runs until nothing is left to spread, or for at most `limit`. Returns false if that ran out.
 pub fn Simulation.finish(edit self, limit: Duration) -> Bool {
+  require limit >= 0s
   claim if result { has_spread(self) }
+
+  // Nothing is sent, or counted as sent, after the limit, unless the run had settled by then.
+  claim before Simulation.carry_out(run) {
+    run.now <= old @now + limit
+      or any Simulation.is_settled(checked) returned true { checked.now <= old @now + limit }
+  }
+
+  claim never uses Network.transit except [Simulation.carry_out]
+  claim never uses count_sent except [Simulation.carry_out]
 
   deadline = @now + limit
   while not @is_settled() and @now < deadline { @run_until(min(@now + @patience, deadline)) }

@@ -394,3 +394,35 @@ test "once all is mended, every server has been handed each published message ex
   simulation.run_until(simulation.now + 1m)
   expect simulation.agenda.is_empty()
 }
+
+fn packets_sent(simulation: Simulation) -> List<(Int, Int)> {
+  simulation.tallies.values().map(tally => (tally.bodies, tally.signals))
+}
+
+test "when time runs out, just the packets on their way arrive, and their bodies are handed over" (
+  seed: u8,
+  history: List<(Gap, Happening)>,
+  limit: Gap,
+) {
+  var simulation = live_through(seed, history).0
+  simulation.apply(:publish(none, 100))
+  var at_limit = copy simulation
+  if limit > 0 { at_limit.run_until(at_limit.now + limit * 1ms) }
+  if at_limit.is_settled() { return }
+
+  var end = at_limit.now
+  var handed = at_limit.servers.map(server => Set.of(server.handed.map(message => message.id)))
+  for pending in at_limit.agenda.unordered() {
+    :packet(_, packet) = pending.input else continue
+    end = max(end, pending.at)
+    if packet is :full(message) and at_limit.is_running(pending.to) {
+      handed[pending.to].add(message.id)
+    }
+  }
+
+  _ = simulation.finish(limit * 1ms)
+  expect packets_sent(simulation) == packets_sent(at_limit)
+  expect simulation.now == end
+  expect simulation.servers.map(server => Set.of(server.handed.map(message => message.id)))
+    == handed
+}
