@@ -17,6 +17,7 @@
    largest of `backoff`, `patience` and `retry`.
 8. Once a neighbor is heard from, or a missing message is announced again, its reminders or requests
    are back at full pace.
+9. Once time has run out, no packet is sent.
 
 ## Other rules
 - An announcement is repeated until the neighbor confirms that it has the message. A body is only
@@ -57,9 +58,13 @@
 - Events at the same time happen in the order of their lines. A packet that's already on its way
   survives a cut, or its sender's crash.
 - A server that's down publishes nothing. Restarting one that's running crashes it first.
-- A run ends when nothing more can be spread, or when `settle` runs out. Packets that are on their
-  way then still arrive, and so do those that they set off, but no alarm rings. A run in which some
+- A run ends when nothing more can be spread, or when `settle` runs out. No alarm rings after that,
+  but the packets on their way still arrive, and their bodies are handed over. A run in which some
   servers miss messages still exits with 0.
+- If the run had settled, those last packets are answered, even after the limit. If time ran out,
+  nothing more is sent, or counted as sent. The flood's figure still counts each server that got a
+  message.
+- What happens at the very limit is in time, but with `settle 0s`, time runs out with the last event.
 - Whether a run can end is checked once every `patience`, so the time of its end may be that much
   later than its last delivery.
 - Delays are printed to 0.1ms, so one below 50us shows as `0.0ms`.

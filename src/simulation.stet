@@ -115,12 +115,17 @@ pub fn Simulation.finish(edit self, limit: Duration) -> Bool {
   claim never uses count_sent except [Simulation.carry_out]
 
   deadline = @now + limit
-  while not @is_settled() and @now < deadline { @run_until(min(@now + @patience, deadline)) }
+  var has_settled = @is_settled()
+  while not has_settled and @now < deadline {
+    @run_until(min(@now + @patience, deadline))
+    has_settled = @is_settled()
+  }
 
   // Alarms would ring forever for a neighbor that's gone, so only the packets in flight are
-  // finished. That leaves each one counted as arrived or lost.
+  // finished. That leaves each one counted as arrived or lost. If time ran out, none is answered.
   while @agenda.pop(is_sooner) is some(pending) {
-    if pending.input is :packet(_, _) { @dispatch(pending) }
+    if pending.input is not :packet(_, _) { continue }
+    if has_settled { @dispatch(pending) } else { _ = @take_in(pending) }
   }
 
   @is_settled()
@@ -198,8 +203,15 @@ fn Simulation.dispatch(edit self, pending: Pending) {
     }
   }
 
+  if @take_in(pending) is some(step) { @carry_out(pending.to, step) }
+}
+
+// Gives a server its packet or alarm. Returns what it would do next, or none if it's down.
+fn Simulation.take_in(edit self, pending: Pending) -> Step<BodySize>? {
+  proved require is_true(@servers, pending.input)
+
   @now = pending.at
-  step = @servers[pending.to].handle(pending.input, @now) else return
+  step = try @servers[pending.to].handle(pending.input, @now)
   if pending.input is :packet(_, :full(message)) {
     edit tally = @tallies[message.id]
     if step.delivery is none {
@@ -210,7 +222,7 @@ fn Simulation.dispatch(edit self, pending: Pending) {
     }
   }
 
-  @carry_out(pending.to, step)
+  step
 }
 
 fn Simulation.carry_out(edit self, id: NodeId, step: Step<BodySize>) {
