@@ -353,3 +353,19 @@ test "with `settle 0s`, a message crosses only the link that it's already on" wi
     }
   })
 }
+
+test "an oversized scenario is refused, with the limit and the line that goes over it"
+    with scenarios {
+  (input, message) = each(
+    ("servers 100001\n", "line 1: expected a number from 1 to 100000, but found `100001`"),
+    (
+      "servers 2\nlink 0 1 10ms\nat 0s show times 600000 every 1s\n"
+        + "at 0s publish 0 100 times 400001 every 1s\n",
+      "line 4: a scenario may have at most 1,000,000 events, counting repeats",
+    ),
+  )
+  with_tool(() => {
+    expect run_command("", input: input)
+      == CommandResult { exit_code: 1, stderr: "mendcast: {message}\n" }
+  })
+}
