@@ -57,6 +57,10 @@ type Draft {
 }
 
 pub fn parse(text: Str) -> Scenario {
+  // No scenario is oversized, and no oversized mesh is even begun.
+  claim if succeeds { result.servers <= 100_000 and result.events.size <= 1_000_000 }
+  claim before mesh(servers, degree) { servers * degree / 2 <= 1_000_000 }
+
   var draft: Draft? = none
   for index, whole_line in text.lines() {
     line = index + 1
