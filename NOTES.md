@@ -1,9 +1,7 @@
 # Notes
 
 ## Open questions
-- **How large may a scenario be?** The spec gives no limit, so a huge `servers` or `times` is accepted,
-  and uses up the machine's memory. A limit would refuse it with a message, but might refuse a run
-  that a larger machine could do.
+None.
 
 ## What must always hold
 1. No node hands the same message to its application twice, even after a restart.
@@ -68,4 +66,5 @@
 - Whether a run can end is checked once every `patience`, so the time of its end may be that much
   later than its last delivery.
 - Delays are printed to 0.1ms, so one below 50us shows as `0.0ms`.
-- Times go up to 100 years, a body's size to 2^32 - 1, and counts of servers and repeats to 2^31 - 1.
+- Times go up to 100 years, and a body's size to 2^32 - 1. `link` lines don't count toward the limit on
+  a mesh's links.

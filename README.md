@@ -61,9 +61,11 @@ It begins with `servers`, its other lines may be in any order, and `#` starts a 
 `crash`, `restart`, `cut` and `heal` also take ranges, as in `cut 0..49 50..99`. To repeat an event,
 end it with words such as `times 100 every 1s`.
 
-Memory grows with servers × messages, and nothing limits it. 1,000 servers and 2,000 messages take
-about 8 seconds and 330 MB. Long outages take time too, since every reminder and request to an absent
-server is simulated. A day with 50 of 500 servers down takes about 6 seconds.
+A scenario may have at most 100,000 servers, 1,000,000 links from `mesh` (servers × degree / 2, rounded
+down), and 1,000,000 events, counting repeats. The first line that goes over a limit is a mistake.
+
+Memory still grows with servers × messages, and nothing limits that. 1,000 servers and 2,000 messages
+take about 8 seconds and 330 MB.
 
 ## The code
 src/node.stet has the rules, with its links and searches in src/link.stet and src/search.stet. A node

@@ -39,6 +39,11 @@ type Problem { message: Text }
 // Far below where a Duration saturates, so that adding a delay always moves the clock.
 const max_duration = 100 * 365 * 24h
 
+// These keep a slip of the finger from using up the machine's memory.
+const max_servers = 100_000
+const max_mesh_links = 1_000_000
+const max_events = 1_000_000
+
 // What the lines have said so far.
 type Draft {
   servers: Size,
@@ -55,10 +60,15 @@ type Draft {
   settings_seen: Set<Text> = Set(),
   events: List<Timed> = [],
 }
+  claim @servers <= max_servers and @events.size <= max_events
+  claim if @mesh_degree is some(degree) { @servers * degree / 2 <= max_mesh_links }
 
 pub fn parse(text: Str) -> Scenario {
   // No scenario is oversized, and no oversized mesh is even begun.
-  claim if succeeds { result.servers <= 100_000 and result.events.size <= 1_000_000 }
+  claim if succeeds {
+    result.servers <= 100_000 and result.events.size <= 1_000_000
+  }
+
   claim before mesh(servers, degree) { servers * degree / 2 <= 1_000_000 }
 
   var draft: Draft? = none
@@ -78,10 +88,7 @@ pub fn parse(text: Str) -> Scenario {
 
 fn start(words: [Str]) -> Draft {
   ["servers", count] = words else fail problem("a scenario begins with `servers COUNT`")
-  Draft {
-    servers: parse_number(count, 1, Int(i32.max_value())),
-    settings_seen: Set.of(["servers"]),
-  }
+  Draft { servers: parse_number(count, 1, max_servers), settings_seen: Set.of(["servers"]) }
 }
 
 fn Draft.add_line(edit self, words: [Str], line: Int) {
@@ -103,10 +110,7 @@ fn Draft.add_link(edit self, a: Str, b: Str, latency: Duration?) {
 fn Draft.add_setting(edit self, words: [Str]) {
   if not @settings_seen.add(words[0]) { fail problem("`{words[0]}` is already set") }
   match words {
-    ["mesh", degree] => {
-      if @servers < 3 { fail problem("a mesh needs at least 3 servers") }
-      @mesh_degree = parse_number(degree, 2, @servers - 1)
-    }
+    ["mesh", degree] => @mesh_degree = @parse_degree(degree)
     ["latency", fixed] => @latency = (parse_duration(fixed), parse_duration(fixed))
     ["latency", low, high] => {
       @latency = (parse_duration(low), parse_duration(high))
@@ -125,15 +129,24 @@ fn Draft.add_setting(edit self, words: [Str]) {
 
 fn Draft.add_events(edit self, at: Duration, words: [Str], line: Int) {
   [.., "times", times, "every", interval] = words else {
-    @events.push(Timed { at, event: @parse_event(words), line })
+    event = @parse_event(words)
+    @check_room(1)
+    @events.push(Timed { at, event, line })
     return
   }
 
   event = @parse_event(words[..words.size - 4])
-  count = parse_number(times, 1, Int(i32.max_value()))
+  count = parse_number(times, 1, max_events)
+  @check_room(count)
   gap = parse_duration(interval)
   if at + gap * (count - 1) > max_duration { fail problem("the last one is over 100 years away") }
   for index in 0..count { @events.push(Timed { at: at + gap * index, event, line }) }
+}
+
+fn Draft.check_room(self, new_events: Size) {
+  if @events.size + new_events > max_events {
+    fail problem("a scenario may have at most {max_events.with_commas()} events, counting repeats")
+  }
 }
 
 fn Draft.parse_event(self, words: [Str]) -> Event {
@@ -190,6 +203,16 @@ fn check_links(timed: Timed, latencies: Map<Pair, Duration>) {
       message: "there's no link between {a.label()} and {b.label()}",
     }
   }
+}
+
+fn Draft.parse_degree(self, word: Str) -> Size {
+  if @servers < 3 { fail problem("a mesh needs at least 3 servers") }
+  degree = parse_number(word, 2, @servers - 1)
+  if @servers * degree / 2 > max_mesh_links {
+    fail problem("a mesh may have at most {max_mesh_links.with_commas()} links")
+  }
+
+  degree
 }
 
 fn Draft.parse_id(self, word: Str) -> NodeId { parse_number(word, 0, @servers - 1) }

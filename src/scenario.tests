@@ -91,7 +91,7 @@ test "events are sorted by time, and then by line" {
 
 test "a scenario begins with its servers" {
   expect mistake(each("", "mesh 3")) == "1: a scenario begins with `servers COUNT`"
-  expect mistake("servers 0") == "1: expected a number from 1 to 2147483647, but found `0`"
+  expect mistake("servers 0") == "1: expected a number from 1 to 100000, but found `0`"
   expect mistake("servers 2\nmesh 2") == "2: a mesh needs at least 3 servers"
 }
 
@@ -121,4 +121,31 @@ test "a mistake is reported with its line" {
     ("crash 1", "expected a setting, `link A B` or `at TIME EVENT`, but found `crash 1`"),
   )
   expect mistake("servers 3\nlink 0 1\n{line}") == "3: {message}"
+}
+
+test "a scenario may be right at each limit" {
+  // The last line is wrong, so that nothing has to be built.
+  text = each(
+    "servers 100000\nmesh 20\n",
+    "servers 2000\nmesh 1000\nlink 0 1",
+    "servers 1\nat 0s show times 1000000 every 1s\n",
+    "servers 1\nat 0s show times 999999 every 1s\nat 0s show",
+  )
+  expect mistake("{text}\nservers 1") == "4: `servers` is already set"
+}
+
+test "the first line that goes over a limit is refused" {
+  too_many_events = "a scenario may have at most 1,000,000 events, counting repeats"
+  (text, message) = each(
+    ("servers 2147483647", "1: expected a number from 1 to 100000, but found `2147483647`"),
+    ("servers 95239\nmesh 21", "2: a mesh may have at most 1,000,000 links"),
+    ("servers 100000\nmesh 99999", "2: a mesh may have at most 1,000,000 links"),
+    (
+      "servers 1\nat 0s show times 2147483647 every 0s",
+      "2: expected a number from 1 to 1000000, but found `2147483647`",
+    ),
+    ("servers 1\nat 9s show\nat 0s show times 1000000 every 0s", "3: {too_many_events}"),
+    ("servers 1\nat 9s show times 1000000 every 0s\nat 0s show", "3: {too_many_events}"),
+  )
+  expect mistake("{text}\nat 0s dance") == message
 }

@@ -62,3 +62,13 @@ wasted      8,512,000 bytes: 0 duplicate, 0 lost, 8,512,000 signals
 tree        0 branches over 1 server
 outcome     1 running server lacks messages that are out of reach
 END
+
+# The most servers, links and events that a scenario may have.
+"$PROGRAM" --summary > out <<END
+servers 100000
+mesh 20
+at 0s publish 0 100
+at 0s loss 0% times 999999 every 1s
+END
+expect_line '^100,000 servers, 1,000,000 links'
+expect_line '^deliveries +99,999, of 1 message$'
