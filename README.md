@@ -21,10 +21,10 @@ bytes for each message. Here is part of it:
 The second prints only the totals:
 
     deliveries  149,700, of 300 messages
-    delay       median 167.1ms, 99th percentile 17146.8ms, slowest 30573.1ms
-    bodies      1.06 per delivery (a flood: 5.01)
-    sent        651,393,776 bytes (a flood: 3,013,204,800)
-    wasted      50,198,576 bytes: 19,859,120 duplicate, 14,341,136 lost, 15,998,320 signals
+    delay       median 191.1ms, 99th percentile 17211.0ms, slowest 30955.5ms
+    bodies      1.05 per delivery (a flood: 5.01)
+    sent        646,284,832 bytes (a flood: 3,013,204,800)
+    wasted      45,089,632 bytes: 15,232,688 duplicate, 14,272,864 lost, 15,584,080 signals
     tree        499 branches over 500 servers
     outcome     every running server has every message
 
@@ -48,7 +48,7 @@ It begins with `servers`, its other lines may be in any order, and `#` starts a 
 | `retry 50ms` | How long a neighbor gets to answer. Below a round trip, it causes duplicates | The slowest round trip + 10ms |
 | `patience 1s` | How long the tree gets to bring a message that has been announced | 10 × `retry` |
 | `backoff 1m` | The most that a wait may grow to when nobody answers. It never shortens one, so with `0s` none grows | `20s` |
-| `settle 5m` | The longest that the run goes on after the last event | `60s` |
+| `settle 5m` | The longest that servers go on sending after the last event, if the run hasn't settled. Packets on their way still arrive | `60s` |
 
 | Event | Meaning |
 |-|-|
@@ -60,6 +60,10 @@ It begins with `servers`, its other lines may be in any order, and `#` starts a 
 
 `crash`, `restart`, `cut` and `heal` also take ranges, as in `cut 0..49 50..99`. To repeat an event,
 end it with words such as `times 100 every 1s`.
+
+Nodes back off from an absent server. The wait doubles after every ten reminders to a silent neighbor,
+and after every ten requests for a missing message, up to `backoff`. That saves bandwidth, but a server
+that comes back may wait up to `backoff` longer, and as much again for each packet that's lost.
 
 A scenario may have at most 100,000 servers, 1,000,000 links from `mesh` (servers × degree / 2, rounded
 down), and 1,000,000 events, counting repeats. The first line that goes over a limit is a mistake.
@@ -90,12 +94,19 @@ of body.
   request promotes the link that brought it. Links start as branches, and only these, asking, silence
   and a restart change their roles.
 - A running node goes on reminding a neighbor of a message until that neighbor shows that it has it,
-  and no longer. A message is overdue after `retry` on a branch, or `patience` on a spare link. A
-  link's next reminder is due within that time of each new message, and other traffic doesn't put it
-  off. A message that isn't overdue yet waits for the reminder after that.
+  and no longer. A message is overdue after `retry` on a branch, or `patience` on a spare link. Unless
+  the link is silent, its next reminder is due within that time of each new message. Other traffic
+  doesn't put it off. A message that isn't overdue yet waits for the reminder after that.
 - A reminder announces every message that's overdue, however many there are, and sets the next one.
   After three that went unanswered, it demotes the link, and announces just one. That silent link
   stays spare until its neighbor is heard from.
+- No wait is longer than the largest of `backoff`, `patience` and `retry`. The wait after a request is
+  at least `retry`, and after a one-number reminder at least `patience`. After each of the first ten,
+  it's just that. That it then doubles every ten is only tested.
+- A new message neither counts as a reminder to a silent neighbor, nor brings one forward. Any packet
+  from that neighbor starts the count again, and a wait that had grown then ends within `patience`.
+- Any announcement of a missing message starts its count of requests again. If it has been asked for,
+  the next request is then due within `retry`. No other packet changes the count or the time.
 - A restarted node's links are all spare, and it sets a reminder of its whole journal for each one.
 
 These hold for a whole simulated run, with any losses, cuts, crashes and restarts.
@@ -109,6 +120,10 @@ These hold for a whole simulated run, with any losses, cuts, crashes and restart
 - A run starts with its scenario's latencies, loss, jitter and timing. The network gives a packet its
   link's latency plus at most the jitter, and loses one that's sent over a cut link. That the packet
   then arrives on time, and that loss and jitter come out as they should, is only tested.
+- No packet is sent, or counted as sent, later than `settle` allows, unless the run had settled by
+  then. That the packets on their way still arrive, and are handed over, is only tested.
+- A scenario that's accepted is within the limits on servers, mesh links and events. That one at the
+  limits is accepted, and which line a refusal names, is only tested.
 
 ## What's only tested
 - That a message reaches every connected server in the end, despite loss, cuts and crashes. That
