@@ -66,6 +66,10 @@ pub fn Link.note_packet(
 // Returns the time for a new alarm, if a reminder is needed and none is due by then. A silent
 // neighbor's is never brought forward.
 pub fn Link.schedule_reminder(edit self, now: Duration, timing: Timing) -> Duration? {
+  claim if not @unconfirmed.is_empty() {
+    @reminder_due is some(due) and (@is_silent() or due <= now + @pause(timing))
+  }
+
   if @unconfirmed.is_empty() or (@is_silent() and @reminder_due is not none) { return none }
   @remind_by(now + timing.wait_after(@silent_reminders(), @pause(timing)))
 }
