@@ -16,6 +16,10 @@ None.
 8. Once a neighbor is heard from, or a missing message is announced again, its reminders or requests
    are back at full pace.
 9. Once time has run out, no packet is sent.
+10. With `order causal`, no server hands over a message before one that it follows, even after a
+    restart. A message follows all that its publisher had handed over before publishing it.
+11. No message stays held once its server has handed over all that it follows.
+12. Holding delays no packet: the same packets go at the same times under either order.
 
 ## Other rules
 - An announcement is repeated until the neighbor confirms that it has the message. A body is only
@@ -45,20 +49,33 @@ None.
   announced the message as a spare.
 - A restarted node's links are all spare. It announces its whole journal again, and hears again of
   what it was missing. If every server restarts, the next message has to graft the whole tree.
-- Messages may be handed over in any order, and a publisher hands over its own too.
+- With `order any`, messages are handed over as they arrive. Under either order, a publisher hands over
+  its own at once, and they don't follow those that it holds.
+- When several held messages are ready, the one that arrived first goes next. That may make more ready,
+  at the same instant.
+- In every other way a server has a held message. It saves it, confirms it, passes it on and answers
+  requests for it, and a second copy is a duplicate.
+- Held messages, their order of arrival and all that the next message must follow survive a crash.
+- A gap causes no request. A node only asks those who announce.
+- With `order causal`, a message names all that it follows, less any that another of those follows.
 - A message is named `ORIGIN:NUMBER`. A server never uses a number twice.
 - A link is shown as a branch if it works and either end sends bodies on it. The timeline lists the
   net change from one event to the next.
-- Each packet costs 16 bytes, plus its body. It's charged to its message, whenever it's sent.
-- Deliveries and delays leave out the publisher's own, but `reached` counts it. A delay includes the
-  time that a server was down or cut off.
-- The flood in the totals has each server that got a message send it once to its other neighbors.
+- Each packet costs 16 bytes, plus its body and 8 bytes for each name on that body. It's charged to its
+  message, whenever it's sent.
+- Deliveries, `reached` and the outcome count hand-overs. Deliveries and delays leave out the
+  publisher's own, but `reached` counts it. A delay runs until the hand-over, and includes the time
+  that a server was down or cut off.
+- A held body isn't lost or wasted. Its wait runs from its arrival, through any downtime, and it counts
+  as released even if that takes no time. Those still held are counted on every server, running or not.
+- The flood in the totals has each server that got a message send it once to its other neighbors, with
+  its names, even if that server still holds it.
 - Events at the same time happen in the order of their lines. A packet that's already on its way
   survives a cut, or its sender's crash.
 - A server that's down publishes nothing. Restarting one that's running crashes it first.
 - A run ends when nothing more can be spread, or when `settle` runs out. No alarm rings after that,
-  but the packets on their way still arrive, and their bodies are handed over. A run in which some
-  servers miss messages still exits with 0.
+  but the packets on their way still arrive. Their bodies are handed over or held as usual, and release
+  what they make ready. A run in which some servers miss messages still exits with 0.
 - If the run had settled, those last packets are answered, even after the limit. If time ran out,
   nothing more is sent, or counted as sent. The flood's figure still counts each server that got a
   message.
