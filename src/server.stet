@@ -1,4 +1,5 @@
 // A simulated machine: a node, the disk that outlasts it, and the application that it serves.
+import ./inbox { Inbox }
 import ./link { Timing }
 import ./node { Alarm, Node, Step, Task, believes, needs, shows, starts_over }
 import ./wire { Message, MessageId, NodeId, Packet }
@@ -8,27 +9,17 @@ pub type Input<Body> = publish(Body) | packet(NodeId, Packet<Body>) | alarm(Task
 pub type Server<Body> {
   pub readonly id: NodeId,
   pub readonly neighbors: List<NodeId>,
-  pub readonly node: Node<Body>?,            // This is none while the server is down.
-  pub readonly handed: List<Message<Body>>,  // All that the application has ever been given.
-  pub readonly journal: Map<MessageId, Body>,
+  pub readonly node: Node<Body>?,  // This is none while the server is down.
+  pub readonly inbox: Inbox<Body>,
   timing: Timing,
 }
-  // The application is never handed the same message twice, even after a restart.
-  claim every later in 0..@handed.size {
-    every earlier in 0..later { @handed[earlier].id != @handed[later].id }
+  // A running node has just what's in the journal, with the very same bodies.
+  claim if @node is some(node) {
+    every id: MessageId { node.held.has(id) == @inbox.journal.has(id) }
   }
 
-  // The journal has just what was handed over, and a running node holds just what's in the journal.
-  claim every message in @handed { @journal.has(message.id) }
-  claim every id, _ in @journal { @handed.any(message => message.id == id) }
   claim if @node is some(node) {
-    every id: MessageId { node.held.has(id) == @journal.has(id) }
-  }
-
-  // Each body is saved and held just as it was handed over.
-  claim every message in @handed { identical(@journal[message.id], message.body) }
-  claim if @node is some(node) {
-    every id, body in node.held { identical(@journal[id], body) }
+    every id, body in node.held { identical(@inbox.journal[id], body) }
   }
 
   // A running node has the server's own name and timing, and a link to each of its neighbors.
@@ -40,13 +31,13 @@ pub type Server<Body> {
 
   // Nothing is ever lost from the journal.
   claim every method {
-    every id, _ in old @journal { @journal.has(id) }
+    every id, _ in old @inbox.journal { @inbox.journal.has(id) }
   }
 
   // The record of hand-overs is never cut short or rewritten.
   claim every method {
-    (old @handed).size <= @handed.size
-      and identical(@handed[..(old @handed).size], (old @handed)[..])
+    (old @inbox.handed).size <= @inbox.handed.size
+      and identical(@inbox.handed[..(old @inbox.handed).size], (old @inbox.handed)[..])
   }
 
 pub fn Server.new<Body: Copy + Owned>(
@@ -58,7 +49,7 @@ pub fn Server.new<Body: Copy + Owned>(
   claim every alarm: Alarm { not waits_for(result, alarm) }
 
   node: Node<Body> = Node.new(id, neighbors, timing)
-  Server { id, neighbors: copy neighbors, node, handed: [], journal: Map(), timing }
+  Server { id, neighbors: copy neighbors, node, inbox: Inbox.new(), timing }
 }
 
 // Returns what's left for the network and the clock to do, or none if the server is down.
@@ -69,12 +60,13 @@ pub fn Server.handle<Body: Copy + Owned>(
 ) -> Step<Body>? {
   // A running server hands over every body that's new to it, and all that it publishes.
   claim if (old @node) is not none and input is :packet(_, :full(message)) {
-    (old @handed).any(earlier => earlier.id == message.id)
-      or identical(@handed, old @handed + [message])
+    (old @inbox.handed).any(earlier => earlier.id == message.id)
+      or identical(@inbox.handed, old @inbox.handed + [message])
   }
 
   claim if (old @node) is not none and input is :publish(body) {
-    @handed.size == (old @handed).size + 1 and identical(@handed[@handed.size - 1].body, body)
+    @inbox.handed.size == (old @inbox.handed).size + 1
+      and identical(@inbox.handed[@inbox.handed.size - 1].body, body)
   }
 
   // It only comes to believe what a packet shows, and only shows what it has saved.
@@ -101,11 +93,7 @@ pub fn Server.handle<Body: Copy + Owned>(
     :alarm(task) => node.wake(task, now)
   }
 
-  if step.delivery is some(message) {
-    @journal[message.id] = message.body
-    @handed.push(message)
-  }
-
+  if step.delivery is some(message) { @inbox.add(message) }
   step
 }
 
@@ -121,7 +109,7 @@ pub fn Server.restart<Body: Copy + Owned>(edit self, now: Duration) -> Step<Body
   claim trusts_nobody(self) and result.sends.is_empty()
   claim every alarm: Alarm { not waits_for(self, alarm) or result.alarms.has(alarm) }
 
-  (node, step) = Node.recover(@id, @neighbors, @timing, @journal, now)
+  (node, step) = Node.recover(@id, @neighbors, @timing, @inbox.journal, now)
   @node = node
   step
 }
@@ -139,7 +127,7 @@ spec fn trusts_nobody<Body>(server: Server<Body>) -> Bool {
 
 pub spec fn shows_only_saved<Body>(server: Server<Body>, step: Step<Body>) -> Bool {
   every send in step.sends {
-    every id: MessageId { not shows(send.packet, id) or server.journal.has(id) }
+    every id: MessageId { not shows(send.packet, id) or server.inbox.journal.has(id) }
   }
 }
 

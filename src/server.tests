@@ -12,7 +12,7 @@ test "a message isn't handed over again after a restart" {
   server.crash()
   _ = server.restart(1s)
   _ = server.handle(:packet(2, :full(news)), 1s)
-  expect server.handed == [news]
+  expect server.inbox.handed == [news]
 }
 
 test "a server that's down takes nothing in" {
@@ -20,7 +20,7 @@ test "a server that's down takes nothing in" {
   server.crash()
   expect server.handle(:packet(1, :full(news)), 0s) is none
   expect server.handle(:publish("mine"), 0s) is none
-  expect server.handed.is_empty()
+  expect server.inbox.handed.is_empty()
 }
 
 test "a restart doesn't reuse a message's number" {
@@ -28,7 +28,7 @@ test "a restart doesn't reuse a message's number" {
   _ = server.handle(:publish("before"), 0s)
   _ = server.restart(1s)
   _ = server.handle(:publish("after"), 1s)
-  expect server.handed.map(message => message.id.number) == [1, 2]
+  expect server.inbox.handed.map(message => message.id.number) == [1, 2]
 }
 
 test "a restarted server announces what it saved, and sends it when asked" {

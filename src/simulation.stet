@@ -253,7 +253,7 @@ fn Simulation.schedule(edit self, at: Duration, to: NodeId, input: Input<BodySiz
 // What follows are the terms that the claims above use.
 
 spec fn has(servers: [Server<BodySize>], holder: NodeId, id: MessageId) -> Bool {
-  holder < servers.size and servers[holder].journal.has(id)
+  holder < servers.size and servers[holder].inbox.journal.has(id)
 }
 
 // If this is a packet, its sender has whatever it shows.
@@ -312,7 +312,7 @@ spec fn has_spread(simulation: Simulation) -> Bool {
   every server in simulation.servers {
     every peer in server.neighbors {
       not works(simulation, server.id, peer)
-        or every id, _ in server.journal { has(simulation.servers, peer, id) }
+        or every id, _ in server.inbox.journal { has(simulation.servers, peer, id) }
     }
   }
 }

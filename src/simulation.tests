@@ -70,7 +70,7 @@ test "a body that outlives its publisher is still spread" {
   simulation = play(
     "servers 3\nlink 0 1\nlink 1 2\nat 0s publish 0 100\nat 0s crash 0\nat 0s loss 50%\nseed {each(1..9)}"
   )
-  expect simulation.servers[2].handed.size == 1
+  expect simulation.servers[2].inbox.handed.size == 1
 }
 
 test "a run that can't settle stops at its limit" {
@@ -201,7 +201,7 @@ fn play_backlog(count: Int) -> Simulation {
 test "a restarted server passes on its whole journal in one go, however long it is" {
   count = each(1, 150, 3000)
   simulation = play_backlog(count)
-  expect simulation.servers[1].handed.size == count
+  expect simulation.servers[1].inbox.handed.size == count
 
   // It all comes at once. Each end waits 300ms, and the three packets take 10ms each.
   for _, tally in simulation.tallies { expect tally.delays == [2630ms - tally.published_at] }
@@ -345,7 +345,7 @@ test "a fault affects just the servers and links that it names" (faults: List<Fa
 
 // What each server's application has been given, where a body's size tells it from the others.
 fn sizes_handed(simulation: Simulation) -> List<List<BodySize>> {
-  simulation.servers.map(server => server.handed.map(message => message.body).sorted())
+  simulation.servers.map(server => server.inbox.handed.map(message => message.body).sorted())
 }
 
 // Returns the run so far, and the size of each message that was published in it.
@@ -434,7 +434,8 @@ test "when time runs out, just the packets on their way arrive, and their bodies
   if at_limit.is_settled() { return }
 
   var end = at_limit.now
-  var handed = at_limit.servers.map(server => Set.of(server.handed.map(message => message.id)))
+  var handed =
+    at_limit.servers.map(server => Set.of(server.inbox.handed.map(message => message.id)))
   for pending in at_limit.agenda.unordered() {
     :packet(_, packet) = pending.input else continue
     end = max(end, pending.at)
@@ -446,6 +447,6 @@ test "when time runs out, just the packets on their way arrive, and their bodies
   _ = simulation.finish(limit * 1ms)
   expect packets_sent(simulation) == packets_sent(at_limit)
   expect simulation.now == end
-  expect simulation.servers.map(server => Set.of(server.handed.map(message => message.id)))
+  expect simulation.servers.map(server => Set.of(server.inbox.handed.map(message => message.id)))
     == handed
 }

@@ -88,7 +88,7 @@ fn describe(event: Event, published: MessageId?) -> Text {
 
 fn outcome(simulation: Simulation, is_settled: Bool) -> Text {
   behind = simulation.servers.count(server => {
-    server.node is not none and server.handed.size < simulation.tallies.size
+    server.node is not none and server.inbox.handed.size < simulation.tallies.size
   })
 
   if behind == 0 { return "every running server has every message" }
