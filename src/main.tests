@@ -369,3 +369,71 @@ test "an oversized scenario is refused, with the limit and the line that goes ov
       == CommandResult { exit_code: 1, stderr: "mendcast: {message}\n" }
   })
 }
+
+test "an inbox shows a correction being handed over before what it corrects" with scenarios {
+  input = """
+    servers 3
+    link 0 1 10ms
+    link 1 2 10ms
+    at 0s cut 1 2
+    at 0s publish 0 100
+    at 15ms heal 1 2
+    at 20ms publish 1 100
+    at 35ms inbox 2
+    at 1s inbox 2
+    """
+  with_tool(() => {
+    expect run_command("", input: input) == CommandResult {
+      stdout: """
+        3 servers, 2 links, 0% loss, patience 300ms, retry 30ms
+
+           0.000s  cut between 1 and 2
+                     dropped 1-2
+                     leaving 1 branch over 3 servers, in 2 pieces
+           0.000s  server 0 publishes 0:1, 100 bytes
+           0.015s  heal between 1 and 2
+                     added   1-2
+                     leaving 2 branches over 3 servers
+           0.020s  server 1 publishes 1:1, 100 bytes
+           0.035s  the inbox of server 2
+                   handed: 1:1
+           1.000s  the inbox of server 2
+                   handed: 1:1 0:1
+           1.000s  the run ends
+                   0
+                   └─ 1
+                      └─ 2
+
+        message      at  reached  median  slowest  bodies  duplicate  lost  wasted bytes
+            0:1  0.000s      3/3  10.0ms   70.0ms       3          0     1           212
+            1:1  0.020s      3/3  10.0ms   10.0ms       2          0     0            32
+
+        deliveries  4, of 2 messages
+        delay       median 10.0ms, 99th percentile 70.0ms, slowest 70.0ms
+        bodies      1.25 per delivery (a flood: 1.00)
+        sent        708 bytes (a flood: 464)
+        wasted      244 bytes: 0 duplicate, 116 lost, 128 signals
+        tree        2 branches over 3 servers
+        outcome     every running server has every message
+
+        """,
+    }
+  })
+}
+
+test "an inbox can be repeated, has no row while it's empty, and isn't in a summary"
+    with scenarios {
+  quiet = "servers 1\nat 1s publish 0 1 times 11 every 0s\nat 1s crash 0\n"
+  input = "{quiet}at 0s inbox 0 times 2 every 1s"
+  with_tool(() => {
+    whole = run_command("", input: input).stdout
+    expect whole.contains("0.000s  the inbox of server 0\n   1.000s  server 0 publishes 0:1,")
+    expect whole.lines()[16..20] == [
+      "   1.000s  the inbox of server 0",
+      "           handed: 0:1 0:2 0:3 0:4 0:5 0:6 0:7 0:8 0:9 0:10",
+      "           handed: 0:11",
+      "   1.000s  the run ends",
+    ]
+    expect run_command("-s", input: input) == run_command("-s", input: quiet)
+  })
+}

@@ -17,6 +17,7 @@ pub type Event =
   | heal(Group, Group)
   | loss(Percent)
   | show
+  | inbox(NodeId)
 
 pub data Timed { at: Duration, event: Event, line: Int }
 
@@ -159,6 +160,7 @@ fn Draft.parse_event(self, words: [Str]) -> Event {
     ["heal", a, b] => :heal(@parse_group(a), @parse_group(b))
     ["loss", share] => :loss(parse_percent(share))
     ["show"] => :show
+    ["inbox", id] => :inbox(@parse_id(id))
     else => fail expected("an event, such as `publish 0 1000` or `cut 0 1`", words.join(" "))
   }
 }

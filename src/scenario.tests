@@ -62,6 +62,7 @@ test "each kind of event is read" {
     ("heal 0 1..2", Event.heal(one, others)),
     ("loss 100%", Event.loss(100.0)),
     ("show", Event.show),
+    ("inbox 2", Event.inbox(2)),
   )
   expect parse("servers 3\nmesh 2\nat 1s {words}").events == [Timed { at: 1s, event, line: 3 }]
 }
@@ -116,6 +117,8 @@ test "a mistake is reported with its line" {
       "at 1s publish 0 4294967296",
       "expected a number from 0 to 4294967295, but found `4294967296`",
     ),
+    ("at 1s inbox 3", "expected a number from 0 to 2, but found `3`"),
+    ("at 1s inbox 0..1", "expected a number from 0 to 2, but found `0..1`"),
     ("seed -1", "expected a whole number, but found `-1`"),
     ("at 1s dance", "expected an event, such as `publish 0 1000` or `cut 0 1`, but found `dance`"),
     ("crash 1", "expected a setting, `link A B` or `at TIME EVENT`, but found `crash 1`"),

@@ -81,7 +81,7 @@ pub fn Simulation.apply(edit self, event: Event) -> ignorable MessageId? {
     :cut(a, b) => @network.cut_between(a, b)
     :heal(a, b) => @network.heal_between(a, b)
     :loss(share) => @network.loss = share
-    :show => {}
+    :show | :inbox(_) => {}
   }
 
   none

@@ -1,8 +1,9 @@
 // Runs a scenario, and tells what happened.
+import ./inbox { Inbox }
 import ./report { message_table, seconds, totals }
-import ./scenario { Event, Scenario }
+import ./scenario { BodySize, Event, Scenario }
 import ./simulation { Simulation }
-import ./tree { Tree }
+import ./tree { Tree, print_list }
 import ./wire { MessageId }
 
 // A summary leaves out the events, the drawings and the row for each message.
@@ -39,6 +40,7 @@ fn run_with_timeline<E>(
     published = simulation.apply(timed.event)
     print_event(timed.at, describe(timed.event, published), print)
     if timed.event is :show { tree.draw(line => print("{indent}{line}")) }
+    if timed.event is :inbox(id) { print_inbox(simulation.servers[id].inbox, print) }
   }
 
   is_settled = simulation.finish(scenario.settle)
@@ -56,6 +58,10 @@ fn follow_tree<E>(edit seen: Tree, take tree: Tree, print: fn(Str) fails E) {
   tree.print_changes(seen, line => print("{indent}  {line}"))
   print("{indent}  leaving {tree.describe()}")
   seen = tree
+}
+
+fn print_inbox<E>(inbox: Inbox<BodySize>, print: fn(Str) fails E) {
+  print_list("{indent}handed:", inbox.handed.map(message => message.id.label()), print)
 }
 
 fn print_event<E>(at: Duration, text: Str, print: fn(Str) fails E) {
@@ -83,6 +89,7 @@ fn describe(event: Event, published: MessageId?) -> Text {
     :heal(a, b) => "heal between {a.label()} and {b.label()}"
     :loss(share) => "loss becomes {share}%"
     :show => "the tree"
+    :inbox(id) => "the inbox of server {id}"
   }
 }
 

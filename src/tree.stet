@@ -86,6 +86,6 @@ fn labels(pairs: Set<Pair>) -> List<Text> {
   pairs.keys().sorted_by(pair => (pair.low, pair.high)).map(pair => pair.label())
 }
 
-fn print_list<E>(title: Str, items: [Text], print: fn(Str) fails E) {
+pub fn print_list<E>(title: Str, items: [Text], print: fn(Str) fails E) {
   for row in items.chunks(10) { print("{title} {row.join(" ")}") }
 }
