@@ -437,3 +437,25 @@ test "an inbox can be repeated, has no row while it's empty, and isn't in a summ
     expect run_command("-s", input: input) == run_command("-s", input: quiet)
   })
 }
+
+test "an order that isn't `any` or `causal` is a mistake" with scenarios {
+  with_tool(() => {
+    expect run_command("", input: "servers 2\nlink 0 1\norder total\n") == CommandResult {
+      exit_code: 1,
+      stderr: "mendcast: line 3: expected `any` or `causal`, but found `total`\n",
+    }
+  })
+}
+
+test "a publish line ends with the message's names, even after a restart" with scenarios {
+  input = "{triangle}\norder causal\nat 1s publish 2 5\nat 9s restart 1\nat 9s publish 1 5"
+  with_tool(() => {
+    expect run_command("", input: input).stdout.lines().filter(line => line.contains("publishes"))
+      == [
+        "   0.000s  server 0 publishes 0:1, 984 bytes",
+        "   1.000s  server 0 publishes 0:2, 984 bytes, after 0:1",
+        "   1.000s  server 2 publishes 2:1, 5 bytes, after 0:1",
+        "   9.000s  server 1 publishes 1:1, 5 bytes, after 0:2 2:1",
+      ]
+  })
+}

@@ -1,6 +1,7 @@
 // Reads a scenario: a network, and the events to run over it. README.md describes the format.
 import random
 import time
+import ./inbox { Order }
 import ./link { Interval, Timing }
 import ./network { Percent, random_duration }
 import ./topology { Group, Pair, mesh }
@@ -28,6 +29,7 @@ pub data Scenario {
   loss: Percent,
   seed: u64,
   timing: Timing,
+  order: Order,
   settle: Duration,     // The longest that the run may go on after the last event.
   events: List<Timed>,  // These are in order of time, and then of line.
 }
@@ -58,6 +60,7 @@ type Draft {
   retry: Interval? = none,
   backoff: Duration = 20s,
   settle: Duration = 60s,
+  order: Order = :any,
   settings_seen: Set<Text> = Set(),
   events: List<Timed> = [],
 }
@@ -124,6 +127,7 @@ fn Draft.add_setting(edit self, words: [Str]) {
     ["retry", length] => @retry = parse_interval(length)
     ["backoff", length] => @backoff = parse_duration(length)
     ["settle", length] => @settle = parse_duration(length)
+    ["order", word] => @order = Order.from_name(word) else fail expected("`any` or `causal`", word)
     else => fail expected("a setting, `link A B` or `at TIME EVENT`", words.join(" "))
   }
 }
@@ -193,6 +197,7 @@ fn finish(take draft: Draft) -> Scenario {
     loss: draft.loss,
     seed: draft.seed,
     timing: Timing { patience: draft.patience else (retry * 10), retry, backoff: draft.backoff },
+    order: draft.order,
     settle: draft.settle,
     events,
   }

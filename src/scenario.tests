@@ -18,6 +18,7 @@ test "settings are read, around comments and blank lines" {
     retry 40ms
     backoff 3s
     settle 5s
+    order causal
     """)
   expect scenario == Scenario {
     servers: 3,
@@ -26,6 +27,7 @@ test "settings are read, around comments and blank lines" {
     loss: 2.5,
     seed: 9,
     timing: Timing { patience: 1s, retry: 40ms, backoff: 3s },
+    order: :causal,
     settle: 5s,
     events: [],
   }
@@ -37,7 +39,7 @@ test "the timing follows from the slowest link, which a mesh leaves as it was gi
 }
 
 test "the defaults are those in README.md" {
-  defaults = "latency 5ms 20ms\njitter 0s\nloss 0%\nseed 1\nbackoff 20s\nsettle 60s"
+  defaults = "latency 5ms 20ms\njitter 0s\nloss 0%\nseed 1\nbackoff 20s\nsettle 60s\norder any"
   expect parse("servers 20\nmesh 4") == parse("servers 20\nmesh 4\n{defaults}")
   expect parse("servers 1\nretry 7ms").timing == Timing { patience: 70ms, retry: 7ms, backoff: 20s }
   expect parse("servers 1").timing == Timing { patience: 100ms, retry: 10ms, backoff: 20s }
@@ -119,11 +121,18 @@ test "a mistake is reported with its line" {
     ),
     ("at 1s inbox 3", "expected a number from 0 to 2, but found `3`"),
     ("at 1s inbox 0..1", "expected a number from 0 to 2, but found `0..1`"),
+    ("order total", "expected `any` or `causal`, but found `total`"),
+    ("order", "expected a setting, `link A B` or `at TIME EVENT`, but found `order`"),
     ("seed -1", "expected a whole number, but found `-1`"),
     ("at 1s dance", "expected an event, such as `publish 0 1000` or `cut 0 1`, but found `dance`"),
     ("crash 1", "expected a setting, `link A B` or `at TIME EVENT`, but found `crash 1`"),
   )
   expect mistake("servers 3\nlink 0 1\n{line}") == "3: {message}"
+}
+
+test "the order is given at most once" {
+  expect mistake("servers 1\norder any\norder {each("any", "causal")}")
+    == "3: `order` is already set"
 }
 
 test "a scenario may be right at each limit" {

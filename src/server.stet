@@ -1,15 +1,15 @@
 // A simulated machine: a node, the disk that outlasts it, and the application that it serves.
-import ./inbox { Inbox }
+import ./inbox { Inbox, Order }
 import ./link { Timing }
 import ./node { Alarm, Node, Step, Task, believes, needs, shows, starts_over }
-import ./wire { Message, MessageId, NodeId, Packet }
+import ./wire { Message, MessageId, NodeId, Packet, Stamped }
 
-pub type Input<Body> = publish(Body) | packet(NodeId, Packet<Body>) | alarm(Task)
+pub type Input<Body> = publish(Body) | packet(NodeId, Packet<Stamped<Body>>) | alarm(Task)
 
 pub type Server<Body> {
   pub readonly id: NodeId,
   pub readonly neighbors: List<NodeId>,
-  pub readonly node: Node<Body>?,  // This is none while the server is down.
+  pub readonly node: Node<Stamped<Body>>?,  // This is none while the server is down.
   pub readonly inbox: Inbox<Body>,
   timing: Timing,
 }
@@ -44,12 +44,13 @@ pub fn Server.new<Body: Copy + Owned>(
   id: NodeId,
   neighbors: [NodeId],
   timing: Timing,
+  order: Order,
 ) -> Server<Body> {
   claim trusts_nobody(result)
   claim every alarm: Alarm { not waits_for(result, alarm) }
 
-  node: Node<Body> = Node.new(id, neighbors, timing)
-  Server { id, neighbors: copy neighbors, node, inbox: Inbox.new(), timing }
+  node: Node<Stamped<Body>> = Node.new(id, neighbors, timing)
+  Server { id, neighbors: copy neighbors, node, inbox: Inbox.new(order), timing }
 }
 
 // Returns what's left for the network and the clock to do, or none if the server is down.
@@ -57,11 +58,14 @@ pub fn Server.handle<Body: Copy + Owned>(
   edit self,
   input: Input<Body>,
   now: Duration,
-) -> Step<Body>? {
+) -> Step<Stamped<Body>>? {
   // A running server hands over every body that's new to it, and all that it publishes.
   claim if (old @node) is not none and input is :packet(_, :full(message)) {
     (old @inbox.handed).any(earlier => earlier.id == message.id)
-      or identical(@inbox.handed, old @inbox.handed + [message])
+      or identical(
+        @inbox.handed,
+        old @inbox.handed + [Message { id: message.id, body: message.body.content }],
+      )
   }
 
   claim if (old @node) is not none and input is :publish(body) {
@@ -88,7 +92,7 @@ pub fn Server.handle<Body: Copy + Owned>(
 
   edit node = @node else return none
   step = match input {
-    :publish(body) => node.publish(body, now)
+    :publish(body) => node.publish(@inbox.stamp(body), now)
     :packet(from, packet) => node.receive(from, packet, now)
     :alarm(task) => node.wake(task, now)
   }
@@ -104,7 +108,7 @@ pub fn Server.crash<Body>(edit self) {
 }
 
 // Starts a new node from the journal alone. A server that's running crashes first.
-pub fn Server.restart<Body: Copy + Owned>(edit self, now: Duration) -> Step<Body> {
+pub fn Server.restart<Body: Copy + Owned>(edit self, now: Duration) -> Step<Stamped<Body>> {
   claim @node is some(node) and starts_over(node, result, now)
   claim trusts_nobody(self) and result.sends.is_empty()
   claim every alarm: Alarm { not waits_for(self, alarm) or result.alarms.has(alarm) }
@@ -125,7 +129,7 @@ spec fn trusts_nobody<Body>(server: Server<Body>) -> Bool {
   every peer: NodeId, id: MessageId { not trusts(server, peer, id) }
 }
 
-pub spec fn shows_only_saved<Body>(server: Server<Body>, step: Step<Body>) -> Bool {
+pub spec fn shows_only_saved<Body>(server: Server<Body>, step: Step<Stamped<Body>>) -> Bool {
   every send in step.sends {
     every id: MessageId { not shows(send.packet, id) or server.inbox.journal.has(id) }
   }

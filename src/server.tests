@@ -1,24 +1,28 @@
 import ./node { Send }
 
 fn new_server() -> Server<Text> {
-  Server.new(0, [1, 2], Timing { patience: 100ms, retry: 30ms, backoff: 1s })
+  Server.new(0, [1, 2], Timing { patience: 100ms, retry: 30ms, backoff: 1s }, each(Order.all))
 }
 
-const news: Message<Text> = Message { id: MessageId { origin: 9, number: 1 }, body: "news" }
+const news_id = MessageId { origin: 9, number: 1 }
+
+fn news() -> Message<Stamped<Text>> {
+  Message { id: news_id, body: Stamped { content: "news", names: Frozen.of([]) } }
+}
 
 test "a message isn't handed over again after a restart" {
   var server = new_server()
-  _ = server.handle(:packet(1, :full(news)), 0s)
+  _ = server.handle(:packet(1, :full(news())), 0s)
   server.crash()
   _ = server.restart(1s)
-  _ = server.handle(:packet(2, :full(news)), 1s)
-  expect server.inbox.handed == [news]
+  _ = server.handle(:packet(2, :full(news())), 1s)
+  expect server.inbox.handed == [Message { id: news_id, body: "news" }]
 }
 
 test "a server that's down takes nothing in" {
   var server = new_server()
   server.crash()
-  expect server.handle(:packet(1, :full(news)), 0s) is none
+  expect server.handle(:packet(1, :full(news())), 0s) is none
   expect server.handle(:publish("mine"), 0s) is none
   expect server.inbox.handed.is_empty()
 }
@@ -33,12 +37,12 @@ test "a restart doesn't reuse a message's number" {
 
 test "a restarted server announces what it saved, and sends it when asked" {
   var server = new_server()
-  _ = server.handle(:packet(1, :full(news)), 0s)
+  _ = server.handle(:packet(1, :full(news())), 0s)
   expect server.restart(1s).alarms.map(alarm => (alarm.at, alarm.task))
     == [(1100ms, Task.remind(1)), (1100ms, Task.remind(2))]
 
   reminder = server.handle(:alarm(:remind(2)), 1100ms) else panic("it's running")
-  expect reminder.sends == [Send { to: 2, packet: :signal(:announce, news.id) }]
-  answer = server.handle(:packet(2, :signal(:graft, news.id)), 1200ms) else panic("it's running")
-  expect answer.sends == [Send { to: 2, packet: :full(news) }]
+  expect reminder.sends == [Send { to: 2, packet: :signal(:announce, news_id) }]
+  answer = server.handle(:packet(2, :signal(:graft, news_id)), 1200ms) else panic("it's running")
+  expect answer.sends == [Send { to: 2, packet: :full(news()) }]
 }

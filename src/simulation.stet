@@ -7,7 +7,7 @@ import ./server { Input, Server, shows_only_saved, trusts, waits_for }
 import ./tally { Tallies, Tally, count_sent }
 import ./topology { Pair, neighbor_lists }
 import ./tree { Tree }
-import ./wire { MessageId, NodeId }
+import ./wire { MessageId, NodeId, Stamped }
 
 // A packet on its way, or an alarm that has yet to ring.
 type Pending { at: Duration, order: Int, to: NodeId, input: Input<BodySize> }
@@ -48,7 +48,10 @@ pub fn Simulation.new(scenario: Scenario) -> Simulation {
   neighbors = neighbor_lists(scenario.servers, scenario.latencies.keys())
   packets = random.stream(scenario.seed, 1)
   Simulation {
-    servers: List.filled_by(scenario.servers, id => Server.new(id, neighbors[id], scenario.timing)),
+    servers: List.filled_by(
+      scenario.servers,
+      id => Server.new(id, neighbors[id], scenario.timing, scenario.order),
+    ),
     network: Network.new(scenario.latencies, scenario.loss, scenario.jitter, packets),
     publishers: random.stream(scenario.seed, 2),
     patience: scenario.timing.patience,
@@ -190,7 +193,8 @@ fn Simulation.publish(edit self, origin: NodeId, size: BodySize) -> MessageId? {
   step = try @servers[origin].handle(:publish(size), @now)
   message = step.delivery else panic("a node delivers its own messages")
   flood_bodies = @servers[origin].neighbors.size
-  @tallies[message.id] = Tally { published_at: @now, size, flood_bodies }
+  names = message.body.names.value.size
+  @tallies[message.id] = Tally { published_at: @now, size, names, flood_bodies }
   @carry_out(origin, step)
   message.id
 }
@@ -207,7 +211,7 @@ fn Simulation.dispatch(edit self, pending: Pending) {
 }
 
 // Gives a server its packet or alarm. Returns what it would do next, or none if it's down.
-fn Simulation.take_in(edit self, pending: Pending) -> Step<BodySize>? {
+fn Simulation.take_in(edit self, pending: Pending) -> Step<Stamped<BodySize>>? {
   proved require is_true(@servers, pending.input)
 
   @now = pending.at
@@ -225,7 +229,7 @@ fn Simulation.take_in(edit self, pending: Pending) -> Step<BodySize>? {
   step
 }
 
-fn Simulation.carry_out(edit self, id: NodeId, step: Step<BodySize>) {
+fn Simulation.carry_out(edit self, id: NodeId, step: Step<Stamped<BodySize>>) {
   proved require id < @servers.size and shows_only_saved(@servers[id], step)
   claim identical(@servers, old @servers)
   claim every alarm in step.alarms { is_set(self, id, alarm) }

@@ -187,6 +187,20 @@ test "`any` is a running server that the seed chooses" {
   expect publishers_with(1) != publishers_with(2)
 }
 
+test "each name adds 8 bytes to every copy of a body, and none to a signal" {
+  tallies = play("""
+    {triangle}
+    order causal
+    at 0s publish 0 100
+    at 0s publish 2 100
+    at 1s publish 1 100
+    at 2s publish 1 100
+    """).tallies
+    .values()
+  expect tallies.map(tally => tally.body_bytes(3)) == [3 * 116, 3 * 116, 3 * 132, 3 * 124]
+  expect tallies.all(tally => tally.signal_bytes() == tally.signals * 16)
+}
+
 // Server 1 misses a burst of messages, and the publisher restarts before it can catch up.
 fn play_backlog(count: Int) -> Simulation {
   play("""

@@ -38,7 +38,7 @@ fn run_with_timeline<E>(
     simulation.run_until(timed.at)
     follow_tree(edit tree, simulation.tree(), print)
     published = simulation.apply(timed.event)
-    print_event(timed.at, describe(timed.event, published), print)
+    print_event(timed.at, describe(timed.event, published, simulation), print)
     if timed.event is :show { tree.draw(line => print("{indent}{line}")) }
     if timed.event is :inbox(id) { print_inbox(simulation.servers[id].inbox, print) }
   }
@@ -75,11 +75,14 @@ fn heading(scenario: Scenario) -> Text {
   "{servers}, {links}, {scenario.loss}% loss, {timing}"
 }
 
-fn describe(event: Event, published: MessageId?) -> Text {
+fn describe(event: Event, published: MessageId?, simulation: Simulation) -> Text {
   match event {
     :publish(chosen, size) => match (published, chosen) {
-      (some(id), _) =>
-        "server {id.origin} publishes {id.label()}, {Int(size).with_noun("byte", "bytes")}"
+      (some(id), _) => {
+        names = simulation.servers[id.origin].inbox.journal[id].names.value
+        after = if names.is_empty() { "" } else { ", after {labels(names).join(" ")}" }
+        "server {id.origin} publishes {id.label()}, {Int(size).with_noun("byte", "bytes")}{after}"
+      }
       (none, some(origin)) => "server {origin} is down, and publishes nothing"
       (none, none) => "every server is down, so nothing is published"
     }
@@ -92,6 +95,8 @@ fn describe(event: Event, published: MessageId?) -> Text {
     :inbox(id) => "the inbox of server {id}"
   }
 }
+
+fn labels(ids: [MessageId]) -> List<Text> { ids.map(id => id.label()) }
 
 fn outcome(simulation: Simulation, is_settled: Bool) -> Text {
   behind = simulation.servers.count(server => {

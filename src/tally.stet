@@ -1,13 +1,17 @@
 // What it took to spread each message, as seen from outside the nodes.
 import ./scenario { BodySize }
-import ./wire { MessageId, Packet }
+import ./wire { MessageId, Packet, Stamped }
 
 // Every packet is charged this much for its kind, its sender and its message's number.
 const header_bytes = 16
 
+// Each of a message's names adds this much to every copy of its body.
+const name_bytes = 8
+
 pub data Tally {
   published_at: Duration,
   size: BodySize,
+  names: Size = 0,
   delays: List<Duration> = [],  // One for each delivery, apart from the publisher's own.
   bodies: Int = 0,              // All the copies that were sent, including the wasted ones.
   duplicates: Int = 0,
@@ -17,7 +21,7 @@ pub data Tally {
 
 pub type Tallies = Map<MessageId, Tally>
 
-pub fn count_sent(edit tallies: Tallies, packet: Packet<BodySize>) {
+pub fn count_sent(edit tallies: Tallies, packet: Packet<Stamped<BodySize>>) {
   match packet {
     :full(message) => tallies[message.id].bodies += 1
     :signal(_, id) => tallies[id].signals += 1
@@ -27,7 +31,9 @@ pub fn count_sent(edit tallies: Tallies, packet: Packet<BodySize>) {
 // These were dropped by the network, or sent to a server that was down.
 pub fn Tally.lost(self) -> Int { @bodies - @delays.size - @duplicates }
 
-pub fn Tally.body_bytes(self, copies: Int) -> Int { copies * (header_bytes + Int(@size)) }
+pub fn Tally.body_bytes(self, copies: Int) -> Int {
+  copies * (header_bytes + Int(@size) + @names * name_bytes)
+}
 
 pub fn Tally.signal_bytes(self) -> Int { @signals * header_bytes }
 

@@ -10,6 +10,10 @@ pub fn MessageId.label(self) -> Text { "{@origin}:{@number}" }
 
 pub data Message<Body> { id: MessageId, body: Body }
 
+// What a server gives its node as a body: the application's own, and the messages that have to be
+// handed over before it. Every copy shares the one list.
+pub data Stamped<Body> { content: Body, names: Frozen<List<MessageId>> }
+
 // A packet that carries only a message's number.
 pub type Signal =
   | announce  // "I have this message. Tell me when you do."

@@ -1,0 +1,26 @@
+fn message(origin: Size, number: Int, names: List<MessageId>) -> Message<Stamped<Text>> {
+  Message {
+    id: MessageId { origin, number },
+    body: Stamped { content: "", names: Frozen.of(names) },
+  }
+}
+
+test "a message names just the latest of those that it follows, sorted by server" {
+  var inbox: Inbox<Text> = Inbox.new(:causal)
+  expect inbox.stamp("").names.value.is_empty()
+
+  root = message(5, 1, [])
+  (left, right) = (message(10, 1, [root.id]), message(9, 1, [root.id]))
+  for arrival in [root, left, right] { inbox.add(arrival) }
+  expect inbox.stamp("").names.value == [right.id, left.id]
+
+  joined = message(5, 2, [right.id, left.id])
+  inbox.add(joined)
+  expect inbox.stamp("").names.value == [joined.id]
+}
+
+test "with `order any`, a message names nothing" {
+  var inbox: Inbox<Text> = Inbox.new(:any)
+  inbox.add(message(5, 1, []))
+  expect inbox.stamp("").names.value.is_empty()
+}
