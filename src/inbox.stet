@@ -8,6 +8,7 @@ pub type Inbox<Body> {
   pub readonly order: Order,
   pub readonly journal: Map<MessageId, Stamped<Body>> = Map(),  // In order of arrival.
   pub readonly handed: List<Message<Body>> = [],  // All that the application has been given.
+  pub readonly held: Set<MessageId> = Set(),  // Saved, but not yet handed over.
   frontier: Set<MessageId> = Set(),  // Those that the next message will name.
 }
   // The application is never handed the same message twice, even after a restart.
@@ -15,9 +16,10 @@ pub type Inbox<Body> {
     every earlier in 0..later { @handed[earlier].id != @handed[later].id }
   }
 
-  // The journal has just what was handed over.
-  claim every message in @handed { @journal.has(message.id) }
-  claim every id, _ in @journal { @handed.any(message => message.id == id) }
+  // The journal has just what was handed over and what's held, and no message is both.
+  claim every message in @handed { @journal.has(message.id) and not @held.has(message.id) }
+  claim every id in @held { @journal.has(id) }
+  claim every id, _ in @journal { @held.has(id) or @handed.any(message => message.id == id) }
 
   // Each body is saved just as it was handed over.
   claim every message in @handed { identical(@journal[message.id].content, message.body) }
@@ -29,17 +31,59 @@ pub fn Inbox.stamp<Body>(self, take content: Body) -> Stamped<Body> {
   Stamped { content, names: Frozen.of(sorted_ids(@frontier)) }
 }
 
-pub fn Inbox.add<Body: Copy + Owned>(edit self, message: Message<Stamped<Body>>) {
+// The message is held until `hand_over` is called for it.
+pub fn Inbox.save<Body: Copy + Owned>(edit self, message: Message<Stamped<Body>>) {
   proved require not @journal.has(message.id)
 
   @journal[message.id] = message.body
-  @handed.push(Message { id: message.id, body: message.body.content })
+  @held.add(message.id)
+}
+
+// Returns the position of a message's first name that hasn't been handed over, from `start` on.
+pub fn Inbox.first_gap<Body>(self, id: MessageId, start: Size) -> Size? {
+  names = @journal[id].names.value
+  for at in start..names.size {
+    if not @journal.has(names[at]) or @held.has(names[at]) { return at }
+  }
+
+  none
+}
+
+pub fn Inbox.hand_over<Body: Copy + Owned>(edit self, id: MessageId) {
+  proved require @held.has(id)
+
+  @held.swap_remove(id)
+  body = @journal[id]
+  @handed.push(Message { id, body: body.content })
   if @order is :causal {
-    for name in message.body.names.value { @frontier.swap_remove(name) }
-    @frontier.add(message.id)
+    for name in body.names.value { @frontier.swap_remove(name) }
+    @frontier.add(id)
   }
 }
 
 fn sorted_ids(ids: Set<MessageId>) -> List<MessageId> {
   ids.keys().sorted_by(id => (id.origin, id.number))
+}
+
+// What follows are the terms that the claims use.
+
+pub spec fn is_handed<Body>(inbox: Inbox<Body>, id: MessageId) -> Bool {
+  inbox.journal.has(id) and not inbox.held.has(id)
+}
+
+pub spec fn is_ready<Body>(inbox: Inbox<Body>, body: Stamped<Body>) -> Bool {
+  every name in body.names.value { is_handed(inbox, name) }
+}
+
+// This message was the next to be handed over, and any that came after it had been held.
+pub spec fn goes_next<Body>(
+  before: Inbox<Body>,
+  after: Inbox<Body>,
+  message: Message<Stamped<Body>>,
+) -> Bool {
+  next = before.handed.size
+  next < after.handed.size
+    and after.handed[next].id == message.id
+    and identical(after.handed[next].body, message.body.content)
+    and every later in next + 1..after.handed.size { before.held.has(after.handed[later].id) }
 }

@@ -5,22 +5,30 @@ fn message(origin: Size, number: Int, names: List<MessageId>) -> Message<Stamped
   }
 }
 
+fn deliver(edit inbox: Inbox<Text>, message: Message<Stamped<Text>>) {
+  inbox.save(message)
+  inbox.hand_over(message.id)
+}
+
 test "a message names just the latest of those that it follows, sorted by server" {
   var inbox: Inbox<Text> = Inbox.new(:causal)
   expect inbox.stamp("").names.value.is_empty()
 
   root = message(5, 1, [])
   (left, right) = (message(10, 1, [root.id]), message(9, 1, [root.id]))
-  for arrival in [root, left, right] { inbox.add(arrival) }
+  for arrival in [root, left, right] { deliver(edit inbox, arrival) }
   expect inbox.stamp("").names.value == [right.id, left.id]
 
+  // One that's only held isn't followed.
   joined = message(5, 2, [right.id, left.id])
-  inbox.add(joined)
+  inbox.save(joined)
+  expect inbox.stamp("").names.value == [right.id, left.id]
+  inbox.hand_over(joined.id)
   expect inbox.stamp("").names.value == [joined.id]
 }
 
 test "with `order any`, a message names nothing" {
   var inbox: Inbox<Text> = Inbox.new(:any)
-  inbox.add(message(5, 1, []))
+  deliver(edit inbox, message(5, 1, []))
   expect inbox.stamp("").names.value.is_empty()
 }

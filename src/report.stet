@@ -32,7 +32,7 @@ pub fn totals(tallies: [Tally]) -> Text {
   bodies = tallies.sum(tally => tally.bodies)
   flood_bodies = tallies.sum(tally => tally.flood_bodies)
   wasted = tallies.sum(tally => tally.wasted_bytes())
-  useful = tallies.sum(tally => tally.body_bytes(tally.delays.size))
+  useful = tallies.sum(tally => tally.body_bytes(tally.arrivals))
   flood = tallies.sum(tally => tally.body_bytes(tally.flood_bodies))
   duplicate = tallies.sum(tally => tally.body_bytes(tally.duplicates))
   lost = tallies.sum(tally => tally.body_bytes(tally.lost()))

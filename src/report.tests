@@ -5,6 +5,7 @@ const spread = Tally {
   size: 984,
   delays: [30ms, 10ms, 20ms, 1200ms],
   bodies: 7,
+  arrivals: 4,
   duplicates: 2,
   signals: 10,
   flood_bodies: 12,
@@ -44,6 +45,7 @@ test "the median, the 99th percentile and the slowest are told apart" {
     size: 1,
     delays: List.filled_by(200, index => (200 - index) * 1ms),
     bodies: 200,
+    arrivals: 200,
   }
 
   expect totals([many]).lines()[1]

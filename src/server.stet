@@ -1,5 +1,6 @@
 // A simulated machine: a node, the disk that outlasts it, and the application that it serves.
-import ./inbox { Inbox, Order }
+import ./backlog { Backlog }
+import ./inbox { Inbox, Order, goes_next, is_ready }
 import ./link { Timing }
 import ./node { Alarm, Node, Step, Task, believes, needs, shows, starts_over }
 import ./wire { Message, MessageId, NodeId, Packet, Stamped }
@@ -11,6 +12,7 @@ pub type Server<Body> {
   pub readonly neighbors: List<NodeId>,
   pub readonly node: Node<Stamped<Body>>?,  // This is none while the server is down.
   pub readonly inbox: Inbox<Body>,
+  pub readonly backlog: Backlog,
   timing: Timing,
 }
   // A running node has just what's in the journal, with the very same bodies.
@@ -50,7 +52,14 @@ pub fn Server.new<Body: Copy + Owned>(
   claim every alarm: Alarm { not waits_for(result, alarm) }
 
   node: Node<Stamped<Body>> = Node.new(id, neighbors, timing)
-  Server { id, neighbors: copy neighbors, node, inbox: Inbox.new(order), timing }
+  Server {
+    id,
+    neighbors: copy neighbors,
+    node,
+    inbox: Inbox.new(order),
+    backlog: Backlog.new(),
+    timing,
+  }
 }
 
 // Returns what's left for the network and the clock to do, or none if the server is down.
@@ -59,18 +68,18 @@ pub fn Server.handle<Body: Copy + Owned>(
   input: Input<Body>,
   now: Duration,
 ) -> Step<Stamped<Body>>? {
-  // A running server hands over every body that's new to it, and all that it publishes.
+  // A running server saves every body that's new to it. Unless it has to wait, that's handed over
+  // at once, and so is all that the server publishes. Only held messages come after it.
   claim if (old @node) is not none and input is :packet(_, :full(message)) {
-    (old @inbox.handed).any(earlier => earlier.id == message.id)
-      or identical(
-        @inbox.handed,
-        old @inbox.handed + [Message { id: message.id, body: message.body.content }],
-      )
+    (old @inbox.journal).has(message.id)
+      or (identical(@inbox.journal[message.id], message.body)
+        and if is_ready(old @inbox, message.body) { goes_next(old @inbox, @inbox, message) })
   }
 
   claim if (old @node) is not none and input is :publish(body) {
-    @inbox.handed.size == (old @inbox.handed).size + 1
-      and identical(@inbox.handed[@inbox.handed.size - 1].body, body)
+    result?.delivery is some(message)
+      and identical(message.body.content, body)
+      and goes_next(old @inbox, @inbox, message)
   }
 
   // It only comes to believe what a packet shows, and only shows what it has saved.
@@ -97,7 +106,7 @@ pub fn Server.handle<Body: Copy + Owned>(
     :alarm(task) => node.wake(task, now)
   }
 
-  if step.delivery is some(message) { @inbox.add(message) }
+  if step.delivery is some(message) { @backlog.admit(edit @inbox, message) }
   step
 }
 

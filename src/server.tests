@@ -46,3 +46,20 @@ test "a restarted server announces what it saved, and sends it when asked" {
   answer = server.handle(:packet(2, :signal(:graft, news_id)), 1200ms) else panic("it's running")
   expect answer.sends == [Send { to: 2, packet: :full(news()) }]
 }
+
+test "a held message survives a restart, is sent when asked for, and makes a second copy a duplicate" {
+  body: Stamped<Text> = Stamped { content: "fix", names: Frozen.of([news_id]) }
+  fix: Message<Stamped<Text>> = Message { id: MessageId { origin: 8, number: 1 }, body }
+  var server = new_server()
+  _ = server.handle(:packet(1, :full(fix)), 0s)
+  server.crash()
+  _ = server.restart(1s)
+  expect server.handle(:packet(2, :signal(:graft, fix.id)), 1s)?.sends
+    == [Send { to: 2, packet: :full(fix) }]
+  expect server.handle(:packet(1, :full(fix)), 1s)?.sends
+    == [Send { to: 1, packet: :signal(:prune, fix.id) }]
+  expect server.inbox.handed.is_empty()
+
+  _ = server.handle(:packet(1, :full(news())), 2s)
+  expect server.inbox.handed.map(message => message.body) == ["news", "fix"]
+}

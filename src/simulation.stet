@@ -215,15 +215,21 @@ fn Simulation.take_in(edit self, pending: Pending) -> Step<Stamped<BodySize>>? {
   proved require is_true(@servers, pending.input)
 
   @now = pending.at
+  handed_before = @servers[pending.to].inbox.handed.size
   step = try @servers[pending.to].handle(pending.input, @now)
   if pending.input is :packet(_, :full(message)) {
     edit tally = @tallies[message.id]
     if step.delivery is none {
       tally.duplicates += 1
     } else {
-      tally.delays.push(@now - tally.published_at)
+      tally.arrivals += 1
       tally.flood_bodies += @servers[pending.to].neighbors.size - 1
     }
+  }
+
+  for message in @servers[pending.to].inbox.handed[handed_before..] {
+    edit tally = @tallies[message.id]
+    tally.delays.push(@now - tally.published_at)
   }
 
   step

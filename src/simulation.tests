@@ -201,6 +201,29 @@ test "each name adds 8 bytes to every copy of a body, and none to a signal" {
   expect tallies.all(tally => tally.signal_bytes() == tally.signals * 16)
 }
 
+test "a held message is passed on, isn't lost or wasted, and is delayed until its hand-over" {
+  gap = """
+    servers 3
+    link 0 1 10ms
+    link 1 2 10ms
+    order causal
+    at 0s loss 100%
+    at 0s publish 0 100
+    at 0s loss 0%
+    at 0s publish 0 100
+    """
+
+  // The first is sent again after a reminder and a request.
+  expect play(gap).tallies.values().map(tally => tally.delays) == [[60ms, 70ms], [60ms, 70ms]]
+
+  // With no reminder, nobody asks for it.
+  simulation = play("{gap}\nat 1ms crash 0")
+  expect packets_sent(simulation) == [(1, 0), (2, 2)]
+  stuck = simulation.tallies.values()[1]
+  expect stuck.delays.is_empty() and stuck.lost() == 0 and stuck.wasted_bytes() == 2 * 16
+  expect stuck.flood_bodies == 2
+}
+
 // Server 1 misses a burst of messages, and the publisher restarts before it can catch up.
 fn play_backlog(count: Int) -> Simulation {
   play("""

@@ -14,6 +14,7 @@ pub data Tally {
   names: Size = 0,
   delays: List<Duration> = [],  // One for each delivery, apart from the publisher's own.
   bodies: Int = 0,              // All the copies that were sent, including the wasted ones.
+  arrivals: Int = 0,            // The first copy that each server got, even if it's still held.
   duplicates: Int = 0,
   signals: Int = 0,
   flood_bodies: Int = 0,  // The copies that a flood would have sent from the same servers.
@@ -29,7 +30,7 @@ pub fn count_sent(edit tallies: Tallies, packet: Packet<Stamped<BodySize>>) {
 }
 
 // These were dropped by the network, or sent to a server that was down.
-pub fn Tally.lost(self) -> Int { @bodies - @delays.size - @duplicates }
+pub fn Tally.lost(self) -> Int { @bodies - @arrivals - @duplicates }
 
 pub fn Tally.body_bytes(self, copies: Int) -> Int {
   copies * (header_bytes + Int(@size) + @names * name_bytes)
@@ -38,4 +39,4 @@ pub fn Tally.body_bytes(self, copies: Int) -> Int {
 pub fn Tally.signal_bytes(self) -> Int { @signals * header_bytes }
 
 // Everything is waste but the first copy that each server gets.
-pub fn Tally.wasted_bytes(self) -> Int { @body_bytes(@bodies - @delays.size) + @signal_bytes() }
+pub fn Tally.wasted_bytes(self) -> Int { @body_bytes(@bodies - @arrivals) + @signal_bytes() }
