@@ -57,7 +57,7 @@ It begins with `servers`, its other lines may be in any order, and `#` starts a 
 | `at 4s cut 0 1`, `at 5s heal 0 1` | A link stops carrying packets, or starts again |
 | `at 6s loss 30%` | The loss changes |
 | `at 7s show` | Draws the tree |
-| `at 7s inbox 3` | Lists what server 3 has handed over, even if it's down |
+| `at 7s inbox 3` | Lists what server 3 has handed over, what it holds and what those await, even if it's down |
 
 `crash`, `restart`, `cut` and `heal` also take ranges, as in `cut 0..49 50..99`. To repeat an event,
 end it with words such as `times 100 every 1s`.

@@ -61,6 +61,22 @@ pub fn Inbox.hand_over<Body: Copy + Owned>(edit self, id: MessageId) {
   }
 }
 
+pub fn Inbox.held_by_arrival<Body>(self) -> List<MessageId> {
+  @journal.keys().filter(id => @held.has(id))
+}
+
+// Returns the messages that the server lacks, and that a held one names.
+pub fn Inbox.awaited<Body>(self) -> List<MessageId> {
+  var lacking = Set<MessageId>()
+  for id in @held {
+    for name in @journal[id].names.value {
+      if not @journal.has(name) { lacking.add(name) }
+    }
+  }
+
+  sorted_ids(lacking)
+}
+
 fn sorted_ids(ids: Set<MessageId>) -> List<MessageId> {
   ids.keys().sorted_by(id => (id.origin, id.number))
 }

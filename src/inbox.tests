@@ -32,3 +32,15 @@ test "with `order any`, a message names nothing" {
   deliver(edit inbox, message(5, 1, []))
   expect inbox.stamp("").names.value.is_empty()
 }
+
+test "held messages stay in order of arrival, and each that they lack is awaited once" {
+  var inbox: Inbox<Text> = Inbox.new(:causal)
+  (root, two, ten, far) =
+    (message(0, 1, []), message(2, 2, []), message(2, 10, []), message(11, 1, []))
+  first = message(7, 1, [root.id, ten.id, far.id])
+  second = message(6, 1, [two.id, first.id, far.id])
+  for arrival in [root, first, second] { inbox.save(arrival) }
+  inbox.hand_over(root.id)
+  expect inbox.held_by_arrival() == [first.id, second.id]
+  expect inbox.awaited() == [two.id, ten.id, far.id]
+}

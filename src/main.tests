@@ -459,3 +459,25 @@ test "a publish line ends with the message's names, even after a restart" with s
       ]
   })
 }
+
+test "an inbox shows what's held, and what that's waiting for" with scenarios {
+  input = """
+    servers 2
+    link 0 1 10ms
+    order causal
+    at 0s cut 0 1
+    at 0s publish 0 1
+    at 0s heal 0 1
+    at 0s publish 0 1 times 2 every 0s
+    at 10ms publish 1 1
+    at 10ms inbox 1
+    """
+  with_tool(() => {
+    expect run_command("", input: input).stdout.contains("""
+         0.010s  the inbox of server 1
+                 handed: 1:1
+                 held: 0:2 0:3
+                 awaited: 0:1
+      """)
+  })
+}

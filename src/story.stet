@@ -62,6 +62,8 @@ fn follow_tree<E>(edit seen: Tree, take tree: Tree, print: fn(Str) fails E) {
 
 fn print_inbox<E>(inbox: Inbox<BodySize>, print: fn(Str) fails E) {
   print_list("{indent}handed:", inbox.handed.map(message => message.id.label()), print)
+  print_list("{indent}held:", labels(inbox.held_by_arrival()), print)
+  print_list("{indent}awaited:", labels(inbox.awaited()), print)
 }
 
 fn print_event<E>(at: Duration, text: Str, print: fn(Str) fails E) {
