@@ -5,7 +5,8 @@ import ./wire { Message, MessageId, Stamped }
 
 type Waiter {
   id: MessageId,
-  place: Size,        // Its place in the order of arrival.
+  place: Size,  // Its place in the order of arrival.
+  since: Duration,
   cleared: Size = 0,  // This many of its first names are known to have been handed over.
 }
 
@@ -13,6 +14,7 @@ fn arrived_first(a: Waiter, b: Waiter) -> Bool { a.place < b.place }
 
 pub type Backlog {
   waiters: Map<MessageId, List<Waiter>> = Map(),  // By the name that they're waiting for.
+  pub readonly waits: List<Duration> = [],        // One for each held message that was handed over.
 }
 
 pub fn Backlog.new() -> Backlog { Backlog {} }
@@ -22,11 +24,12 @@ pub fn Backlog.admit<Body: Copy + Owned>(
   edit self,
   edit inbox: Inbox<Body>,
   message: Message<Stamped<Body>>,
+  now: Duration,
 ) {
   proved require not inbox.journal.has(message.id)
 
   var woken = Heap<Waiter>()
-  woken.push(Waiter { id: message.id, place: inbox.journal.size }, arrived_first)
+  woken.push(Waiter { id: message.id, place: inbox.journal.size, since: now }, arrived_first)
   inbox.save(message)
   while woken.pop(arrived_first) is some(waiter) {
     if inbox.first_gap(waiter.id, waiter.cleared) is some(gap) {
@@ -36,6 +39,7 @@ pub fn Backlog.admit<Body: Copy + Owned>(
     }
 
     inbox.hand_over(waiter.id)
+    if waiter.id != message.id { @waits.push(now - waiter.since) }
     if @waiters.swap_remove(waiter.id) is some(next) {
       for other in next { woken.push(other, arrived_first) }
     }

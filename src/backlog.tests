@@ -5,7 +5,7 @@ fn handed_after(arrivals: [(Size, List<Size>)]) -> List<Size> {
   var backlog = Backlog.new(), inbox: Inbox<Size> = Inbox.new(:causal)
   for (origin, names) in arrivals {
     body = Stamped { content: origin, names: Frozen.of(names.map(id_of)) }
-    backlog.admit(edit inbox, Message { id: id_of(origin), body })
+    backlog.admit(edit inbox, Message { id: id_of(origin), body }, 0s)
   }
 
   inbox.handed.map(message => message.body)

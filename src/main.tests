@@ -481,3 +481,116 @@ test "an inbox shows what's held, and what that's waiting for" with scenarios {
       """)
   })
 }
+
+test "with `order causal`, a correction is held until what it corrects has come" with scenarios {
+  input = """
+    servers 3
+    link 0 1 10ms
+    link 1 2 10ms
+    at 0s cut 1 2
+    at 0s publish 0 100
+    at 15ms heal 1 2
+    at 20ms publish 1 100
+    at 35ms inbox 2
+    at 1s inbox 2
+    order causal
+    """
+  with_tool(() => {
+    expect run_command("", input: input) == CommandResult {
+      stdout: """
+        3 servers, 2 links, 0% loss, patience 300ms, retry 30ms
+
+           0.000s  cut between 1 and 2
+                     dropped 1-2
+                     leaving 1 branch over 3 servers, in 2 pieces
+           0.000s  server 0 publishes 0:1, 100 bytes
+           0.015s  heal between 1 and 2
+                     added   1-2
+                     leaving 2 branches over 3 servers
+           0.020s  server 1 publishes 1:1, 100 bytes, after 0:1
+           0.035s  the inbox of server 2
+                   held: 1:1
+                   awaited: 0:1
+           1.000s  the inbox of server 2
+                   handed: 0:1 1:1
+           1.000s  the run ends
+                   0
+                   └─ 1
+                      └─ 2
+
+        message      at  reached  median  slowest  bodies  duplicate  lost  wasted bytes
+            0:1  0.000s      3/3  10.0ms   70.0ms       3          0     1           212
+            1:1  0.020s      3/3  10.0ms   50.0ms       2          0     0            32
+
+        deliveries  4, of 2 messages
+        delay       median 10.0ms, 99th percentile 70.0ms, slowest 70.0ms
+        held        1 released, longest wait 40.0ms, 0 still held
+        bodies      1.25 per delivery (a flood: 1.00)
+        sent        724 bytes (a flood: 480)
+        wasted      244 bytes: 0 duplicate, 116 lost, 128 signals
+        tree        2 branches over 3 servers
+        outcome     every running server has every message
+
+        """,
+    }
+  })
+}
+
+test "messages stay held if what they follow never comes, even on a server that's down"
+    with scenarios {
+  input = """
+    servers 3
+    link 0 1 10ms
+    link 1 2 10ms
+    order causal
+    at 0s loss 100%
+    at 0s publish 0 1000
+    at 0s loss 0%
+    at 0s publish 0 1000
+    at 1ms crash 0
+    at 1s publish 1 1000
+    at 2s inbox 2
+    at 2s crash 2
+    """
+  with_tool(() => {
+    expect run_command("", input: input) == CommandResult {
+      stdout: """
+        3 servers, 2 links, 0% loss, patience 300ms, retry 30ms
+
+           0.000s  loss becomes 100%
+           0.000s  server 0 publishes 0:1, 1,000 bytes
+           0.000s  loss becomes 0%
+           0.000s  server 0 publishes 0:2, 1,000 bytes, after 0:1
+           0.001s  crash 0
+                     dropped 0-1
+                     leaving 1 branch over 2 servers
+           1.000s  server 1 publishes 1:1, 1,000 bytes
+           2.000s  the inbox of server 2
+                   handed: 1:1
+                   held: 0:2
+                   awaited: 0:1
+           2.000s  crash 2
+                     dropped 1-2
+                     leaving 0 branches over 1 server
+           2.000s  the run ends
+                   1
+                   down: 0 2
+
+        message      at  reached  median  slowest  bodies  duplicate  lost  wasted bytes
+            0:1  0.000s      1/3       -        -       1          0     1         1,016
+            0:2  0.000s      1/3       -        -       2          0     0            32
+            1:1  1.000s      2/3  10.0ms   10.0ms       2          0     1         1,128
+
+        deliveries  1, of 3 messages
+        delay       median 10.0ms, 99th percentile 10.0ms, slowest 10.0ms
+        held        0 released, longest wait -, 2 still held
+        bodies      5.00 per delivery (a flood: 5.00)
+        sent        5,240 bytes (a flood: 5,096)
+        wasted      2,176 bytes: 0 duplicate, 2,032 lost, 144 signals
+        tree        0 branches over 1 server
+        outcome     1 running server lacks messages that are out of reach
+
+        """,
+    }
+  })
+}

@@ -27,7 +27,10 @@ pub fn message_table(tallies: Tallies, servers: Size) -> Text {
   unicode.format_table(rows, List.filled(rows[0].size, unicode.Align.right))
 }
 
-pub fn totals(tallies: [Tally]) -> Text {
+// How long each released message had been held, and how many are held at the end.
+pub data Holding { waits: List<Duration>, still_held: Int }
+
+pub fn totals(tallies: [Tally], holding: Holding? = none) -> Text {
   delays = tallies.flat_map(tally => copy tally.delays).sorted()
   bodies = tallies.sum(tally => tally.bodies)
   flood_bodies = tallies.sum(tally => tally.flood_bodies)
@@ -37,13 +40,19 @@ pub fn totals(tallies: [Tally]) -> Text {
   duplicate = tallies.sum(tally => tally.body_bytes(tally.duplicates))
   lost = tallies.sum(tally => tally.body_bytes(tally.lost()))
   signals = tallies.sum(tally => tally.signal_bytes())
+  held_line = if holding is some(held) { "\nheld        {held.describe()}" } else { "" }
   """
     deliveries  {delays.size.with_commas()}, of {tallies.size.with_noun("message", "messages")}
-    delay       median {percentile(delays, 50)}, 99th percentile {percentile(delays, 99)}, slowest {percentile(delays, 100)}
+    delay       median {percentile(delays, 50)}, 99th percentile {percentile(delays, 99)}, slowest {percentile(delays, 100)}{held_line}
     bodies      {ratio(bodies, delays.size)} per delivery (a flood: {ratio(flood_bodies, delays.size)})
     sent        {(useful + wasted).with_commas()} bytes (a flood: {flood.with_commas()})
     wasted      {wasted.with_commas()} bytes: {duplicate.with_commas()} duplicate, {lost.with_commas()} lost, {signals.with_commas()} signals
     """
+}
+
+fn Holding.describe(self) -> Text {
+  longest = percentile(@waits.sorted(), 100)
+  "{@waits.size.with_commas()} released, longest wait {longest}, {@still_held.with_commas()} still held"
 }
 
 pub fn seconds(time: Duration) -> Text { "{time.seconds()}.{(time.ms() % 1000).zero_pad(3)}s" }

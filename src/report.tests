@@ -54,3 +54,9 @@ test "the median, the 99th percentile and the slowest are told apart" {
   table_text = message_table(Map.of_pairs([(MessageId { origin: 0, number: 1 }, many)]), 201)
   expect table_text.contains("201/201  100.0ms  200.0ms")
 }
+
+test "the line on held messages comes after the delays" {
+  waits = List.filled_by(1200, index => (index + 7) % 1200 * 1ms)
+  expect totals([spread], Holding { waits, still_held: 3400 }).lines()[2]
+    == "held        1,200 released, longest wait 1199.0ms, 3,400 still held"
+}

@@ -106,7 +106,7 @@ pub fn Server.handle<Body: Copy + Owned>(
     :alarm(task) => node.wake(task, now)
   }
 
-  if step.delivery is some(message) { @backlog.admit(edit @inbox, message) }
+  if step.delivery is some(message) { @backlog.admit(edit @inbox, message, now) }
   step
 }
 

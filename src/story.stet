@@ -1,6 +1,6 @@
 // Runs a scenario, and tells what happened.
 import ./inbox { Inbox }
-import ./report { message_table, seconds, totals }
+import ./report { Holding, message_table, seconds, totals }
 import ./scenario { BodySize, Event, Scenario }
 import ./simulation { Simulation }
 import ./tree { Tree, print_list }
@@ -22,7 +22,8 @@ pub fn tell<E>(scenario: Scenario, detail: Detail, print: fn(Str) fails E) {
   }
 
   print("")
-  print(totals(simulation.tallies.values()))
+  held = if scenario.order is :causal { holding(simulation) } else { none }
+  print(totals(simulation.tallies.values(), held))
   print("tree        {simulation.tree().describe()}")
   print("outcome     {outcome(simulation, is_settled)}")
 }
@@ -99,6 +100,13 @@ fn describe(event: Event, published: MessageId?, simulation: Simulation) -> Text
 }
 
 fn labels(ids: [MessageId]) -> List<Text> { ids.map(id => id.label()) }
+
+fn holding(simulation: Simulation) -> Holding {
+  Holding {
+    waits: simulation.servers.flat_map(server => copy server.backlog.waits),
+    still_held: simulation.servers.sum(server => server.inbox.held.size),
+  }
+}
 
 fn outcome(simulation: Simulation, is_settled: Bool) -> Text {
   behind = simulation.servers.count(server => {
