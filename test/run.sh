@@ -72,3 +72,28 @@ at 0s loss 0% times 999999 every 1s
 END
 expect_line '^100,000 servers, 1,000,000 links'
 expect_line '^deliveries +99,999, of 1 message$'
+
+# Two servers each hold 20,000 messages, and one of them restarts before they're released.
+"$PROGRAM" -s > out <<END
+servers 3
+link 0 1 10ms
+link 1 2 10ms
+order causal
+at 0s loss 100%
+at 0s publish 0 100
+at 0s loss 0%
+at 0s publish 0 100 times 20000 every 0s
+at 25ms restart 2
+END
+cmp - out <<END
+3 servers, 2 links, 0% loss, patience 300ms, retry 30ms
+
+deliveries  40,002, of 20,001 messages
+delay       median 60.0ms, 99th percentile 70.0ms, slowest 70.0ms
+held        40,000 released, longest wait 50.0ms, 0 still held
+bodies      1.00 per delivery (a flood: 1.00)
+sent        6,240,444 bytes (a flood: 4,960,232)
+wasted      1,280,212 bytes: 0 duplicate, 116 lost, 1,280,096 signals
+tree        2 branches over 3 servers
+outcome     every running server has every message
+END
