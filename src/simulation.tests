@@ -487,3 +487,109 @@ test "when time runs out, just the packets on their way arrive, and their bodies
   expect simulation.servers.map(server => Set.of(server.inbox.handed.map(message => message.id)))
     == handed
 }
+
+fn stormy(seed: u8, order: Str) -> Simulation {
+  text = "servers 6\nmesh 3\njitter 20ms\nloss 20%\nseed {seed}\norder {order}"
+  Simulation.new(parse(text) catch e { panic("{e.message}") })
+}
+
+// Each happening comes with a message, so that many are on their way at once.
+fn busy_events(history: [(Gap, Happening)]) -> List<(Duration, Event)> {
+  var events = List<(Duration, Event)>()
+  for (gap, happening) in history {
+    events.push((gap * 200us, Event.publish(none, 1)))
+    events.push((0s, happening.event(1)))
+  }
+
+  events
+}
+
+// All that each message's publisher had handed over before it.
+type Pasts = Map<MessageId, List<MessageId>>
+
+// The slow model of what a server hands over. It knows whole pasts, and nothing of names.
+fn plain_order(arrivals: [MessageId], pasts: Pasts) -> List<MessageId> {
+  var held = List<MessageId>(), handed = List<MessageId>()
+  for arrival in arrivals {
+    held.push(arrival)
+    while held.find_where(id => pasts[id].all(earlier => handed.has(earlier))) is some(place) {
+      handed.push(held.remove(place))
+    }
+  }
+
+  handed
+}
+
+fn follows_the_model(simulation: Simulation, pasts: Pasts) -> Bool {
+  simulation.servers.all(server => {
+    server.inbox.handed.map(message => message.id)
+      == plain_order(server.inbox.journal.keys(), pasts)
+  })
+}
+
+test "through any faults, names and hand-overs are just what the messages' whole pasts call for" (
+  seed: u8,
+  history: List<(Gap, Happening)>,
+  limit: Gap,
+) {
+  var simulation = stormy(seed, "causal"), pasts: Pasts = Map()
+  for (gap, event) in busy_events(history) {
+    simulation.run_until(simulation.now + gap)
+    handed = simulation.servers.map(server => server.inbox.handed.map(message => message.id))
+    if simulation.apply(event) is some(id) {
+      past = handed[id.origin]
+      direct = past.filter(earlier => not past.any(other => pasts[other].has(earlier)))
+      expect simulation.servers[id.origin].inbox.journal[id].names.value
+        == direct.sorted_by(name => name.origin)
+      pasts[id] = past
+    }
+
+    expect follows_the_model(simulation, pasts)
+  }
+
+  _ = simulation.finish(limit * 2ms)
+  expect follows_the_model(simulation, pasts)
+
+  // Each first copy has been delivered or is still held.
+  for id, tally in simulation.tallies {
+    holders = simulation.servers.count(server => server.inbox.held.has(id))
+    expect tally.arrivals == tally.delays.size + holders and tally.lost() >= 0
+  }
+}
+
+// Each packet on its way, without its body.
+fn in_flight(simulation: Simulation) -> List<Text> {
+  simulation.agenda.unordered().filter_map(pending => {
+    (from, what) = match pending.input {
+      :packet(sender, :full(message)) => (sender, "body {message.id.label()}")
+      :packet(sender, :signal(kind, id)) => (sender, "{kind} {id.label()}")
+      else => return none
+    }
+
+    "{pending.at} {pending.order}: {what} from {from} to {pending.to}"
+  })
+}
+
+test "the same packets go at the same times under either order" (
+  seed: u8,
+  history: List<(Gap, Happening)>,
+  limit: Gap,
+) {
+  var plain = stormy(seed, "any"), causal = stormy(seed, "causal")
+  for (gap, event) in busy_events(history) {
+    time = plain.now + gap
+    while plain.agenda.peek()?.at is some(next) and next <= time {
+      plain.run_until(next)
+      causal.run_until(next)
+      expect in_flight(plain) == in_flight(causal)
+    }
+
+    plain.run_until(time)
+    causal.run_until(time)
+    expect plain.apply(event) == causal.apply(event)
+    expect in_flight(plain) == in_flight(causal)
+  }
+
+  expect plain.finish(limit * 2ms) == causal.finish(limit * 2ms)
+  expect plain.now == causal.now and packets_sent(plain) == packets_sent(causal)
+}
