@@ -28,12 +28,18 @@ pub fn Backlog.admit<Body: Copy + Owned>(
 ) {
   proved require not inbox.journal.has(message.id)
 
+  // This only saves time.
+  if inbox.order is :any and message.body.names().is_empty() and inbox.held.is_empty() {
+    inbox.pass_through(message)
+    return
+  }
+
   var woken = Heap<Waiter>()
   woken.push(Waiter { id: message.id, place: inbox.journal.size, since: now }, arrived_first)
   inbox.save(message)
   while woken.pop(arrived_first) is some(waiter) {
     if inbox.first_gap(waiter.id, waiter.cleared) is some(gap) {
-      name = inbox.journal[waiter.id].names.value[gap]
+      name = inbox.journal[waiter.id].names()[gap]
       @waiters.get_or_insert(name, []).push(Waiter { ..waiter, cleared: gap })
       continue
     }

@@ -1,10 +1,12 @@
+import ./inbox { Order }
+
 fn id_of(origin: Size) -> MessageId { MessageId { origin, number: 1 } }
 
 // Each message is the first from its server, so that server's id stands for it.
-fn handed_after(arrivals: [(Size, List<Size>)]) -> List<Size> {
-  var backlog = Backlog.new(), inbox: Inbox<Size> = Inbox.new(:causal)
+fn handed_after(arrivals: [(Size, List<Size>)], order: Order = :causal) -> List<Size> {
+  var backlog = Backlog.new(), inbox: Inbox<Size> = Inbox.new(order)
   for (origin, names) in arrivals {
-    body = Stamped { content: origin, names: Frozen.of(names.map(id_of)) }
+    body = Stamped(origin, names.map(id_of))
     backlog.admit(edit inbox, Message { id: id_of(origin), body }, 0s)
   }
 
@@ -24,6 +26,7 @@ test "a message that has just become ready goes before a ready one that arrived 
 type Origin = Size where it < 8
 
 test "any arrivals are handed over as a plain search would, even if their names form a loop" (
+  order: Order,
   drawn: List<(Origin, List<Origin>)>,
 ) {
   var arrivals = List<(Size, List<Size>)>()
@@ -38,6 +41,6 @@ test "any arrivals are handed over as a plain search would, even if their names 
       handed.push(held.remove(place).0)
     }
 
-    expect handed_after(arrivals) == handed
+    expect handed_after(arrivals, order) == handed
   }
 }

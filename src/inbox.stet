@@ -28,7 +28,16 @@ pub fn Inbox.new<Body>(order: Order) -> Inbox<Body> { Inbox { order } }
 
 // Gives a body that's about to be published its names.
 pub fn Inbox.stamp<Body>(self, take content: Body) -> Stamped<Body> {
-  Stamped { content, names: Frozen.of(sorted_ids(@frontier)) }
+  Stamped(content, sorted_ids(@frontier))
+}
+
+// Does the work of `save` and then `hand_over`, when there's no order to keep.
+pub fn Inbox.pass_through<Body: Copy + Owned>(edit self, message: Message<Stamped<Body>>) {
+  proved require not @journal.has(message.id)
+  proved require @order is :any and message.body.names().is_empty()
+
+  @journal[message.id] = message.body
+  @handed.push(Message { id: message.id, body: message.body.content })
 }
 
 // The message is held until `hand_over` is called for it.
@@ -41,7 +50,7 @@ pub fn Inbox.save<Body: Copy + Owned>(edit self, message: Message<Stamped<Body>>
 
 // Returns the position of a message's first name that hasn't been handed over, from `start` on.
 pub fn Inbox.first_gap<Body>(self, id: MessageId, start: Size) -> Size? {
-  names = @journal[id].names.value
+  names = @journal[id].names()
   for at in start..names.size {
     if not @journal.has(names[at]) or @held.has(names[at]) { return at }
   }
@@ -56,7 +65,7 @@ pub fn Inbox.hand_over<Body: Copy + Owned>(edit self, id: MessageId) {
   body = @journal[id]
   @handed.push(Message { id, body: body.content })
   if @order is :causal {
-    for name in body.names.value { @frontier.swap_remove(name) }
+    for name in body.names() { @frontier.swap_remove(name) }
     @frontier.add(id)
   }
 }
@@ -69,7 +78,7 @@ pub fn Inbox.held_by_arrival<Body>(self) -> List<MessageId> {
 pub fn Inbox.awaited<Body>(self) -> List<MessageId> {
   var lacking = Set<MessageId>()
   for id in @held {
-    for name in @journal[id].names.value {
+    for name in @journal[id].names() {
       if not @journal.has(name) { lacking.add(name) }
     }
   }
@@ -88,7 +97,7 @@ pub spec fn is_handed<Body>(inbox: Inbox<Body>, id: MessageId) -> Bool {
 }
 
 pub spec fn is_ready<Body>(inbox: Inbox<Body>, body: Stamped<Body>) -> Bool {
-  every name in body.names.value { is_handed(inbox, name) }
+  every name in body.names() { is_handed(inbox, name) }
 }
 
 // This message was the next to be handed over, and any that came after it had been held.

@@ -6,9 +6,7 @@ fn new_server() -> Server<Text> {
 
 const news_id = MessageId { origin: 9, number: 1 }
 
-fn news() -> Message<Stamped<Text>> {
-  Message { id: news_id, body: Stamped { content: "news", names: Frozen.of([]) } }
-}
+fn news() -> Message<Stamped<Text>> { Message { id: news_id, body: Stamped("news", []) } }
 
 test "a message isn't handed over again after a restart" {
   var server = new_server()
@@ -48,7 +46,7 @@ test "a restarted server announces what it saved, and sends it when asked" {
 }
 
 test "a held message survives a restart, is sent when asked for, and makes a second copy a duplicate" {
-  body: Stamped<Text> = Stamped { content: "fix", names: Frozen.of([news_id]) }
+  body: Stamped<Text> = Stamped("fix", [news_id])
   fix: Message<Stamped<Text>> = Message { id: MessageId { origin: 8, number: 1 }, body }
   var server = new_server()
   _ = server.handle(:packet(1, :full(fix)), 0s)

@@ -193,7 +193,7 @@ fn Simulation.publish(edit self, origin: NodeId, size: BodySize) -> MessageId? {
   step = try @servers[origin].handle(:publish(size), @now)
   message = step.delivery else panic("a node delivers its own messages")
   flood_bodies = @servers[origin].neighbors.size
-  names = message.body.names.value.size
+  names = message.body.names().size
   @tallies[message.id] = Tally { published_at: @now, size, names, flood_bodies }
   @carry_out(origin, step)
   message.id

@@ -539,7 +539,7 @@ test "through any faults, names and hand-overs are just what the messages' whole
     if simulation.apply(event) is some(id) {
       past = handed[id.origin]
       direct = past.filter(earlier => not past.any(other => pasts[other].has(earlier)))
-      expect simulation.servers[id.origin].inbox.journal[id].names.value
+      expect simulation.servers[id.origin].inbox.journal[id].names()
         == direct.sorted_by(name => name.origin)
       pasts[id] = past
     }

@@ -82,7 +82,7 @@ fn describe(event: Event, published: MessageId?, simulation: Simulation) -> Text
   match event {
     :publish(chosen, size) => match (published, chosen) {
       (some(id), _) => {
-        names = simulation.servers[id.origin].inbox.journal[id].names.value
+        names = simulation.servers[id.origin].inbox.journal[id].names()
         after = if names.is_empty() { "" } else { ", after {labels(names).join(" ")}" }
         "server {id.origin} publishes {id.label()}, {Int(size).with_noun("byte", "bytes")}{after}"
       }

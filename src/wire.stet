@@ -11,8 +11,20 @@ pub fn MessageId.label(self) -> Text { "{@origin}:{@number}" }
 pub data Message<Body> { id: MessageId, body: Body }
 
 // What a server gives its node as a body: the application's own, and the messages that have to be
-// handed over before it. Every copy shares the one list.
-pub data Stamped<Body> { content: Body, names: Frozen<List<MessageId>> }
+// handed over before it.
+pub type Stamped<Body> {
+  pub readonly content: Body,
+  // Every copy shares the list, and an empty one isn't made.
+  shared_names: Frozen<List<MessageId>>?,
+}
+
+pub fn Stamped.new<Body>(take content: Body, take names: List<MessageId>) -> Stamped<Body> {
+  Stamped { content, shared_names: if names.is_empty() { none } else { Frozen.of(names) } }
+}
+
+pub fn Stamped.names<Body>(self) -> [MessageId] {
+  if @shared_names is some(names) { names.value[..] } else { [] }
+}
 
 // A packet that carries only a message's number.
 pub type Signal =
