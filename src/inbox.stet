@@ -24,10 +24,23 @@ pub type Inbox<Body> {
   // Each body is saved just as it was handed over.
   claim every message in @handed { identical(@journal[message.id].content, message.body) }
 
+  // No message is handed over before one that it names.
+  claim every later in 0..@handed.size {
+    every name in @journal[@handed[later].id].names() { is_among_first(@handed, later, name) }
+  }
+
+  // The next message will name just those that were handed over, and that none of the others names.
+  claim every id: MessageId {
+    @frontier.has(id) == (@order is :causal and is_handed(self, id) and not is_named(self, id))
+  }
+
 pub fn Inbox.new<Body>(order: Order) -> Inbox<Body> { Inbox { order } }
 
 // Gives a body that's about to be published its names.
 pub fn Inbox.stamp<Body>(self, take content: Body) -> Stamped<Body> {
+  claim identical(result.content, old content)
+  claim has_right_names(self, result)
+
   Stamped(content, sorted_ids(@frontier))
 }
 
@@ -35,6 +48,8 @@ pub fn Inbox.stamp<Body>(self, take content: Body) -> Stamped<Body> {
 pub fn Inbox.pass_through<Body: Copy + Owned>(edit self, message: Message<Stamped<Body>>) {
   proved require not @journal.has(message.id)
   proved require @order is :any and message.body.names().is_empty()
+  claim extends(old self, self) and saves(old self, self, message) and identical(@held, old @held)
+  claim identical(@handed, old @handed + [Message { id: message.id, body: message.body.content }])
 
   @journal[message.id] = message.body
   @handed.push(Message { id: message.id, body: message.body.content })
@@ -43,6 +58,8 @@ pub fn Inbox.pass_through<Body: Copy + Owned>(edit self, message: Message<Stampe
 // The message is held until `hand_over` is called for it.
 pub fn Inbox.save<Body: Copy + Owned>(edit self, message: Message<Stamped<Body>>) {
   proved require not @journal.has(message.id)
+  claim saves(old self, self, message) and identical(@handed, old @handed)
+  claim every id: MessageId { @held.has(id) == ((old @held).has(id) or id == message.id) }
 
   @journal[message.id] = message.body
   @held.add(message.id)
@@ -50,6 +67,14 @@ pub fn Inbox.save<Body: Copy + Owned>(edit self, message: Message<Stamped<Body>>
 
 // Returns the position of a message's first name that hasn't been handed over, from `start` on.
 pub fn Inbox.first_gap<Body>(self, id: MessageId, start: Size) -> Size? {
+  proved require @journal.has(id) and is_clear_to(self, id, start)
+  claim match result {
+    some(gap) => is_clear_to(self, id, gap)
+      and @journal[id].names().get(gap) is some(name)
+      and not is_handed(self, name)
+    none => is_ready(self, @journal[id])
+  }
+
   names = @journal[id].names()
   for at in start..names.size {
     if not @journal.has(names[at]) or @held.has(names[at]) { return at }
@@ -59,14 +84,22 @@ pub fn Inbox.first_gap<Body>(self, id: MessageId, start: Size) -> Size? {
 }
 
 pub fn Inbox.hand_over<Body: Copy + Owned>(edit self, id: MessageId) {
-  proved require @held.has(id)
+  proved require @held.has(id) and is_ready(self, @journal[id])
+  claim identical(@journal, old @journal) and extends(old self, self)
+  claim identical(@handed, old @handed + [Message { id, body: @journal[id].content }])
+  claim every other: MessageId { @held.has(other) == ((old @held).has(other) and other != id) }
 
   @held.swap_remove(id)
   body = @journal[id]
   @handed.push(Message { id, body: body.content })
   if @order is :causal {
-    for name in body.names() { @frontier.swap_remove(name) }
+    remove_all(edit @frontier, body.names())
     @frontier.add(id)
+  }
+
+  prove not is_named(old self, id) and not body.names().has(id)
+  prove every other: MessageId {
+    is_named(self, other) == (is_named(old self, other) or body.names().has(other))
   }
 }
 
@@ -86,7 +119,15 @@ pub fn Inbox.awaited<Body>(self) -> List<MessageId> {
   sorted_ids(lacking)
 }
 
+fn remove_all(edit ids: Set<MessageId>, unwanted: [MessageId]) {
+  claim every id: MessageId { ids.has(id) == ((old ids).has(id) and not unwanted.has(id)) }
+
+  for id in unwanted { ids.swap_remove(id) }
+}
+
 fn sorted_ids(ids: Set<MessageId>) -> List<MessageId> {
+  claim every id: MessageId { result.has(id) == ids.has(id) }
+
   ids.keys().sorted_by(id => (id.origin, id.number))
 }
 
@@ -98,6 +139,52 @@ pub spec fn is_handed<Body>(inbox: Inbox<Body>, id: MessageId) -> Bool {
 
 pub spec fn is_ready<Body>(inbox: Inbox<Body>, body: Stamped<Body>) -> Bool {
   every name in body.names() { is_handed(inbox, name) }
+}
+
+// This many of a saved message's first names have been handed over.
+pub spec fn is_clear_to<Body>(inbox: Inbox<Body>, id: MessageId, count: Int) -> Bool {
+  inbox.journal.get(id) is some(body)
+    and count <= body.names().size
+    and every at in 0..count { is_handed(inbox, body.names()[at]) }
+}
+
+pub spec fn is_among_first<Body>(handed: [Message<Body>], count: Int, id: MessageId) -> Bool {
+  any at in 0..handed.size { at < count and handed[at].id == id }
+}
+
+// A message that has been handed over names this one.
+spec fn is_named<Body>(inbox: Inbox<Body>, id: MessageId) -> Bool {
+  any other, body in inbox.journal { not inbox.held.has(other) and body.names().has(id) }
+}
+
+// With `order causal`, the body names all that was handed over, less any that another of those
+// names.
+pub spec fn has_right_names<Body>(inbox: Inbox<Body>, body: Stamped<Body>) -> Bool {
+  every id: MessageId {
+    body.names().has(id)
+      == (inbox.order is :causal and is_handed(inbox, id) and not is_named(inbox, id))
+  }
+}
+
+// The journal has gained this message, and is otherwise as it was.
+pub spec fn saves<Body>(
+  before: Inbox<Body>,
+  after: Inbox<Body>,
+  message: Message<Stamped<Body>>,
+) -> Bool {
+  after.journal.has(message.id)
+    and identical(after.journal[message.id], message.body)
+    and (every id, body in before.journal {
+      after.journal.has(id) and identical(after.journal[id], body)
+    })
+    and every id, _ in after.journal { before.journal.has(id) or id == message.id }
+}
+
+// The record of hand-overs has only been added to.
+pub spec fn extends<Body>(before: Inbox<Body>, after: Inbox<Body>) -> Bool {
+  after.order == before.order
+    and before.handed.size <= after.handed.size
+    and identical(after.handed[..before.handed.size], before.handed[..])
 }
 
 // This message was the next to be handed over, and any that came after it had been held.

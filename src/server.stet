@@ -1,5 +1,5 @@
 // A simulated machine: a node, the disk that outlasts it, and the application that it serves.
-import ./backlog { Backlog }
+import ./backlog { Backlog, tracks }
 import ./inbox { Inbox, Order, goes_next, is_ready }
 import ./link { Timing }
 import ./node { Alarm, Node, Step, Task, believes, needs, shows, starts_over }
@@ -23,6 +23,10 @@ pub type Server<Body> {
   claim if @node is some(node) {
     every id, body in node.held { identical(@inbox.journal[id], body) }
   }
+
+  // No message stays held once all that it names has been handed over.
+  claim every id in @inbox.held { not is_ready(@inbox, @inbox.journal[id]) }
+  claim tracks(@backlog, @inbox, [])
 
   // A running node has the server's own name and timing, and a link to each of its neighbors.
   claim if @node is some(node) {
