@@ -30,6 +30,10 @@ pub fn Backlog.admit<Body: Copy + Owned>(
   claim tracks(self, inbox, [])
   claim every id in inbox.held { not is_ready(inbox, inbox.journal[id]) }
   claim saves(old inbox, inbox, message) and extends(old inbox, inbox)
+  claim every id in inbox.held {
+    (old inbox.held).has(id) or (id == message.id and not is_ready(old inbox, message.body))
+  }
+
   claim if is_ready(old inbox, message.body) {
     goes_next(old inbox, inbox, message)
   } else {

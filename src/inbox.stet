@@ -199,3 +199,93 @@ pub spec fn goes_next<Body>(
     and identical(after.handed[next].body, message.body.content)
     and every later in next + 1..after.handed.size { before.held.has(after.handed[later].id) }
 }
+
+// Each message that was handed over before this one can be reached from it by following names.
+pub spec fn covers<Body>(inbox: Inbox<Body>, at: Int) -> Bool {
+  at < inbox.handed.size and every earlier in 0..at {
+    any later in earlier + 1..at + 1 { names(inbox, later, earlier) }
+  }
+}
+
+// One message in the record of hand-overs names another.
+spec fn names<Body>(inbox: Inbox<Body>, later: Int, earlier: Int) -> Bool {
+  inbox.handed.get(later) is some(namer)
+    and inbox.handed.get(earlier) is some(named)
+    and inbox.journal.get(namer.id) is some(body)
+    and body.names().has(named.id)
+}
+
+// The second inbox has kept all that the first had.
+pub spec fn keeps<Body>(before: Inbox<Body>, after: Inbox<Body>) -> Bool {
+  extends(before, after) and every id, body in before.journal {
+    after.journal.has(id) and identical(after.journal[id], body)
+  }
+}
+
+pub proof fn still_covers<Body>(before: Inbox<Body>, after: Inbox<Body>) {
+  require keeps(before, after)
+  claim every at in 0..before.handed.size {
+    if covers(before, at) { covers(after, at) }
+  }
+
+  prove every later: Int, earlier: Int {
+    if names(before, later, earlier) { names(after, later, earlier) }
+  }
+}
+
+pub proof fn right_names_cover<Body>(
+  before: Inbox<Body>,
+  after: Inbox<Body>,
+  message: Message<Stamped<Body>>,
+) {
+  require before.order is :causal and has_right_names(before, message.body)
+  require extends(before, after)
+    and saves(before, after, message)
+    and goes_next(before, after, message)
+  claim covers(after, before.handed.size)
+
+  spec at = before.handed.size
+  prove every earlier in 0..at {
+    any later in earlier + 1..at + 1 { names(after, later, earlier) }
+  } by {
+    spec id = before.handed[earlier].id
+    prove after.handed[earlier].id == id
+    if before.handed.find_where(other => before.journal[other.id].names().has(id)) is some(later) {
+      prove is_among_first(before.handed, later, id)
+      prove earlier < later and names(after, later, earlier)
+    } else {
+      prove not is_named(before, id)
+      prove names(after, at, earlier)
+    }
+  }
+}
+
+// Whoever hands over a message that covers its publisher's past has handed over that past first.
+pub proof fn past_comes_first<Body>(
+  publisher: Inbox<Body>,
+  at: Int,
+  receiver: Inbox<Body>,
+  place: Int,
+  earlier: Int,
+) {
+  require 0 <= earlier < at and covers(publisher, at)
+  require 0 <= place < receiver.handed.size and receiver.handed[place].id == publisher.handed[at].id
+  require every id, body in receiver.journal {
+    not publisher.journal.has(id) or identical(publisher.journal[id], body)
+  }
+
+  claim is_among_first(receiver.handed, place, publisher.handed[earlier].id)
+  decreases at - earlier
+
+  prove every later in earlier + 1..at + 1 {
+    if names(publisher, later, earlier) {
+      is_among_first(receiver.handed, place, publisher.handed[earlier].id)
+    }
+  } by {
+    if later < at { past_comes_first(publisher, at, receiver, place, later) }
+    if receiver.handed.find_where(other => other.id == publisher.handed[later].id) is some(found) {
+      prove found <= place
+      prove is_among_first(receiver.handed, found, publisher.handed[earlier].id)
+    }
+  }
+}

@@ -1,6 +1,8 @@
 // A simulated machine: a node, the disk that outlasts it, and the application that it serves.
 import ./backlog { Backlog, tracks }
-import ./inbox { Inbox, Order, goes_next, is_ready }
+import ./inbox {
+  Inbox, Order, covers, goes_next, has_right_names, is_ready, right_names_cover, still_covers,
+}
 import ./link { Timing }
 import ./node { Alarm, Node, Step, Task, believes, needs, shows, starts_over }
 import ./wire { Message, MessageId, NodeId, Packet, Stamped }
@@ -28,6 +30,13 @@ pub type Server<Body> {
   claim every id in @inbox.held { not is_ready(@inbox, @inbox.journal[id]) }
   claim tracks(@backlog, @inbox, [])
 
+  // It never holds its own messages, and with `order causal` their names lead to all that they
+  // follow.
+  claim every id in @inbox.held { id.origin != @id }
+  claim every at, message in @inbox.handed {
+    if @inbox.order is :causal and message.id.origin == @id { covers(@inbox, at) }
+  }
+
   // A running node has the server's own name and timing, and a link to each of its neighbors.
   claim if @node is some(node) {
     node.id == @id
@@ -35,10 +44,18 @@ pub type Server<Body> {
       and every peer: NodeId { node.links.has(peer) == @neighbors.has(peer) }
   }
 
-  // Nothing is ever lost from the journal.
+  // Nothing is ever lost from the journal, or changed in it.
   claim every method {
-    every id, _ in old @inbox.journal { @inbox.journal.has(id) }
+    every id, body in old @inbox.journal {
+      @inbox.journal.has(id) and identical(@inbox.journal[id], body)
+    }
   }
+
+  // A crash or a restart leaves the inbox and its backlog just as they were.
+  claim every method except [handle] {
+    identical(@inbox, old @inbox) and identical(@backlog, old @backlog)
+  }
+  claim every method { @inbox.order == old @inbox.order }
 
   // The record of hand-overs is never cut short or rewritten.
   claim every method {
@@ -52,7 +69,7 @@ pub fn Server.new<Body: Copy + Owned>(
   timing: Timing,
   order: Order,
 ) -> Server<Body> {
-  claim trusts_nobody(result)
+  claim trusts_nobody(result) and result.inbox.order == order and result.inbox.journal.is_empty()
   claim every alarm: Alarm { not waits_for(result, alarm) }
 
   node: Node<Stamped<Body>> = Node.new(id, neighbors, timing)
@@ -72,6 +89,10 @@ pub fn Server.handle<Body: Copy + Owned>(
   input: Input<Body>,
   now: Duration,
 ) -> Step<Stamped<Body>>? {
+  proved require if input is :packet(_, :full(message)) and message.id.origin == @id {
+    @inbox.journal.has(message.id)
+  }
+
   // A running server saves every body that's new to it. Unless it has to wait, that's handed over
   // at once, and so is all that the server publishes. Only held messages come after it.
   claim if (old @node) is not none and input is :packet(_, :full(message)) {
@@ -83,7 +104,17 @@ pub fn Server.handle<Body: Copy + Owned>(
   claim if (old @node) is not none and input is :publish(body) {
     result?.delivery is some(message)
       and identical(message.body.content, body)
+      and has_right_names(old @inbox, message.body)
       and goes_next(old @inbox, @inbox, message)
+  }
+
+  // It saves nothing else, and only sends bodies just as they were saved.
+  claim every id, body in @inbox.journal {
+    (old @inbox.journal).has(id) or match input {
+      :publish(_) => id.origin == @id
+      :packet(_, :full(message)) => message.id == id and identical(message.body, body)
+      else => false
+    }
   }
 
   // It only comes to believe what a packet shows, and only shows what it has saved.
@@ -110,7 +141,17 @@ pub fn Server.handle<Body: Copy + Owned>(
     :alarm(task) => node.wake(task, now)
   }
 
-  if step.delivery is some(message) { @backlog.admit(edit @inbox, message, now) }
+  if step.delivery is some(message) {
+    spec before = @inbox
+    @backlog.admit(edit @inbox, message, now)
+    proof still_covers(before, @inbox)
+    prove if input is :publish(_) and before.order is :causal {
+      covers(@inbox, before.handed.size)
+    } by {
+      right_names_cover(before, @inbox, message)
+    }
+  }
+
   step
 }
 
@@ -142,9 +183,14 @@ spec fn trusts_nobody<Body>(server: Server<Body>) -> Bool {
   every peer: NodeId, id: MessageId { not trusts(server, peer, id) }
 }
 
+pub spec fn has_saved<Body>(server: Server<Body>, id: MessageId, body: Stamped<Body>) -> Bool {
+  server.inbox.journal.has(id) and identical(server.inbox.journal[id], body)
+}
+
 pub spec fn shows_only_saved<Body>(server: Server<Body>, step: Step<Stamped<Body>>) -> Bool {
   every send in step.sends {
-    every id: MessageId { not shows(send.packet, id) or server.inbox.journal.has(id) }
+    (every id: MessageId { not shows(send.packet, id) or server.inbox.journal.has(id) })
+      and if send.packet is :full(message) { has_saved(server, message.id, message.body) }
   }
 }
 

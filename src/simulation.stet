@@ -1,9 +1,10 @@
 // Runs servers over the simulated network, on a simulated clock. A seed always gives the same run.
 import random { Rng }
+import ./inbox { is_among_first, past_comes_first }
 import ./network { Network }
 import ./node { Alarm, Step, shows }
 import ./scenario { BodySize, Event, Scenario }
-import ./server { Input, Server, shows_only_saved, trusts, waits_for }
+import ./server { Input, Server, has_saved, shows_only_saved, trusts, waits_for }
 import ./tally { Tallies, Tally, count_sent }
 import ./topology { Pair, neighbor_lists }
 import ./tree { Tree }
@@ -33,6 +34,11 @@ pub type Simulation {
 
   claim every pending in @agenda.items() { is_true(@servers, pending.input) }
 
+  // Every copy of a message has the body and the names that its publisher gave it.
+  claim every server in @servers {
+    every id, body in server.inbox.journal { is_genuine(@servers, id, body) }
+  }
+
 pub fn Simulation.new(scenario: Scenario) -> Simulation {
   // The run gets the scenario's own links and settings.
   claim result.network.latencies == scenario.latencies
@@ -41,6 +47,7 @@ pub fn Simulation.new(scenario: Scenario) -> Simulation {
 
   claim result.servers.size == scenario.servers
   claim every server in result.servers { server.node?.timing == scenario.timing }
+  claim every server in result.servers { server.inbox.order == scenario.order }
 
   // Events and time keep this true. It's not the type's claim, since `finish` drops the alarms.
   claim is_armed(result)
@@ -213,6 +220,9 @@ fn Simulation.dispatch(edit self, pending: Pending) {
 // Gives a server its packet or alarm. Returns what it would do next, or none if it's down.
 fn Simulation.take_in(edit self, pending: Pending) -> Step<Stamped<BodySize>>? {
   proved require is_true(@servers, pending.input)
+  claim if result is some(step) {
+    pending.to < @servers.size and shows_only_saved(@servers[pending.to], step)
+  }
 
   @now = pending.at
   handed_before = @servers[pending.to].inbox.handed.size
@@ -260,16 +270,45 @@ fn Simulation.schedule(edit self, at: Duration, to: NodeId, input: Input<BodySiz
   @agenda.push(Pending { at, order: @scheduled, to, input }, is_sooner)
 }
 
+// With `order causal`, if a publisher had handed over one message before another of its own, then
+// every server that hands over the second has handed over the first before it.
+pub proof fn order_is_causal(
+  simulation: Simulation,
+  publisher: NodeId,
+  earlier: Size,
+  own: Size,
+  receiver: NodeId,
+  place: Size,
+) {
+  require publisher < simulation.servers.size and receiver < simulation.servers.size
+
+  spec source = simulation.servers[publisher].inbox
+  spec inbox = simulation.servers[receiver].inbox
+
+  require source.order is :causal
+  require earlier < own < source.handed.size and source.handed[own].id.origin == publisher
+  require place < inbox.handed.size and inbox.handed[place].id == source.handed[own].id
+
+  claim is_among_first(inbox.handed, place, source.handed[earlier].id)
+
+  past_comes_first(source, own, inbox, place, earlier)
+}
+
 // What follows are the terms that the claims above use.
 
 spec fn has(servers: [Server<BodySize>], holder: NodeId, id: MessageId) -> Bool {
   holder < servers.size and servers[holder].inbox.journal.has(id)
 }
 
-// If this is a packet, its sender has whatever it shows.
+spec fn is_genuine(servers: [Server<BodySize>], id: MessageId, body: Stamped<BodySize>) -> Bool {
+  id.origin < servers.size and has_saved(servers[id.origin], id, body)
+}
+
+// If this is a packet, its sender has whatever it shows, and any body is as it was published.
 spec fn is_true(servers: [Server<BodySize>], input: Input<BodySize>) -> Bool {
   :packet(from, packet) = input else return true
-  every id: MessageId { not shows(packet, id) or has(servers, from, id) }
+  (every id: MessageId { not shows(packet, id) or has(servers, from, id) })
+    and if packet is :full(message) { is_genuine(servers, message.id, message.body) }
 }
 
 spec fn rings(pending: Pending, id: NodeId, alarm: Alarm) -> Bool {
