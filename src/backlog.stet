@@ -165,8 +165,6 @@ proof fn order_is_ignored<Body>(
 ) {
   require tracks(backlog, inbox, woken) and is_permutation(shuffled, woken)
   claim tracks(backlog, inbox, shuffled)
-
-  prove every id: MessageId { copies(shuffled, id) == copies(woken, id) }
 }
 
 proof fn parking_tracks<Body>(
@@ -207,12 +205,6 @@ proof fn waits_once<Body>(
   claim a == b
     or copies(waiting_for(backlog, a), id) == 0
     or copies(waiting_for(backlog, b), id) == 0
-
-  if waiting_for(backlog, a).first_where(waiter => waiter.id == id) is some(one)
-      and waiting_for(backlog, b).first_where(waiter => waiter.id == id) is some(other) {
-    prove is_blocked(inbox, one, a) and is_blocked(inbox, other, b)
-    prove one.cleared == other.cleared
-  }
 }
 
 proof fn waking_tracks<Body>(

@@ -227,10 +227,6 @@ pub proof fn still_covers<Body>(before: Inbox<Body>, after: Inbox<Body>) {
   claim every at in 0..before.handed.size {
     if covers(before, at) { covers(after, at) }
   }
-
-  prove every later: Int, earlier: Int {
-    if names(before, later, earlier) { names(after, later, earlier) }
-  }
 }
 
 pub proof fn right_names_cover<Body>(
@@ -249,13 +245,10 @@ pub proof fn right_names_cover<Body>(
     any later in earlier + 1..at + 1 { names(after, later, earlier) }
   } by {
     spec id = before.handed[earlier].id
-    prove after.handed[earlier].id == id
     if before.handed.find_where(other => before.journal[other.id].names().has(id)) is some(later) {
       prove is_among_first(before.handed, later, id)
-      prove earlier < later and names(after, later, earlier)
     } else {
       prove not is_named(before, id)
-      prove names(after, at, earlier)
     }
   }
 }
@@ -283,9 +276,5 @@ pub proof fn past_comes_first<Body>(
     }
   } by {
     if later < at { past_comes_first(publisher, at, receiver, place, later) }
-    if receiver.handed.find_where(other => other.id == publisher.handed[later].id) is some(found) {
-      prove found <= place
-      prove is_among_first(receiver.handed, found, publisher.handed[earlier].id)
-    }
   }
 }
