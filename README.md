@@ -49,11 +49,12 @@ It begins with `servers`, its other lines may be in any order, and `#` starts a 
 | `patience 1s` | How long the tree gets to bring a message that has been announced | 10 × `retry` |
 | `backoff 1m` | The most that a wait may grow to when nobody answers. It never shortens one, so with `0s` none grows | `20s` |
 | `settle 5m` | The longest that servers go on sending after the last event, if the run hasn't settled. Packets on their way still arrive | `60s` |
+| `order any`, `order causal` | Whether messages are handed over as they arrive, or in causal order | `any` |
 
 | Event | Meaning |
 |-|-|
 | `at 1s publish 3 2000` | Server 3 publishes 2,000 bytes. With `any` for 3, a random running server does |
-| `at 2s crash 3`, `at 3s restart 3` | A server loses all but its journal, or starts again from it |
+| `at 2s crash 3`, `at 3s restart 3` | A server loses all but its journal and its inbox, or starts again from those |
 | `at 4s cut 0 1`, `at 5s heal 0 1` | A link stops carrying packets, or starts again |
 | `at 6s loss 30%` | The loss changes |
 | `at 7s show` | Draws the tree |
@@ -70,18 +71,50 @@ A scenario may have at most 100,000 servers, 1,000,000 links from `mesh` (server
 down), and 1,000,000 events, counting repeats. The first line that goes over a limit is a mistake.
 
 Memory still grows with servers × messages, and nothing limits that. 1,000 servers and 2,000 messages
-take about 8 seconds and 330 MB.
+take about 10 seconds and 370 MB.
+
+## Causal order
+With `order any`, a correction can be handed over before the setting that it corrects. With
+`order causal`, a message *follows* every message that its publisher had handed over before publishing
+it, and a server *holds* it until it has handed over all of those. When several held messages are
+ready, the one that arrived first goes next. Holding delays no packet, since a held message is still
+saved, confirmed and passed on.
+
+**If a missing message never comes, those that follow it stay held.** That happens if every server
+that has it stays down or cut off. A gap causes no request, as nodes only ask those who announce.
+
+A message *names* those that it follows directly, and each name adds 8 bytes to every copy of its body.
+If many servers publish at once, the next message may name one from each. The timeline shows the names,
+and `inbox` shows what a server has handed over, what it holds, and what it lacks that those name:
+
+       0.020s  server 1 publishes 1:1, 100 bytes, after 0:1
+       0.035s  the inbox of server 2
+               held: 1:1
+               awaited: 0:1
+
+Deliveries, `reached` and the outcome count hand-overs, and a delay runs until the hand-over. The totals
+also say how often a held message was handed over, and how many are left on all the servers:
+
+    held        1 released, longest wait 40.0ms, 0 still held
 
 ## The code
 src/node.stet has the rules, with its links and searches in src/link.stet and src/search.stet. A node
 uses no clock, disk or socket, so another host could run it, with bodies of any type.
 src/server.stet is the simulated host, and src/simulation.stet runs those over src/network.stet.
+A server's src/inbox.stet keeps what it has saved and handed over, and src/backlog.stet decides when a
+held message goes. The node knows nothing of order: it carries the names inside the body, and its own
+`held` is every body that it has.
 
 ## What's proved
 A node's rules hold for any packets and alarms, in any order. They're proved for the simulator's type
 of body.
 - A server never hands its application the same message twice, even after a restart. While it's
-  running, it does hand over each body that's new to it, and each that it publishes.
+  running, it saves each body that's new to it, and hands it over at once if it has handed over all
+  that the body names. It hands over its own at once.
+- No message stays held once its server has handed over all that it names. A crash or a restart changes
+  neither what's held, nor its order of arrival, nor what the next message will name.
+- With `order causal`, a new message names just those that its publisher has handed over, less any that
+  another of those names. With `order any`, it names none.
 - A running node keeps every announcer of a missing message in a line, with an alarm set, until it
   has the message. When the alarm rings, it asks the first in line, and promotes that link unless
   it's silent. Whoever is asked goes to the back, and nobody else's place gets worse. The first
@@ -89,7 +122,7 @@ of body.
 - A new message goes as an announcement, and not as a body, over every demoted link. It goes whole
   down every branch. A neighbor that has already sent or announced it gets a confirmation instead.
 - A node sends each neighbor one packet for a new message, and after that sends its body only when
-  asked. It sends the very body that it handed over, even after a restart, and never announces or
+  asked. It sends the very body that it saved, even after a restart, and never announces or
   confirms a message that it lacks.
 - A duplicate demotes its link, and sends a prune, which demotes the other end. A new body or a
   request promotes the link that brought it. Links start as branches, and only these, asking, silence
@@ -111,15 +144,17 @@ of body.
 - A restarted node's links are all spare, and it sets a reminder of its whole journal for each one.
 
 These hold for a whole simulated run, with any losses, cuts, crashes and restarts.
+- With `order causal`, no server hands over a message before one that it follows, even after a restart.
+  Every copy of a message has the body and the names that its publisher gave it.
 - No running server is ever wrong to think that a neighbor has a message. So if the simulator finds
-  that a run has settled, each running server's messages have reached all its running neighbors that
-  aren't cut off from it. That a run does settle is only tested.
+  that a run has settled, each running server's messages have been saved by all its running neighbors
+  that aren't cut off from it. That a run does settle is only tested.
 - Until the run is being finished, every running server's searches and reminders have their alarms
   set, for just when they're due. Ringing them in order is only tested.
 - The tree has a link as a branch just when it works and either end sends bodies on it. Drawing it is
   only tested.
-- A run starts with its scenario's latencies, loss, jitter and timing. The network gives a packet its
-  link's latency plus at most the jitter, and loses one that's sent over a cut link. That the packet
+- A run starts with its scenario's latencies, loss, jitter, timing and order. The network gives a packet
+  its link's latency plus at most the jitter, and loses one that's sent over a cut link. That the packet
   then arrives on time, and that loss and jitter come out as they should, is only tested.
 - No packet is sent, or counted as sent, later than `settle` allows, unless the run had settled by
   then. That the packets on their way still arrive, and are handed over, is only tested.
@@ -133,7 +168,11 @@ These hold for a whole simulated run, with any losses, cuts, crashes and restart
   the delays are compared with the quickest paths.
 - That servers get the neighbors that the scenario gives them, that each packet is put on the
   network, and that each event affects just the servers and links that it names.
-- The scenario's format, the timeline, the outcome's wording and the numbers in the report.
+- That the same packets go at the same times under either order.
+- That the ready message that arrived first goes next, and that names are sorted, and leave out all that
+  another of them follows. Runs with random faults are compared with a slow model of those rules.
+- The scenario's format, the timeline, an inbox's rows, the outcome's wording and the numbers in the
+  report.
 
 A node checks at run time that a packet or a reminder names one of its neighbors, and panics if not.
 Indexes and arithmetic that the compiler can't prove safe are checked at run time too.

@@ -167,6 +167,7 @@ proof fn order_is_ignored<Body>(
   claim tracks(backlog, inbox, shuffled)
 }
 
+// Parking a woken waiter on its first gap loses track of nothing.
 proof fn parking_tracks<Body>(
   before: Backlog,
   after: Backlog,
@@ -207,6 +208,7 @@ proof fn waits_once<Body>(
     or copies(waiting_for(backlog, b), id) == 0
 }
 
+// Nor does handing its message over, and waking all that were waiting for that.
 proof fn waking_tracks<Body>(
   before: Backlog,
   after: Backlog,

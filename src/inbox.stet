@@ -229,6 +229,7 @@ pub proof fn still_covers<Body>(before: Inbox<Body>, after: Inbox<Body>) {
   }
 }
 
+// An earlier message is named by the new one, or else by one that was handed over after it.
 pub proof fn right_names_cover<Body>(
   before: Inbox<Body>,
   after: Inbox<Body>,
