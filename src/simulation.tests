@@ -505,26 +505,28 @@ fn busy_events(history: [(Gap, Happening)]) -> List<(Duration, Event)> {
 }
 
 // All that each message's publisher had handed over before it.
-type Pasts = Map<MessageId, List<MessageId>>
+type Pasts = Map<MessageId, Set<MessageId>>
 
 // The slow model of what a server hands over. It knows whole pasts, and nothing of names.
-fn plain_order(arrivals: [MessageId], pasts: Pasts) -> List<MessageId> {
-  var held = List<MessageId>(), handed = List<MessageId>()
-  for arrival in arrivals {
-    held.push(arrival)
-    while held.find_where(id => pasts[id].all(earlier => handed.has(earlier))) is some(place) {
-      handed.push(held.remove(place))
-    }
-  }
+type PlainInbox { held: List<MessageId> = [], handed: Set<MessageId> = Set() }
 
-  handed
+fn PlainInbox.add(edit self, arrival: MessageId, pasts: Pasts) {
+  @held.push(arrival)
+  while @held.find_where(id => @handed.has_all(pasts[id])) is some(place) {
+    @handed.add(@held.remove(place))
+  }
 }
 
-fn follows_the_model(simulation: Simulation, pasts: Pasts) -> Bool {
-  simulation.servers.all(server => {
-    server.inbox.handed.map(message => message.id)
-      == plain_order(server.inbox.journal.keys(), pasts)
-  })
+// Gives each server's model the messages that have arrived since the last call, and compares them.
+fn agrees(edit models: List<PlainInbox>, simulation: Simulation, pasts: Pasts) -> Bool {
+  for id, edit model in models {
+    inbox = simulation.servers[id].inbox
+    seen = model.held.size + model.handed.size
+    for arrival in inbox.journal.keys()[seen..] { model.add(arrival, pasts) }
+    if inbox.handed.map(message => message.id) != model.handed.keys() { return false }
+  }
+
+  true
 }
 
 test "through any faults, names and hand-overs are just what the messages' whole pasts call for" (
@@ -533,22 +535,21 @@ test "through any faults, names and hand-overs are just what the messages' whole
   limit: Gap,
 ) {
   var simulation = stormy(seed, "causal"), pasts: Pasts = Map()
+  var models = List.filled(6, PlainInbox {})
   for (gap, event) in busy_events(history) {
     simulation.run_until(simulation.now + gap)
-    handed = simulation.servers.map(server => server.inbox.handed.map(message => message.id))
+    expect agrees(edit models, simulation, pasts)
     if simulation.apply(event) is some(id) {
-      past = handed[id.origin]
-      direct = past.filter(earlier => not past.any(other => pasts[other].has(earlier)))
+      past = models[id.origin].handed
+      direct = past.keys().filter(earlier => not past.any(other => pasts[other].has(earlier)))
       expect simulation.servers[id.origin].inbox.journal[id].names()
         == direct.sorted_by(name => name.origin)
       pasts[id] = past
     }
-
-    expect follows_the_model(simulation, pasts)
   }
 
   _ = simulation.finish(limit * 2ms)
-  expect follows_the_model(simulation, pasts)
+  expect agrees(edit models, simulation, pasts)
 
   // Each first copy has been delivered or is still held.
   for id, tally in simulation.tallies {
