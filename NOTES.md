@@ -20,6 +20,9 @@ None.
     restart. A message follows all that its publisher had handed over before publishing it.
 11. No message stays held once its server has handed over all that it follows.
 12. Holding delays no packet: the same packets go at the same times under either order.
+13. A server never drops a message that it hasn't handed over, or that one of its neighbors has yet to
+    get.
+14. Nothing but `trim` takes a message out of a journal.
 
 ## Other rules
 - An announcement is repeated until the neighbor confirms that it has the message. A body is only
@@ -41,14 +44,19 @@ None.
   asked for, the next request is brought forward to at most `retry` from then. Nobody's turn changes.
 - A message is saved before it's handed over, so a crash between the two skips it, and never repeats
   it. The simulated servers do both in one step.
-- A node forgets nothing. It can answer a neighbor that was away for any length of time, and its
-  journal only grows.
+- `trim` drops each message that a running server has handed over, and that every neighbor has shown
+  that it has since the server last started. So a node can still answer a neighbor that was away for
+  any length of time. Trimming sends no packet, and changes no link's role.
+- A server keeps a dropped message's number, even through a crash. A late copy is a duplicate, and an
+  announcement of it is confirmed. A late request for it promotes its link, but gets no answer.
+- A dropped message still counts as handed over. Nothing waits for it, and the next message names it
+  just as if it had been kept.
 - One tree serves all publishers. If several publish faster than a message crosses it, their duplicates
   prune a loop in more than one place, and the tree keeps changing.
 - Fewer bodies matter more than a shorter delay. So a branch is asked at once even if it first
   announced the message as a spare.
-- A restarted node's links are all spare. It announces its whole journal again, and hears again of
-  what it was missing. If every server restarts, the next message has to graft the whole tree.
+- A restarted node's links are all spare. It announces all that's left in its journal, and hears again
+  of what it was missing. If every server restarts, the next message has to graft the whole tree.
 - With `order any`, messages are handed over as they arrive. Under either order, a publisher hands over
   its own at once, and they don't follow those that it holds.
 - When several held messages are ready, the one that arrived first goes next. That may make more ready,
@@ -58,7 +66,7 @@ None.
 - Held messages, their order of arrival and all that the next message must follow survive a crash.
 - A gap causes no request. A node only asks those who announce.
 - With `order causal`, a message names all that it follows, less any that another of those follows.
-- A message is named `ORIGIN:NUMBER`. A server never uses a number twice.
+- A message is named `ORIGIN:NUMBER`. A server never uses a number twice, even one that it has dropped.
 - A link is shown as a branch if it works and either end sends bodies on it. The timeline lists the
   net change from one event to the next.
 - Each packet costs 16 bytes, plus its body and 8 bytes for each name on that body. It's charged to its
