@@ -20,6 +20,7 @@ pub data Step<Body> {
 pub type Node<Body> {
   pub readonly id: NodeId,
   pub readonly held: Map<MessageId, Body>,
+  pub readonly dropped: Set<MessageId>,  // It has had these, and is done with their bodies.
   pub readonly links: Map<NodeId, Link>,
   pub readonly searches: Map<MessageId, Search>,
   pub readonly timing: Timing,
@@ -27,6 +28,10 @@ pub type Node<Body> {
 }
   // The next number to publish has never been used.
   claim every id, _ in @held { id.origin != @id or id.number <= @published }
+  claim every id in @dropped { id.origin != @id or id.number <= @published }
+
+  // A dropped message is never taken in again, or looked for.
+  claim every id in @dropped { not @held.has(id) and not @searches.has(id) }
 
   // A node only looks for what it lacks, and only among its neighbors.
   claim every id, search in @searches {
@@ -38,10 +43,12 @@ pub type Node<Body> {
     every id, _ in link.unconfirmed { @held.has(id) }
   }
 
-  // A body that it holds is never dropped or changed.
-  claim every method {
+  // A body that it holds is never changed, and only a trim drops one.
+  claim every method except [trim] {
     every id, body in old @held { @held.has(id) and identical(@held[id], body) }
   }
+
+  claim every method except [trim] { identical(@dropped, old @dropped) }
 
   // It never gives up on a message, or on an announcer, until it has the message.
   claim every method {
@@ -87,19 +94,23 @@ pub fn Node.new<Body>(id: NodeId, neighbors: [NodeId], timing: Timing) -> Node<B
   claim every _, link in result.links { link.role is :branch }
 
   links = Map.of(neighbors, peer => (peer, Link.new(:branch)))
-  Node { id, held: Map(), links, searches: Map(), timing, published: 0 }
+  Node { id, held: Map(), dropped: Set(), links, searches: Map(), timing, published: 0 }
 }
 
-// Starts a node again from the deliveries that its host saved. It doesn't know who has what, so it
-// will announce them all. The tree has grown around it, so its links start as spares.
+// Starts a node again from the deliveries that its host saved, and the numbers of those that were
+// dropped. It doesn't know who has what, so it will announce all that's saved. The tree has grown
+// around it, so its links start as spares.
 pub fn Node.recover<Body: Copy + Owned>(
   id: NodeId,
   neighbors: [NodeId],
   timing: Timing,
   take saved: Map<MessageId, Body>,
+  take dropped: Set<MessageId>,
   now: Duration,
 ) -> (Node<Body>, Step<Body>) {
+  proved require every message_id in dropped { not saved.has(message_id) }
   claim result.0.id == id and result.0.timing == timing and identical(result.0.held, old saved)
+  claim identical(result.0.dropped, old dropped)
   claim every peer: NodeId { result.0.links.has(peer) == neighbors.has(peer) }
   claim starts_over(result.0, result.1, now)
   claim every alarm: Alarm { not needs(result.0, alarm) or result.1.alarms.has(alarm) }
@@ -108,6 +119,10 @@ pub fn Node.recover<Body: Copy + Owned>(
 
   var published = 0
   for message_id, _ in saved {
+    if message_id.origin == id { published = max(published, message_id.number) }
+  }
+
+  for message_id in dropped {
     if message_id.origin == id { published = max(published, message_id.number) }
   }
 
@@ -129,7 +144,7 @@ pub fn Node.recover<Body: Copy + Owned>(
     links[peer] = link
   }
 
-  (Node { id, held: saved, links, searches: Map(), timing, published }, Step { alarms })
+  (Node { id, held: saved, dropped, links, searches: Map(), timing, published }, Step { alarms })
 }
 
 pub fn Node.publish<Body: Copy + Owned>(edit self, take body: Body, now: Duration) -> Step<Body> {
@@ -157,18 +172,18 @@ pub fn Node.receive<Body: Copy + Owned>(
   require @links.has(from)
 
   // Whoever announces a missing message gets a place in the line to be asked for it.
-  claim if packet is :signal(:announce, id) and not (old @held).has(id) {
+  claim if packet is :signal(:announce, id) and not has_had(old self, id) {
     @searches.get(id) is some(search)
       and search.line.has(from)
       and ((old @searches).has(id) or search.due <= now + max(@timing.patience, @timing.retry))
   }
 
-  claim if packet is :signal(:announce, id) and not (old @held).has(id) {
+  claim if packet is :signal(:announce, id) and not has_had(old self, id) {
     asks_or_waits((old @searches).get(id), @searches[id], (old @links)[from].role, @timing, now)
   }
 
   // The request goes out just when the search counts it as its first.
-  claim if packet is :signal(:announce, id) and not (old @held).has(id) {
+  claim if packet is :signal(:announce, id) and not has_had(old self, id) {
     is_first = @searches[id].has_asked and (old @searches).get(id)?.has_asked != true
     if is_first { signals(result, from, :graft, id) } else { result.sends.is_empty() }
   }
@@ -196,8 +211,8 @@ pub fn Node.receive<Body: Copy + Owned>(
     }
   }
 
-  // A message that it has is confirmed whenever it's announced, which ends the reminders.
-  claim if packet is :signal(:announce, id) and (old @held).has(id) {
+  // A message that it has had is confirmed whenever it's announced, which ends the reminders.
+  claim if packet is :signal(:announce, id) and has_had(old self, id) {
     signals(result, from, :confirm, id)
   }
 
@@ -217,18 +232,18 @@ pub fn Node.receive<Body: Copy + Owned>(
   }
 
   // A duplicate demotes its link, and tells the other end to do the same.
-  claim if packet is :full(message) and (old @held).has(message.id) {
+  claim if packet is :full(message) and has_had(old self, message.id) {
     @links[from].role is :spare and signals(result, from, :prune, message.id)
   }
 
   claim if packet is :signal(:prune, _) { @links[from].role is :spare }
 
   // A new body promotes the link that brought it.
-  claim if packet is :full(message) and not (old @held).has(message.id) {
+  claim if packet is :full(message) and not has_had(old self, message.id) {
     @links[from].role is :branch
   }
 
-  // A graft promotes this end too, and is answered.
+  // A graft promotes this end too, and is answered if the body is held.
   claim if packet is :signal(:graft, id) {
     @links[from].role is :branch and sends_body(result, from, id) == @held.has(id)
   }
@@ -253,7 +268,7 @@ pub fn Node.receive<Body: Copy + Owned>(
 
   reminder = @links[from].note_packet(packet.confirmed(), now, @timing)
   var step: Step<Body> = match packet {
-    :full(message) if @held.has(message.id) => {
+    :full(message) if not @lacks(message.id) => {
       @links[from].role = :spare
       Step { sends: [signal(from, :prune, message.id)] }
     }
@@ -340,8 +355,38 @@ pub fn Node.wake<Body>(edit self, task: Task, now: Duration) -> Step<Body> {
   }
 }
 
+// Drops each body that every neighbor has shown that it has, unless the host still needs it.
+// Returns their numbers, which the host has to save for `recover`.
+pub fn Node.trim<Body>(edit self, needed: Set<MessageId>) -> Set<MessageId> {
+  claim every id: MessageId {
+    result.has(id) == ((old @held).has(id) and not needed.has(id) and awaits_nobody(old self, id))
+  }
+
+  claim every id: MessageId {
+    @held.has(id) == ((old @held).has(id) and not result.has(id))
+  }
+
+  claim every id: MessageId {
+    @dropped.has(id) == ((old @dropped).has(id) or result.has(id))
+  }
+
+  claim every id, body in @held { identical((old @held)[id], body) }
+  claim identical(@links, old @links) and identical(@searches, old @searches)
+
+  var done = Set<MessageId>()
+  for id, _ in @held {
+    if not needed.has(id) and @links.all((_, link) => not link.unconfirmed.has(id)) { done.add(id) }
+  }
+
+  @held.retain((id, _) => not done.has(id))
+  @dropped.add_all(done)
+  done
+}
+
+fn Node.lacks<Body>(self, id: MessageId) -> Bool { not @held.has(id) and not @dropped.has(id) }
+
 fn Node.hear_of<Body>(edit self, id: MessageId, announcer: NodeId, now: Duration) -> Step<Body> {
-  if @held.has(id) { return Step { sends: [signal(announcer, :confirm, id)] } }
+  if not @lacks(id) { return Step { sends: [signal(announcer, :confirm, id)] } }
 
   // A branch announces a message only if its body was lost. Asking it at once mends that, before
   // all the nodes further down lose patience and graft.
@@ -393,7 +438,7 @@ fn Node.accept<Body: Copy + Owned>(
   from: NodeId?,
   now: Duration,
 ) -> Step<Body> {
-  proved require not @held.has(message.id)
+  proved require not has_had(self, message.id)
   claim passes_on(old self, self, result, from, now)
   claim wakes_links(old self, self, result)
   claim keeps_roles(old self, self, none) and rings_soon(result, now, @timing)
@@ -460,6 +505,10 @@ fn signal<Body>(to: NodeId, kind: Signal, id: MessageId) -> Send<Body> {
 
 // What follows are the terms that the claims above use.
 
+spec fn has_had<Body>(node: Node<Body>, id: MessageId) -> Bool {
+  node.held.has(id) or node.dropped.has(id)
+}
+
 spec fn signals<Body>(step: Step<Body>, peer: NodeId, kind: Signal, id: MessageId) -> Bool {
   step.sends.any(
     send => send.to == peer and send.packet is :signal(sent, about) and sent == kind and about == id
@@ -471,12 +520,13 @@ spec fn sends_body<Body>(step: Step<Body>, peer: NodeId, id: MessageId) -> Bool 
 }
 
 // Packets only go to neighbors, and none of them misleads. A body is the one that's held, and only
-// a request names a message that the node lacks.
+// a request names a message that the node has never had. A dropped one isn't sent or announced.
 pub spec fn is_honest<Body>(node: Node<Body>, step: Step<Body>) -> Bool {
   every send in step.sends {
     node.links.has(send.to) and match send.packet {
       :full(message) => node.held.has(message.id) and identical(node.held[message.id], message.body)
-      :signal(kind, id) => node.held.has(id) == (kind is not :graft)
+      :signal(:announce, id) => node.held.has(id)
+      :signal(kind, id) => has_had(node, id) == (kind is not :graft)
     }
   }
 }
@@ -594,6 +644,10 @@ spec fn awaits<Body>(node: Node<Body>, peer: NodeId, id: MessageId) -> Bool {
   node.links.get(peer) is some(link) and link.unconfirmed.has(id)
 }
 
+pub spec fn awaits_nobody<Body>(node: Node<Body>, id: MessageId) -> Bool {
+  every _, link in node.links { not link.unconfirmed.has(id) }
+}
+
 // The packet says that its sender has this message.
 pub spec fn shows<Body>(packet: Packet<Body>, id: MessageId) -> Bool {
   match packet {
@@ -603,10 +657,10 @@ pub spec fn shows<Body>(packet: Packet<Body>, id: MessageId) -> Bool {
 }
 
 // The node acts as if this neighbor has the message. It would ask it for the message, or else it
-// has the message too, and won't mention it again.
+// has had the message too, and won't mention it again.
 pub spec fn believes<Body>(node: Node<Body>, peer: NodeId, id: MessageId) -> Bool {
   (node.searches.get(id) is some(search) and search.line.has(peer))
-    or (node.held.has(id) and node.links.has(peer) and not awaits(node, peer, id))
+    or (has_had(node, id) and node.links.has(peer) and not awaits(node, peer, id))
 }
 
 spec fn learns_nothing<Body>(before: Node<Body>, after: Node<Body>) -> Bool {

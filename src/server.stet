@@ -167,7 +167,7 @@ pub fn Server.restart<Body: Copy + Owned>(edit self, now: Duration) -> Step<Stam
   claim trusts_nobody(self) and result.sends.is_empty()
   claim every alarm: Alarm { not waits_for(self, alarm) or result.alarms.has(alarm) }
 
-  (node, step) = Node.recover(@id, @neighbors, @timing, @inbox.journal, now)
+  (node, step) = Node.recover(@id, @neighbors, @timing, @inbox.journal, Set(), now)
   @node = node
   step
 }
