@@ -26,9 +26,9 @@ pub fn Backlog.admit<Body: Copy + Owned>(
   message: Message<Stamped<Body>>,
   now: Duration,
 ) {
-  proved require not inbox.journal.has(message.id) and tracks(self, inbox, [])
+  proved require not inbox.saved.has(message.id) and tracks(self, inbox, [])
   claim tracks(self, inbox, [])
-  claim every id in inbox.held { not is_ready(inbox, inbox.journal[id]) }
+  claim every id in inbox.held { not is_ready(inbox, inbox.saved[id]) }
   claim saves(old inbox, inbox, message) and extends(old inbox, inbox)
   claim every id in inbox.held {
     (old inbox.held).has(id) or (id == message.id and not is_ready(old inbox, message.body))
@@ -47,16 +47,18 @@ pub fn Backlog.admit<Body: Copy + Owned>(
   }
 
   var woken = Heap<Waiter>()
-  woken.push(Waiter { id: message.id, place: inbox.journal.size, since: now }, arrived_first)
+  place = inbox.journal.size + inbox.dropped.size
+  woken.push(Waiter { id: message.id, place, since: now }, arrived_first)
   inbox.save(message)
-  spec saved = inbox
+  spec arrived = inbox
   spec var before = woken.items()
   while woken.pop(arrived_first) is some(waiter) {
     invariant tracks(self, inbox, woken.items()) and before == woken.items()
-    invariant identical(inbox.journal, saved.journal) and extends(old inbox, inbox)
-    invariant every id in inbox.held { saved.held.has(id) }
+    invariant identical(inbox.saved, arrived.saved) and identical(inbox.dropped, arrived.dropped)
+    invariant extends(old inbox, inbox)
+    invariant every id in inbox.held { arrived.held.has(id) }
     invariant if inbox.held.has(message.id) {
-      identical(inbox, saved)
+      identical(inbox, arrived)
         and woken.items().all(other => other.id == message.id)
         and (woken.size > 0 or not is_ready(old inbox, message.body))
     } else {
@@ -119,7 +121,7 @@ spec fn is_held<Body>(inbox: Inbox<Body>, waiter: Waiter) -> Bool {
 // This is the first of the waiter's names that hasn't been handed over.
 spec fn is_blocked<Body>(inbox: Inbox<Body>, waiter: Waiter, name: MessageId) -> Bool {
   is_held(inbox, waiter)
-    and inbox.journal[waiter.id].names().get(waiter.cleared) == name
+    and inbox.saved[waiter.id].names().get(waiter.cleared) == name
     and not is_handed(inbox, name)
 }
 
@@ -220,7 +222,7 @@ proof fn waking_tracks<Body>(
 ) {
   require tracks(before, holding, others + [waiter])
     and wakes(before, after, others, woken, waiter.id)
-  require identical(inbox.journal, holding.journal)
+  require identical(inbox.saved, holding.saved)
   require every id: MessageId {
     inbox.held.has(id) == (holding.held.has(id) and id != waiter.id)
   }

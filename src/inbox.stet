@@ -10,23 +10,32 @@ pub type Inbox<Body> {
   pub readonly handed: List<Message<Body>> = [],  // All that the application has been given.
   pub readonly held: Set<MessageId> = Set(),  // Saved, but not yet handed over.
   frontier: Set<MessageId> = Set(),  // Those that the next message will name.
+  pub readonly dropped: Set<MessageId> = Set(),  // Handed over, and then trimmed from the journal.
+  // All that has ever been in the journal.
+  pub readonly saved: ProofOnly<SpecMap<MessageId, Stamped<Body>>> =
+    proof_only(SpecMap<MessageId, Stamped<Body>>()),
 }
+  // A message that was saved is in the journal, just as it was, until it's dropped.
+  claim every id: MessageId { @saved.has(id) == (@journal.has(id) or @dropped.has(id)) }
+  claim every id, body in @journal { not @dropped.has(id) and identical(@saved[id], body) }
+
   // The application is never handed the same message twice, even after a restart.
   claim every later in 0..@handed.size {
     every earlier in 0..later { @handed[earlier].id != @handed[later].id }
   }
 
-  // The journal has just what was handed over and what's held, and no message is both.
-  claim every message in @handed { @journal.has(message.id) and not @held.has(message.id) }
+  // Each message that was saved has been handed over or is held, and not both. A held one stays in
+  // the journal.
+  claim every message in @handed { @saved.has(message.id) and not @held.has(message.id) }
   claim every id in @held { @journal.has(id) }
-  claim every id, _ in @journal { @held.has(id) or @handed.any(message => message.id == id) }
+  claim every id, _ in @saved { @held.has(id) or @handed.any(message => message.id == id) }
 
   // Each body is saved just as it was handed over.
-  claim every message in @handed { identical(@journal[message.id].content, message.body) }
+  claim every message in @handed { identical(@saved[message.id].content, message.body) }
 
   // No message is handed over before one that it names.
   claim every later in 0..@handed.size {
-    every name in @journal[@handed[later].id].names() { is_among_first(@handed, later, name) }
+    every name in @saved[@handed[later].id].names() { is_among_first(@handed, later, name) }
   }
 
   // The next message will name just those that were handed over, and that none of the others names.
@@ -46,22 +55,24 @@ pub fn Inbox.stamp<Body>(self, take content: Body) -> Stamped<Body> {
 
 // Does the work of `save` and then `hand_over`, when there's no order to keep.
 pub fn Inbox.pass_through<Body: Copy + Owned>(edit self, message: Message<Stamped<Body>>) {
-  proved require not @journal.has(message.id)
+  proved require not @saved.has(message.id)
   proved require @order is :any and message.body.names().is_empty()
   claim extends(old self, self) and saves(old self, self, message) and identical(@held, old @held)
   claim identical(@handed, old @handed + [Message { id: message.id, body: message.body.content }])
 
   @journal[message.id] = message.body
+  @saved = proof_only(@saved.with_entry(message.id, message.body))
   @handed.push(Message { id: message.id, body: message.body.content })
 }
 
 // The message is held until `hand_over` is called for it.
 pub fn Inbox.save<Body: Copy + Owned>(edit self, message: Message<Stamped<Body>>) {
-  proved require not @journal.has(message.id)
+  proved require not @saved.has(message.id)
   claim saves(old self, self, message) and identical(@handed, old @handed)
   claim every id: MessageId { @held.has(id) == ((old @held).has(id) or id == message.id) }
 
   @journal[message.id] = message.body
+  @saved = proof_only(@saved.with_entry(message.id, message.body))
   @held.add(message.id)
 }
 
@@ -70,22 +81,23 @@ pub fn Inbox.first_gap<Body>(self, id: MessageId, start: Size) -> Size? {
   proved require @journal.has(id) and is_clear_to(self, id, start)
   claim match result {
     some(gap) => is_clear_to(self, id, gap)
-      and @journal[id].names().get(gap) is some(name)
+      and @saved[id].names().get(gap) is some(name)
       and not is_handed(self, name)
-    none => is_ready(self, @journal[id])
+    none => is_ready(self, @saved[id])
   }
 
   names = @journal[id].names()
   for at in start..names.size {
-    if not @journal.has(names[at]) or @held.has(names[at]) { return at }
+    if @lacks(names[at]) or @held.has(names[at]) { return at }
   }
 
   none
 }
 
 pub fn Inbox.hand_over<Body: Copy + Owned>(edit self, id: MessageId) {
-  proved require @held.has(id) and is_ready(self, @journal[id])
+  proved require @held.has(id) and is_ready(self, @saved[id])
   claim identical(@journal, old @journal) and extends(old self, self)
+  claim identical(@saved, old @saved) and identical(@dropped, old @dropped)
   claim identical(@handed, old @handed + [Message { id, body: @journal[id].content }])
   claim every other: MessageId { @held.has(other) == ((old @held).has(other) and other != id) }
 
@@ -103,6 +115,18 @@ pub fn Inbox.hand_over<Body: Copy + Owned>(edit self, id: MessageId) {
   }
 }
 
+pub fn Inbox.trim<Body>(edit self, done: Set<MessageId>) {
+  proved require every id in done { is_handed(self, id) }
+  claim every id: MessageId {
+    @journal.has(id) == ((old @journal).has(id) and not done.has(id))
+  }
+
+  claim identical(self, Inbox { ..old self, journal: @journal, dropped: @dropped })
+
+  @journal.retain((id, _) => not done.has(id))
+  @dropped.add_all(done)
+}
+
 pub fn Inbox.held_by_arrival<Body>(self) -> List<MessageId> {
   @journal.keys().filter(id => @held.has(id))
 }
@@ -112,12 +136,14 @@ pub fn Inbox.awaited<Body>(self) -> List<MessageId> {
   var lacking = Set<MessageId>()
   for id in @held {
     for name in @journal[id].names() {
-      if not @journal.has(name) { lacking.add(name) }
+      if @lacks(name) { lacking.add(name) }
     }
   }
 
   sorted_ids(lacking)
 }
+
+fn Inbox.lacks<Body>(self, id: MessageId) -> Bool { not @journal.has(id) and not @dropped.has(id) }
 
 fn remove_all(edit ids: Set<MessageId>, unwanted: [MessageId]) {
   claim every id: MessageId { ids.has(id) == ((old ids).has(id) and not unwanted.has(id)) }
@@ -134,7 +160,7 @@ fn sorted_ids(ids: Set<MessageId>) -> List<MessageId> {
 // What follows are the terms that the claims use.
 
 pub spec fn is_handed<Body>(inbox: Inbox<Body>, id: MessageId) -> Bool {
-  inbox.journal.has(id) and not inbox.held.has(id)
+  inbox.saved.has(id) and not inbox.held.has(id)
 }
 
 pub spec fn is_ready<Body>(inbox: Inbox<Body>, body: Stamped<Body>) -> Bool {
@@ -143,7 +169,7 @@ pub spec fn is_ready<Body>(inbox: Inbox<Body>, body: Stamped<Body>) -> Bool {
 
 // This many of a saved message's first names have been handed over.
 pub spec fn is_clear_to<Body>(inbox: Inbox<Body>, id: MessageId, count: Int) -> Bool {
-  inbox.journal.get(id) is some(body)
+  inbox.saved.get(id) is some(body)
     and count <= body.names().size
     and every at in 0..count { is_handed(inbox, body.names()[at]) }
 }
@@ -154,7 +180,7 @@ pub spec fn is_among_first<Body>(handed: [Message<Body>], count: Int, id: Messag
 
 // A message that has been handed over names this one.
 spec fn is_named<Body>(inbox: Inbox<Body>, id: MessageId) -> Bool {
-  any other, body in inbox.journal { not inbox.held.has(other) and body.names().has(id) }
+  any other, body in inbox.saved { not inbox.held.has(other) and body.names().has(id) }
 }
 
 // With `order causal`, the body names all that was handed over, less any that another of those
@@ -172,12 +198,13 @@ pub spec fn saves<Body>(
   after: Inbox<Body>,
   message: Message<Stamped<Body>>,
 ) -> Bool {
-  after.journal.has(message.id)
-    and identical(after.journal[message.id], message.body)
-    and (every id, body in before.journal {
-      after.journal.has(id) and identical(after.journal[id], body)
+  after.saved.has(message.id)
+    and identical(after.dropped, before.dropped)
+    and identical(after.saved[message.id], message.body)
+    and (every id, body in before.saved {
+      after.saved.has(id) and identical(after.saved[id], body)
     })
-    and every id, _ in after.journal { before.journal.has(id) or id == message.id }
+    and every id, _ in after.saved { before.saved.has(id) or id == message.id }
 }
 
 // The record of hand-overs has only been added to.
@@ -211,15 +238,14 @@ pub spec fn covers<Body>(inbox: Inbox<Body>, at: Int) -> Bool {
 spec fn names<Body>(inbox: Inbox<Body>, later: Int, earlier: Int) -> Bool {
   inbox.handed.get(later) is some(namer)
     and inbox.handed.get(earlier) is some(named)
-    and inbox.journal.get(namer.id) is some(body)
+    and inbox.saved.get(namer.id) is some(body)
     and body.names().has(named.id)
 }
 
 // The second inbox has kept all that the first had.
 pub spec fn keeps<Body>(before: Inbox<Body>, after: Inbox<Body>) -> Bool {
-  extends(before, after) and every id, body in before.journal {
-    after.journal.has(id) and identical(after.journal[id], body)
-  }
+  extends(before, after)
+    and every id, body in before.saved { after.saved.has(id) and identical(after.saved[id], body) }
 }
 
 pub proof fn still_covers<Body>(before: Inbox<Body>, after: Inbox<Body>) {
@@ -246,7 +272,7 @@ pub proof fn right_names_cover<Body>(
     any later in earlier + 1..at + 1 { names(after, later, earlier) }
   } by {
     spec id = before.handed[earlier].id
-    if before.handed.find_where(other => before.journal[other.id].names().has(id)) is some(later) {
+    if before.handed.find_where(other => before.saved[other.id].names().has(id)) is some(later) {
       prove is_among_first(before.handed, later, id)
     } else {
       prove not is_named(before, id)
@@ -264,8 +290,8 @@ pub proof fn past_comes_first<Body>(
 ) {
   require 0 <= earlier < at and covers(publisher, at)
   require 0 <= place < receiver.handed.size and receiver.handed[place].id == publisher.handed[at].id
-  require every id, body in receiver.journal {
-    not publisher.journal.has(id) or identical(publisher.journal[id], body)
+  require every id, body in receiver.saved {
+    not publisher.saved.has(id) or identical(publisher.saved[id], body)
   }
 
   claim is_among_first(receiver.handed, place, publisher.handed[earlier].id)

@@ -23,11 +23,15 @@ pub type Server<Body> {
   }
 
   claim if @node is some(node) {
+    every id: MessageId { node.dropped.has(id) == @inbox.dropped.has(id) }
+  }
+
+  claim if @node is some(node) {
     every id, body in node.held { identical(@inbox.journal[id], body) }
   }
 
   // No message stays held once all that it names has been handed over.
-  claim every id in @inbox.held { not is_ready(@inbox, @inbox.journal[id]) }
+  claim every id in @inbox.held { not is_ready(@inbox, @inbox.saved[id]) }
   claim tracks(@backlog, @inbox, [])
 
   // It never holds its own messages, and with `order causal` their names lead to all that they
@@ -44,15 +48,19 @@ pub type Server<Body> {
       and every peer: NodeId { node.links.has(peer) == @neighbors.has(peer) }
   }
 
-  // Nothing is ever lost from the journal, or changed in it.
+  // Nothing but a trim takes a message out of the journal, and nothing changes one.
   claim every method {
+    every id, body in old @inbox.saved { has_saved(self, id, body) }
+  }
+
+  claim every method except [trim] {
     every id, body in old @inbox.journal {
       @inbox.journal.has(id) and identical(@inbox.journal[id], body)
     }
   }
 
   // A crash or a restart leaves the inbox and its backlog just as they were.
-  claim every method except [handle] {
+  claim every method except [handle, trim] {
     identical(@inbox, old @inbox) and identical(@backlog, old @backlog)
   }
   claim every method { @inbox.order == old @inbox.order }
@@ -69,7 +77,7 @@ pub fn Server.new<Body: Copy + Owned>(
   timing: Timing,
   order: Order,
 ) -> Server<Body> {
-  claim trusts_nobody(result) and result.inbox.order == order and result.inbox.journal.is_empty()
+  claim trusts_nobody(result) and result.inbox.order == order and result.inbox.saved.is_empty()
   claim every alarm: Alarm { not waits_for(result, alarm) }
 
   node: Node<Stamped<Body>> = Node.new(id, neighbors, timing)
@@ -90,14 +98,14 @@ pub fn Server.handle<Body: Copy + Owned>(
   now: Duration,
 ) -> Step<Stamped<Body>>? {
   proved require if input is :packet(_, :full(message)) and message.id.origin == @id {
-    @inbox.journal.has(message.id)
+    @inbox.saved.has(message.id)
   }
 
   // A running server saves every body that's new to it. Unless it has to wait, that's handed over
   // at once, and so is all that the server publishes. Only held messages come after it.
   claim if (old @node) is not none and input is :packet(_, :full(message)) {
-    (old @inbox.journal).has(message.id)
-      or (identical(@inbox.journal[message.id], message.body)
+    (old @inbox.saved).has(message.id)
+      or (identical(@inbox.saved[message.id], message.body)
         and if is_ready(old @inbox, message.body) { goes_next(old @inbox, @inbox, message) })
   }
 
@@ -109,8 +117,8 @@ pub fn Server.handle<Body: Copy + Owned>(
   }
 
   // It saves nothing else, and only sends bodies just as they were saved.
-  claim every id, body in @inbox.journal {
-    (old @inbox.journal).has(id) or match input {
+  claim every id, body in @inbox.saved {
+    (old @inbox.saved).has(id) or match input {
       :publish(_) => id.origin == @id
       :packet(_, :full(message)) => message.id == id and identical(message.body, body)
       else => false
@@ -161,15 +169,24 @@ pub fn Server.crash<Body>(edit self) {
   @node = none
 }
 
-// Starts a new node from the journal alone. A server that's running crashes first.
+// Starts a new node from the inbox alone. A server that's running crashes first.
 pub fn Server.restart<Body: Copy + Owned>(edit self, now: Duration) -> Step<Stamped<Body>> {
   claim @node is some(node) and starts_over(node, result, now)
   claim trusts_nobody(self) and result.sends.is_empty()
   claim every alarm: Alarm { not waits_for(self, alarm) or result.alarms.has(alarm) }
 
-  (node, step) = Node.recover(@id, @neighbors, @timing, @inbox.journal, Set(), now)
+  (node, step) = Node.recover(@id, @neighbors, @timing, @inbox.journal, @inbox.dropped, now)
   @node = node
   step
+}
+
+// Drops from the journal all that has been handed over, and that every neighbor has shown that it
+// has. Returns how many that was, or none if the server is down.
+pub fn Server.trim<Body>(edit self) -> Size? {
+  edit node = @node else return none
+  done = node.trim(@inbox.held)
+  @inbox.trim(done)
+  done.size
 }
 
 // What follows are the terms that the claims above use.
@@ -184,12 +201,12 @@ spec fn trusts_nobody<Body>(server: Server<Body>) -> Bool {
 }
 
 pub spec fn has_saved<Body>(server: Server<Body>, id: MessageId, body: Stamped<Body>) -> Bool {
-  server.inbox.journal.has(id) and identical(server.inbox.journal[id], body)
+  server.inbox.saved.has(id) and identical(server.inbox.saved[id], body)
 }
 
 pub spec fn shows_only_saved<Body>(server: Server<Body>, step: Step<Stamped<Body>>) -> Bool {
   every send in step.sends {
-    (every id: MessageId { not shows(send.packet, id) or server.inbox.journal.has(id) })
+    (every id: MessageId { not shows(send.packet, id) or server.inbox.saved.has(id) })
       and if send.packet is :full(message) { has_saved(server, message.id, message.body) }
   }
 }

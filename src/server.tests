@@ -61,3 +61,54 @@ test "a held message survives a restart, is sent when asked for, and makes a sec
   _ = server.handle(:packet(1, :full(news())), 2s)
   expect server.inbox.handed.map(message => message.body) == ["news", "fix"]
 }
+
+// Has both neighbors confirm a message, and then trims.
+fn trim_confirmed(edit server: Server<Text>, id: MessageId) -> Size? {
+  for peer in 1..=2 { _ = server.handle(:packet(peer, :signal(:confirm, id)), 0s) }
+  server.trim()
+}
+
+test "a dropped message isn't announced, asked for or handed over again after a restart" {
+  var server = new_server()
+  _ = server.handle(:packet(1, :full(news())), 0s)
+  expect trim_confirmed(edit server, news_id) == 1
+  expect server.restart(1s).alarms.is_empty()
+  expect server.handle(:packet(2, :signal(:announce, news_id)), 1s)?.sends
+    == [Send { to: 2, packet: :signal(:confirm, news_id) }]
+  expect server.handle(:packet(2, :full(news())), 1s)?.sends
+    == [Send { to: 2, packet: :signal(:prune, news_id) }]
+  expect server.inbox.handed == [Message { id: news_id, body: "news" }]
+  expect server.inbox.journal.is_empty()
+}
+
+test "a restart doesn't reuse a dropped message's number" {
+  var server = new_server()
+  for body in ["kept", "dropped"] { _ = server.handle(:publish(body), 0s) }
+  expect trim_confirmed(edit server, MessageId { origin: 0, number: 2 }) == 1
+  _ = server.restart(1s)
+  _ = server.handle(:publish("after"), 1s)
+  expect server.inbox.handed.map(message => message.id.number) == [1, 2, 3]
+}
+
+test "a trim keeps held messages in their order of arrival, and none waits for a dropped one" {
+  var server = new_server()
+  (gap, early, late) = (
+    MessageId { origin: 6, number: 1 },
+    MessageId { origin: 7, number: 1 },
+    MessageId { origin: 8, number: 1 },
+  )
+  old_ids = List.filled_by(3, index => MessageId { origin: 9, number: index + 1 })
+  for id in old_ids { arrive(edit server, id, []) }
+  arrive(edit server, early, [gap, news_id])
+  for id in old_ids { expect trim_confirmed(edit server, id) == 1 }
+  expect trim_confirmed(edit server, early) == 0
+
+  arrive(edit server, late, [news_id, gap])
+  expect server.inbox.held_by_arrival() == [early, late] and server.inbox.awaited() == [gap]
+  arrive(edit server, gap, [])
+  expect server.inbox.handed.map(message => message.id) == old_ids + [gap, early, late]
+}
+
+fn arrive(edit server: Server<Text>, id: MessageId, names: List<MessageId>) {
+  _ = server.handle(:packet(1, :full(Message { id, body: Stamped("", names) })), 0s)
+}

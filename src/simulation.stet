@@ -36,7 +36,7 @@ pub type Simulation {
 
   // Every copy of a message has the body and the names that its publisher gave it.
   claim every server in @servers {
-    every id, body in server.inbox.journal { is_genuine(@servers, id, body) }
+    every id, body in server.inbox.saved { is_genuine(@servers, id, body) }
   }
 
 pub fn Simulation.new(scenario: Scenario) -> Simulation {
@@ -297,7 +297,7 @@ pub proof fn order_is_causal(
 // What follows are the terms that the claims above use.
 
 spec fn has(servers: [Server<BodySize>], holder: NodeId, id: MessageId) -> Bool {
-  holder < servers.size and servers[holder].inbox.journal.has(id)
+  holder < servers.size and servers[holder].inbox.saved.has(id)
 }
 
 spec fn is_genuine(servers: [Server<BodySize>], id: MessageId, body: Stamped<BodySize>) -> Bool {
@@ -361,7 +361,7 @@ spec fn has_spread(simulation: Simulation) -> Bool {
   every server in simulation.servers {
     every peer in server.neighbors {
       not works(simulation, server.id, peer)
-        or every id, _ in server.inbox.journal { has(simulation.servers, peer, id) }
+        or every id, _ in server.inbox.saved { has(simulation.servers, peer, id) }
     }
   }
 }
