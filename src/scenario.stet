@@ -14,6 +14,7 @@ pub type Event =
   | publish(NodeId?, BodySize)  // With no id, any running server will do.
   | crash(Group)
   | restart(Group)
+  | trim(Group)
   | cut(Group, Group)
   | heal(Group, Group)
   | loss(Percent)
@@ -160,6 +161,7 @@ fn Draft.parse_event(self, words: [Str]) -> Event {
     ["publish", id, size] => :publish(@parse_id(id), parse_size(size))
     ["crash", group] => :crash(@parse_group(group))
     ["restart", group] => :restart(@parse_group(group))
+    ["trim", group] => :trim(@parse_group(group))
     ["cut", a, b] => :cut(@parse_group(a), @parse_group(b))
     ["heal", a, b] => :heal(@parse_group(a), @parse_group(b))
     ["loss", share] => :loss(parse_percent(share))

@@ -60,6 +60,8 @@ test "each kind of event is read" {
     ("publish any 4294967295", Event.publish(none, u32.max_value())),
     ("crash 0", Event.crash(one)),
     ("restart 1..2", Event.restart(others)),
+    ("trim 0", Event.trim(one)),
+    ("trim 1..2", Event.trim(others)),
     ("cut 1..2 0", Event.cut(others, one)),
     ("heal 0 1..2", Event.heal(one, others)),
     ("loss 100%", Event.loss(100.0)),
@@ -113,6 +115,9 @@ test "a mistake is reported with its line" {
     ("at -1s show", "expected a time from 0s to 100y, such as 250ms, but found `-1s`"),
     ("at 1s show times 3 every 50y", "the last one is over 100 years away"),
     ("at 1s crash 2..1", "expected the lower server first, but found `2..1`"),
+    ("at 1s trim 2..1", "expected the lower server first, but found `2..1`"),
+    ("at 1s trim any", "expected a number from 0 to 2, but found `any`"),
+    ("at 1s trim", "expected an event, such as `publish 0 1000` or `cut 0 1`, but found `trim`"),
     ("at 1s heal 0..1 2", "there's no link between 0..1 and 2"),
     ("at 1s cut 2 1", "there's no link between 2 and 1"),
     (

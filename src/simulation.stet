@@ -6,7 +6,7 @@ import ./node { Alarm, Step, shows }
 import ./scenario { BodySize, Event, Scenario }
 import ./server { Input, Server, has_saved, shows_only_saved, trusts, waits_for }
 import ./tally { Tallies, Tally, count_sent }
-import ./topology { Pair, neighbor_lists }
+import ./topology { Group, Pair, neighbor_lists }
 import ./tree { Tree }
 import ./wire { MessageId, NodeId, Stamped }
 
@@ -14,6 +14,9 @@ import ./wire { MessageId, NodeId, Stamped }
 type Pending { at: Duration, order: Int, to: NodeId, input: Input<BodySize> }
 
 fn is_sooner(a: Pending, b: Pending) -> Bool { (a.at, a.order) < (b.at, b.order) }
+
+// What came of an event, where the event itself doesn't say.
+pub type Effect = published(MessageId) | trimmed(dropped: Int, kept: Int)
 
 pub type Simulation {
   pub readonly now: Duration = 0s,
@@ -77,17 +80,21 @@ pub fn Simulation.run(edit self, scenario: Scenario) -> Bool {
   @finish(scenario.settle)
 }
 
-// Makes an event happen now. Returns the number of the message that it published, if any.
-pub fn Simulation.apply(edit self, event: Event) -> ignorable MessageId? {
+// Makes an event happen now.
+pub fn Simulation.apply(edit self, event: Event) -> ignorable Effect? {
   claim if is_armed(old self) { is_armed(self) }
 
   match event {
-    :publish(chosen, size) => return @publish(try (chosen else @any_running()), size)
+    :publish(chosen, size) => {
+      origin = try (chosen else @any_running())
+      return :published(try @publish(origin, size))
+    }
     :crash(group) => for id in group.first..=group.last { @servers[id].crash() }
     :restart(group) => for id in group.first..=group.last {
       step = @servers[id].restart(@now)
       @carry_out(id, step)
     }
+    :trim(group) => return @trim(group)
     :cut(a, b) => @network.cut_between(a, b)
     :heal(a, b) => @network.heal_between(a, b)
     :loss(share) => @network.loss = share
@@ -204,6 +211,19 @@ fn Simulation.publish(edit self, origin: NodeId, size: BodySize) -> MessageId? {
   @tallies[message.id] = Tally { published_at: @now, size, names, flood_bodies }
   @carry_out(origin, step)
   message.id
+}
+
+fn Simulation.trim(edit self, group: Group) -> Effect {
+  claim if is_armed(old self) { is_armed(self) }
+
+  var dropped = 0, kept = 0
+  for id in group.first..=group.last {
+    count = @servers[id].trim() else continue
+    dropped += count
+    kept += @servers[id].inbox.journal.size
+  }
+
+  :trimmed(dropped, kept)
 }
 
 fn Simulation.dispatch(edit self, pending: Pending) {

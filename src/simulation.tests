@@ -424,7 +424,7 @@ test "whatever stays down or cut, bodies soon stop being sent to it" (
   for round in 0..2 {
     var ids = List<MessageId>()
     for origin in 0..6 {
-      if simulation.apply(:publish(origin, 100)) is some(id) { ids.push(id) }
+      if simulation.apply(:publish(origin, 100)) is some(:published(id)) { ids.push(id) }
     }
 
     simulation.run_until(simulation.now + 10s)
@@ -539,7 +539,7 @@ test "through any faults, names and hand-overs are just what the messages' whole
   for (gap, event) in busy_events(history) {
     simulation.run_until(simulation.now + gap)
     expect agrees(edit models, simulation, pasts)
-    if simulation.apply(event) is some(id) {
+    if simulation.apply(event) is some(:published(id)) {
       past = models[id.origin].handed
       direct = past.keys().filter(earlier => not past.any(other => pasts[other].has(earlier)))
       expect simulation.servers[id.origin].inbox.journal[id].names()

@@ -2,7 +2,7 @@
 import ./inbox { Inbox }
 import ./report { Holding, message_table, seconds, totals }
 import ./scenario { BodySize, Event, Scenario }
-import ./simulation { Simulation }
+import ./simulation { Effect, Simulation }
 import ./tree { Tree, print_list }
 import ./wire { MessageId }
 
@@ -38,8 +38,8 @@ fn run_with_timeline<E>(
   for timed in scenario.events {
     simulation.run_until(timed.at)
     follow_tree(edit tree, simulation.tree(), print)
-    published = simulation.apply(timed.event)
-    print_event(timed.at, describe(timed.event, published, simulation), print)
+    effect = simulation.apply(timed.event)
+    print_event(timed.at, describe(timed.event, effect, simulation), print)
     if timed.event is :show { tree.draw(line => print("{indent}{line}")) }
     if timed.event is :inbox(id) { print_inbox(simulation.servers[id].inbox, print) }
   }
@@ -78,19 +78,23 @@ fn heading(scenario: Scenario) -> Text {
   "{servers}, {links}, {scenario.loss}% loss, {timing}"
 }
 
-fn describe(event: Event, published: MessageId?, simulation: Simulation) -> Text {
+fn describe(event: Event, effect: Effect?, simulation: Simulation) -> Text {
   match event {
-    :publish(chosen, size) => match (published, chosen) {
-      (some(id), _) => {
+    :publish(chosen, size) => match (effect, chosen) {
+      (some(:published(id)), _) => {
         names = simulation.servers[id.origin].inbox.journal[id].names()
         after = if names.is_empty() { "" } else { ", after {labels(names).join(" ")}" }
         "server {id.origin} publishes {id.label()}, {Int(size).with_noun("byte", "bytes")}{after}"
       }
-      (none, some(origin)) => "server {origin} is down, and publishes nothing"
-      (none, none) => "every server is down, so nothing is published"
+      (_, some(origin)) => "server {origin} is down, and publishes nothing"
+      (_, none) => "every server is down, so nothing is published"
     }
     :crash(group) => "crash {group.label()}"
     :restart(group) => "restart {group.label()}"
+    :trim(group) => {
+      some(:trimmed(dropped, kept)) = effect else panic("a trim gives its counts")
+      "trim {group.label()}: {dropped.with_commas()} dropped, {kept.with_commas()} kept"
+    }
     :cut(a, b) => "cut between {a.label()} and {b.label()}"
     :heal(a, b) => "heal between {a.label()} and {b.label()}"
     :loss(share) => "loss becomes {share}%"

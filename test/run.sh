@@ -97,3 +97,24 @@ wasted      1,280,212 bytes: 0 duplicate, 116 lost, 1,280,096 signals
 tree        2 branches over 3 servers
 outcome     every running server has every message
 END
+
+# A summary still trims, so none of 20,000 messages is announced again after the restart.
+"$PROGRAM" -s > out <<END
+servers 3
+link 0 1 10ms
+link 1 2 10ms
+at 0s publish 0 100 times 20000 every 1ms
+at 0s trim 0..2 times 300 every 100ms
+at 40s restart 0..2
+END
+cmp - out <<END
+3 servers, 2 links, 0% loss, patience 300ms, retry 30ms
+
+deliveries  40,000, of 20,000 messages
+delay       median 10.0ms, 99th percentile 20.0ms, slowest 20.0ms
+bodies      1.00 per delivery (a flood: 1.00)
+sent        5,280,000 bytes (a flood: 4,640,000)
+wasted      640,000 bytes: 0 duplicate, 0 lost, 640,000 signals
+tree        0 branches over 3 servers, in 3 pieces
+outcome     every running server has every message
+END
