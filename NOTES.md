@@ -1,7 +1,10 @@
 # Notes
 
 ## Open questions
-None.
+- Should rule 12 give way to `trim`? A held message stays in the journal where `order any` would drop
+  it, so announcing it after a restart would send packets under just one order. Rule 12 is kept: once a
+  trim finds that every neighbor has a held message, it's never sent or announced again. The first trim
+  after its hand-over drops it, without hearing from the neighbors again, even after a restart.
 
 ## What must always hold
 1. No node hands the same message to its application twice, even after a restart.
@@ -55,14 +58,15 @@ None.
   prune a loop in more than one place, and the tree keeps changing.
 - Fewer bodies matter more than a shorter delay. So a branch is asked at once even if it first
   announced the message as a spare.
-- A restarted node's links are all spare. It announces all that's left in its journal, and hears again
-  of what it was missing. If every server restarts, the next message has to graft the whole tree.
+- A restarted node's links are all spare. It announces what's left in its journal, less any that a trim
+  kept only because it was held, and hears again of what it was missing. If every server restarts, the
+  next message has to graft the whole tree.
 - With `order any`, messages are handed over as they arrive. Under either order, a publisher hands over
   its own at once, and they don't follow those that it holds.
 - When several held messages are ready, the one that arrived first goes next. That may make more ready,
   at the same instant.
 - In every other way a server has a held message. It saves it, confirms it, passes it on and answers
-  requests for it, and a second copy is a duplicate.
+  requests for it, until a trim finds that every neighbor has it. A second copy is a duplicate.
 - Held messages, their order of arrival and all that the next message must follow survive a crash.
 - A gap causes no request. A node only asks those who announce.
 - With `order causal`, a message names all that it follows, less any that another of those follows.

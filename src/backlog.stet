@@ -47,14 +47,14 @@ pub fn Backlog.admit<Body: Copy + Owned>(
   }
 
   var woken = Heap<Waiter>()
-  place = inbox.journal.size + inbox.dropped.size
+  place = inbox.handed.size + inbox.held.size
   woken.push(Waiter { id: message.id, place, since: now }, arrived_first)
   inbox.save(message)
   spec arrived = inbox
   spec var before = woken.items()
   while woken.pop(arrived_first) is some(waiter) {
     invariant tracks(self, inbox, woken.items()) and before == woken.items()
-    invariant identical(inbox.saved, arrived.saved) and identical(inbox.dropped, arrived.dropped)
+    invariant identical(inbox.saved, arrived.saved) and identical(inbox.retired, arrived.retired)
     invariant extends(old inbox, inbox)
     invariant every id in inbox.held { arrived.held.has(id) }
     invariant if inbox.held.has(message.id) {

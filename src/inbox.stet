@@ -10,14 +10,15 @@ pub type Inbox<Body> {
   pub readonly handed: List<Message<Body>> = [],  // All that the application has been given.
   pub readonly held: Set<MessageId> = Set(),  // Saved, but not yet handed over.
   frontier: Set<MessageId> = Set(),  // Those that the next message will name.
-  pub readonly dropped: Set<MessageId> = Set(),  // Handed over, and then trimmed from the journal.
+  // Those that the node has dropped. The journal keeps each until a trim finds it handed over.
+  pub readonly retired: Set<MessageId> = Set(),
   // All that has ever been in the journal.
   pub readonly saved: ProofOnly<SpecMap<MessageId, Stamped<Body>>> =
     proof_only(SpecMap<MessageId, Stamped<Body>>()),
 }
   // A message that was saved is in the journal, just as it was, until it's dropped.
-  claim every id: MessageId { @saved.has(id) == (@journal.has(id) or @dropped.has(id)) }
-  claim every id, body in @journal { not @dropped.has(id) and identical(@saved[id], body) }
+  claim every id: MessageId { @saved.has(id) == (@journal.has(id) or @retired.has(id)) }
+  claim every id, body in @journal { identical(@saved[id], body) }
 
   // The application is never handed the same message twice, even after a restart.
   claim every later in 0..@handed.size {
@@ -97,7 +98,7 @@ pub fn Inbox.first_gap<Body>(self, id: MessageId, start: Size) -> Size? {
 pub fn Inbox.hand_over<Body: Copy + Owned>(edit self, id: MessageId) {
   proved require @held.has(id) and is_ready(self, @saved[id])
   claim identical(@journal, old @journal) and extends(old self, self)
-  claim identical(@saved, old @saved) and identical(@dropped, old @dropped)
+  claim identical(@saved, old @saved) and identical(@retired, old @retired)
   claim identical(@handed, old @handed + [Message { id, body: @journal[id].content }])
   claim every other: MessageId { @held.has(other) == ((old @held).has(other) and other != id) }
 
@@ -115,16 +116,20 @@ pub fn Inbox.hand_over<Body: Copy + Owned>(edit self, id: MessageId) {
   }
 }
 
-pub fn Inbox.trim<Body>(edit self, done: Set<MessageId>) {
-  proved require every id in done { is_handed(self, id) }
+// Notes what the node has just dropped. Returns how many messages left the journal.
+pub fn Inbox.trim<Body>(edit self, done: Set<MessageId>) -> Size {
+  proved require every id in done { @journal.has(id) }
+  claim every id: MessageId { @retired.has(id) == ((old @retired).has(id) or done.has(id)) }
   claim every id: MessageId {
-    @journal.has(id) == ((old @journal).has(id) and not done.has(id))
+    @journal.has(id) == ((old @journal).has(id) and (@held.has(id) or not @retired.has(id)))
   }
 
-  claim identical(self, Inbox { ..old self, journal: @journal, dropped: @dropped })
+  claim identical(self, Inbox { ..old self, journal: @journal, retired: @retired })
 
-  @journal.retain((id, _) => not done.has(id))
-  @dropped.add_all(done)
+  size_before = @journal.size
+  @retired.add_all(done)
+  @journal.retain((id, _) => @held.has(id) or not @retired.has(id))
+  size_before - @journal.size
 }
 
 pub fn Inbox.held_by_arrival<Body>(self) -> List<MessageId> {
@@ -143,7 +148,7 @@ pub fn Inbox.awaited<Body>(self) -> List<MessageId> {
   sorted_ids(lacking)
 }
 
-fn Inbox.lacks<Body>(self, id: MessageId) -> Bool { not @journal.has(id) and not @dropped.has(id) }
+fn Inbox.lacks<Body>(self, id: MessageId) -> Bool { not @journal.has(id) and not @retired.has(id) }
 
 fn remove_all(edit ids: Set<MessageId>, unwanted: [MessageId]) {
   claim every id: MessageId { ids.has(id) == ((old ids).has(id) and not unwanted.has(id)) }
@@ -199,7 +204,7 @@ pub spec fn saves<Body>(
   message: Message<Stamped<Body>>,
 ) -> Bool {
   after.saved.has(message.id)
-    and identical(after.dropped, before.dropped)
+    and identical(after.retired, before.retired)
     and identical(after.saved[message.id], message.body)
     and (every id, body in before.saved {
       after.saved.has(id) and identical(after.saved[id], body)

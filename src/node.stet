@@ -355,11 +355,11 @@ pub fn Node.wake<Body>(edit self, task: Task, now: Duration) -> Step<Body> {
   }
 }
 
-// Drops each body that every neighbor has shown that it has, unless the host still needs it.
-// Returns their numbers, which the host has to save for `recover`.
-pub fn Node.trim<Body>(edit self, needed: Set<MessageId>) -> Set<MessageId> {
+// Drops each body that every neighbor has shown that it has. Returns their numbers, which the host
+// has to save for `recover`.
+pub fn Node.trim<Body>(edit self) -> Set<MessageId> {
   claim every id: MessageId {
-    result.has(id) == ((old @held).has(id) and not needed.has(id) and awaits_nobody(old self, id))
+    result.has(id) == ((old @held).has(id) and awaits_nobody(old self, id))
   }
 
   claim every id: MessageId {
@@ -375,7 +375,7 @@ pub fn Node.trim<Body>(edit self, needed: Set<MessageId>) -> Set<MessageId> {
 
   var done = Set<MessageId>()
   for id, _ in @held {
-    if not needed.has(id) and @links.all((_, link) => not link.unconfirmed.has(id)) { done.add(id) }
+    if @links.all((_, link) => not link.unconfirmed.has(id)) { done.add(id) }
   }
 
   @held.retain((id, _) => not done.has(id))

@@ -323,22 +323,21 @@ test "a packet doesn't hurry a reminder whose wait hadn't grown, even if it's be
   expect node.receive(2, :signal(:confirm, second), reminders * 1s + 1ms) == Step {}
 }
 
-test "a trim drops a message once every neighbor has shown that it has it, unless it's needed" {
+test "a trim drops a message once every neighbor has shown that it has it" {
   var node = new_node()
   _ = node.receive(2, :signal(:announce, first), 0s)
   _ = node.receive(1, :full(message(first)), 0s)
   _ = node.receive(3, :signal(:graft, first), 0s)
-  expect node.trim(Set()).is_empty()
+  expect node.trim().is_empty()
 
   _ = node.receive(3, :signal(each(Signal.announce, Signal.confirm, Signal.prune), first), 0s)
-  expect node.trim(Set.of([first])).is_empty()
-  expect node.trim(Set()) == Set.of([first])
+  expect node.trim() == Set.of([first])
   expect node.held.is_empty()
 }
 
 test "a dropped message is confirmed, and a late copy is a duplicate, but it's never sent" {
   var node = pruned_node()
-  _ = node.trim(Set())
+  _ = node.trim()
   expect node.receive(2, :signal(:graft, first), 1s) == Step {}
   expect node.links[2].role == :branch
   expect node.receive(2, :signal(:announce, first), 1s)

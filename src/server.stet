@@ -17,13 +17,15 @@ pub type Server<Body> {
   pub readonly backlog: Backlog,
   timing: Timing,
 }
-  // A running node has just what's in the journal, with the very same bodies.
+  // A running node has just what's in the journal and isn't retired, with the very same bodies.
   claim if @node is some(node) {
-    every id: MessageId { node.held.has(id) == @inbox.journal.has(id) }
+    every id: MessageId {
+      node.held.has(id) == (@inbox.journal.has(id) and not @inbox.retired.has(id))
+    }
   }
 
   claim if @node is some(node) {
-    every id: MessageId { node.dropped.has(id) == @inbox.dropped.has(id) }
+    every id: MessageId { node.dropped.has(id) == @inbox.retired.has(id) }
   }
 
   claim if @node is some(node) {
@@ -175,7 +177,8 @@ pub fn Server.restart<Body: Copy + Owned>(edit self, now: Duration) -> Step<Stam
   claim trusts_nobody(self) and result.sends.is_empty()
   claim every alarm: Alarm { not waits_for(self, alarm) or result.alarms.has(alarm) }
 
-  (node, step) = Node.recover(@id, @neighbors, @timing, @inbox.journal, @inbox.dropped, now)
+  spreading = @inbox.journal.filter((id, _) => not @inbox.retired.has(id))
+  (node, step) = Node.recover(@id, @neighbors, @timing, spreading, @inbox.retired, now)
   @node = node
   step
 }
@@ -184,9 +187,9 @@ pub fn Server.restart<Body: Copy + Owned>(edit self, now: Duration) -> Step<Stam
 // has. Returns how many that was, or none if the server is down.
 pub fn Server.trim<Body>(edit self) -> Size? {
   edit node = @node else return none
-  done = node.trim(@inbox.held)
-  @inbox.trim(done)
-  done.size
+
+  // The node drops its copy of a held message too, or its packets would depend on the order.
+  @inbox.trim(node.trim())
 }
 
 // What follows are the terms that the claims above use.

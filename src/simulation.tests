@@ -594,3 +594,22 @@ test "the same packets go at the same times under either order" (
   expect plain.finish(limit * 2ms) == causal.finish(limit * 2ms)
   expect plain.now == causal.now and packets_sent(plain) == packets_sent(causal)
 }
+
+test "a held message that a trim has kept causes no packet that `order any` wouldn't" {
+  gap = """
+    servers 2
+    link 0 1 10ms
+    retry 100ms
+    at 0s loss 100%
+    at 0s publish 0 100
+    at 0s loss 0%
+    at 0s publish 0 100
+    at 50ms trim 1
+    at {each(60ms, 1s)} restart 1
+    """
+  var causal = play("{gap}\norder causal")
+  expect packets_sent(causal) == packets_sent(play(gap))
+
+  // It has been handed over since, so the next trim drops it.
+  expect causal.apply(:trim(only(1))) == :trimmed(2, 0)
+}
