@@ -322,7 +322,15 @@ test "on a lossy network, each body is still sent about once per server" {
 type Id = Int where 0 <= it < 6
 type Gap = Int where 0 <= it <= 300
 type Loss = Int where 0 <= it <= 100
-type Happening = publish(Id) | crash(Id) | restart(Id) | cut(Id, Id) | heal(Id, Id) | loss(Loss)
+
+type Happening =
+  | publish(Id)
+  | crash(Id)
+  | restart(Id)
+  | trim(Id, Id)  // The ends of a range.
+  | cut(Id, Id)
+  | heal(Id, Id)
+  | loss(Loss)
 
 fn only(id: Id) -> Group { Group { first: id, last: id } }
 
@@ -331,6 +339,7 @@ fn Happening.event(self, size: BodySize) -> Event {
     :publish(id) => :publish(id, size)
     :crash(id) => :crash(only(id))
     :restart(id) => :restart(only(id))
+    :trim(a, b) => :trim(span(a, b))
     :cut(a, b) => :cut(only(a), only(b))
     :heal(a, b) => :heal(only(a), only(b))
     :loss(percent) => :loss(F64(percent))
@@ -394,7 +403,9 @@ fn live_through(seed: u8, history: [(Gap, Happening)]) -> (Simulation, List<Body
   var simulation = Simulation.new(scenario), published = List<BodySize>()
   for index, (gap, happening) in history {
     simulation.run_until(simulation.now + gap * 1ms)
-    if simulation.apply(happening.event(u32(index))) is not none { published.push(u32(index)) }
+    if simulation.apply(happening.event(u32(index))) is some(:published(_)) {
+      published.push(u32(index))
+    }
   }
 
   simulation.apply(:loss(30.0))
@@ -521,8 +532,8 @@ fn PlainInbox.add(edit self, arrival: MessageId, pasts: Pasts) {
 fn agrees(edit models: List<PlainInbox>, simulation: Simulation, pasts: Pasts) -> Bool {
   for id, edit model in models {
     inbox = simulation.servers[id].inbox
-    seen = model.held.size + model.handed.size
-    for arrival in inbox.journal.keys()[seen..] { model.add(arrival, pasts) }
+    unseen = inbox.held.size + inbox.handed.size - model.held.size - model.handed.size
+    for arrival in inbox.journal.keys().last_items(unseen) { model.add(arrival, pasts) }
     if inbox.handed.map(message => message.id) != model.handed.keys() { return false }
   }
 
@@ -587,7 +598,10 @@ test "the same packets go at the same times under either order" (
 
     plain.run_until(time)
     causal.run_until(time)
-    expect plain.apply(event) == causal.apply(event)
+
+    // A trim's counts may differ, since it keeps held messages.
+    effects = (plain.apply(event), causal.apply(event))
+    expect event is :trim(_) or effects.0 == effects.1
     expect in_flight(plain) == in_flight(causal)
   }
 
@@ -612,4 +626,70 @@ test "a held message that a trim has kept causes no packet that `order any` woul
 
   // It has been handed over since, so the next trim drops it.
   expect causal.apply(:trim(only(1))) == :trimmed(2, 0)
+}
+
+// The slow model of what a server may drop. It watches the packets, and knows nothing of links.
+type PlainTrim {
+  shown: Set<(NodeId, MessageId)> = Set(),  // By each neighbor, since the server last started.
+  spread: Set<MessageId> = Set(),           // A trim has found that every neighbor had shown these.
+}
+
+// Runs until this time, and tells each server's model what its neighbors show it.
+fn watch_until(edit simulation: Simulation, time: Duration, edit models: List<PlainTrim>) {
+  while simulation.agenda.peek()?.at is some(next) and next <= time {
+    pending = simulation.agenda.pop(is_sooner) else panic("the agenda has a next item")
+    match pending.input {
+      :packet(from, :full(message)) => models[pending.to].shown.add((from, message.id))
+      :packet(from, :signal(:announce | :confirm | :prune, id)) =>
+        models[pending.to].shown.add((from, id))
+      else => {}
+    }
+
+    simulation.dispatch(pending)
+  }
+
+  simulation.run_until(time)
+}
+
+// Returns what a trim should leave in a running server's journal.
+fn PlainTrim.trim(edit self, server: Server<BodySize>) -> List<MessageId> {
+  ids = server.inbox.journal.keys()
+  for id in ids {
+    if server.neighbors.all(peer => @shown.has((peer, id))) { @spread.add(id) }
+  }
+
+  ids.filter(id => not (@spread.has(id) and server.inbox.handed.any(message => message.id == id)))
+}
+
+fn journals(simulation: Simulation) -> List<List<MessageId>> {
+  simulation.servers.map(server => server.inbox.journal.keys())
+}
+
+test "through any faults, a trim drops just what's been handed over, and shown by every neighbor" (
+  seed: u8,
+  is_causal: Bool,
+  history: List<(Gap, Happening)>,
+) {
+  var simulation = stormy(seed, if is_causal { "causal" } else { "any" })
+  var models = List.filled(6, PlainTrim {})
+  for (gap, event) in busy_events(history) {
+    watch_until(edit simulation, simulation.now + gap, edit models)
+    if event is :restart(restarted) { models[restarted.first].shown.clear() }
+    :trim(group) = event else {
+      simulation.apply(event)
+      continue
+    }
+
+    var expected = journals(simulation), dropped = 0, kept = 0
+    for id in group.first..=group.last {
+      if not simulation.is_running(id) { continue }
+      left = models[id].trim(simulation.servers[id])
+      dropped += expected[id].size - left.size
+      kept += left.size
+      expected[id] = left
+    }
+
+    expect simulation.apply(event) == :trimmed(dropped, kept)
+    expect journals(simulation) == expected
+  }
 }
