@@ -132,6 +132,12 @@ pub fn Inbox.trim<Body>(edit self, done: Set<MessageId>) -> Size {
   size_before - @journal.size
 }
 
+// Returns the part of the journal that a restarted node gets.
+pub fn Inbox.unretired<Body: Copy + Owned>(self) -> Map<MessageId, Stamped<Body>> {
+  if @retired.is_empty() { return @journal }  // This only saves time.
+  @journal.filter((id, _) => not @retired.has(id))
+}
+
 pub fn Inbox.held_by_arrival<Body>(self) -> List<MessageId> {
   @journal.keys().filter(id => @held.has(id))
 }

@@ -177,8 +177,7 @@ pub fn Server.restart<Body: Copy + Owned>(edit self, now: Duration) -> Step<Stam
   claim trusts_nobody(self) and result.sends.is_empty()
   claim every alarm: Alarm { not waits_for(self, alarm) or result.alarms.has(alarm) }
 
-  spreading = @inbox.journal.filter((id, _) => not @inbox.retired.has(id))
-  (node, step) = Node.recover(@id, @neighbors, @timing, spreading, @inbox.retired, now)
+  (node, step) = Node.recover(@id, @neighbors, @timing, @inbox.unretired(), @inbox.retired, now)
   @node = node
   step
 }
