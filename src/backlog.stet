@@ -55,7 +55,7 @@ pub fn Backlog.admit<Body: Copy + Owned>(
   while woken.pop(arrived_first) is some(waiter) {
     invariant tracks(self, inbox, woken.items()) and before == woken.items()
     invariant identical(inbox.saved, arrived.saved) and identical(inbox.retired, arrived.retired)
-    invariant extends(old inbox, inbox)
+    invariant identical(inbox.journal, arrived.journal) and extends(old inbox, inbox)
     invariant every id in inbox.held { arrived.held.has(id) }
     invariant if inbox.held.has(message.id) {
       identical(inbox, arrived)

@@ -124,7 +124,7 @@ pub fn Inbox.trim<Body>(edit self, done: Set<MessageId>) -> Size {
     @journal.has(id) == ((old @journal).has(id) and (@held.has(id) or not @retired.has(id)))
   }
 
-  claim identical(self, Inbox { ..old self, journal: @journal, retired: @retired })
+  claim only_drops(old self, self)
 
   size_before = @journal.size
   @retired.add_all(done)
@@ -211,11 +211,22 @@ pub spec fn saves<Body>(
 ) -> Bool {
   after.saved.has(message.id)
     and identical(after.retired, before.retired)
+    and (every id: MessageId {
+      after.journal.has(id) == (before.journal.has(id) or id == message.id)
+    })
     and identical(after.saved[message.id], message.body)
     and (every id, body in before.saved {
       after.saved.has(id) and identical(after.saved[id], body)
     })
     and every id, _ in after.saved { before.saved.has(id) or id == message.id }
+}
+
+pub spec fn only_drops<Body>(before: Inbox<Body>, after: Inbox<Body>) -> Bool {
+  after.order == before.order
+    and identical(after.saved, before.saved)
+    and identical(after.handed, before.handed)
+    and identical(after.held, before.held)
+    and identical(after.frontier, before.frontier)
 }
 
 // The record of hand-overs has only been added to.
@@ -257,6 +268,17 @@ spec fn names<Body>(inbox: Inbox<Body>, later: Int, earlier: Int) -> Bool {
 pub spec fn keeps<Body>(before: Inbox<Body>, after: Inbox<Body>) -> Bool {
   extends(before, after)
     and every id, body in before.saved { after.saved.has(id) and identical(after.saved[id], body) }
+}
+
+pub proof fn saving_keeps_journal<Body>(
+  before: Inbox<Body>,
+  after: Inbox<Body>,
+  message: Message<Stamped<Body>>,
+) {
+  require saves(before, after, message)
+  claim every id, body in before.journal {
+    after.journal.has(id) and identical(after.journal[id], body)
+  }
 }
 
 pub proof fn still_covers<Body>(before: Inbox<Body>, after: Inbox<Body>) {

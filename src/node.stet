@@ -373,14 +373,24 @@ pub fn Node.trim<Body>(edit self) -> Set<MessageId> {
   claim every id, body in @held { identical((old @held)[id], body) }
   claim identical(@links, old @links) and identical(@searches, old @searches)
 
-  var done = Set<MessageId>()
-  for id, _ in @held {
-    if @links.all((_, link) => not link.unconfirmed.has(id)) { done.add(id) }
-  }
-
+  done = @confirmed_by_all()
   @held.retain((id, _) => not done.has(id))
+  prove every id: MessageId { @held.has(id) == ((old @held).has(id) and not done.has(id)) }
   @dropped.add_all(done)
   done
+}
+
+fn Node.confirmed_by_all<Body>(self) -> Set<MessageId> {
+  claim every id: MessageId {
+    result.has(id) == (@held.has(id) and awaits_nobody(self, id))
+  }
+
+  var ids = Set<MessageId>()
+  for id, _ in @held {
+    if @links.all((_, link) => not link.unconfirmed.has(id)) { ids.add(id) }
+  }
+
+  ids
 }
 
 fn Node.lacks<Body>(self, id: MessageId) -> Bool { not @held.has(id) and not @dropped.has(id) }
@@ -644,7 +654,7 @@ spec fn awaits<Body>(node: Node<Body>, peer: NodeId, id: MessageId) -> Bool {
   node.links.get(peer) is some(link) and link.unconfirmed.has(id)
 }
 
-pub spec fn awaits_nobody<Body>(node: Node<Body>, id: MessageId) -> Bool {
+spec fn awaits_nobody<Body>(node: Node<Body>, id: MessageId) -> Bool {
   every _, link in node.links { not link.unconfirmed.has(id) }
 }
 

@@ -1,10 +1,11 @@
 // A simulated machine: a node, the disk that outlasts it, and the application that it serves.
 import ./backlog { Backlog, tracks }
 import ./inbox {
-  Inbox, Order, covers, goes_next, has_right_names, is_ready, right_names_cover, still_covers,
+  Inbox, Order, covers, goes_next, has_right_names, is_ready, only_drops, right_names_cover,
+  saving_keeps_journal, still_covers,
 }
 import ./link { Timing }
-import ./node { Alarm, Node, Step, Task, believes, needs, shows, starts_over }
+import ./node { Alarm, Node, Step, Task, believes, is_honest, needs, shows, starts_over }
 import ./wire { Message, MessageId, NodeId, Packet, Stamped }
 
 pub type Input<Body> = publish(Body) | packet(NodeId, Packet<Stamped<Body>>) | alarm(Task)
@@ -60,6 +61,8 @@ pub type Server<Body> {
       @inbox.journal.has(id) and identical(@inbox.journal[id], body)
     }
   }
+
+  claim every method except [trim] { identical(@inbox.retired, old @inbox.retired) }
 
   // A crash or a restart leaves the inbox and its backlog just as they were.
   claim every method except [handle, trim] {
@@ -120,11 +123,7 @@ pub fn Server.handle<Body: Copy + Owned>(
 
   // It saves nothing else, and only sends bodies just as they were saved.
   claim every id, body in @inbox.saved {
-    (old @inbox.saved).has(id) or match input {
-      :publish(_) => id.origin == @id
-      :packet(_, :full(message)) => message.id == id and identical(message.body, body)
-      else => false
-    }
+    (old @inbox.saved).has(id) or brings(input, @id, id, body)
   }
 
   // It only comes to believe what a packet shows, and only shows what it has saved.
@@ -135,6 +134,9 @@ pub fn Server.handle<Body: Copy + Owned>(
   }
 
   claim if result is some(step) { shows_only_saved(self, step) }
+
+  // It never sends or announces a message that it has dropped.
+  claim if result is some(step) { offers_only_kept(self, step) }
 
   // Each alarm that it waits for is set now, unless it was set before and hasn't just rung.
   claim every alarm: Alarm {
@@ -153,7 +155,10 @@ pub fn Server.handle<Body: Copy + Owned>(
 
   if step.delivery is some(message) {
     spec before = @inbox
+    prove brings(input, @id, message.id, message.body)
     @backlog.admit(edit @inbox, message, now)
+    proof saving_keeps_journal(before, @inbox, message)
+    prove every id, body in @inbox.saved { before.saved.has(id) or brings(input, @id, id, body) }
     proof still_covers(before, @inbox)
     prove if input is :publish(_) and before.order is :causal {
       covers(@inbox, before.handed.size)
@@ -162,6 +167,7 @@ pub fn Server.handle<Body: Copy + Owned>(
     }
   }
 
+  proof honest_step_fits_inbox(self, step)
   step
 }
 
@@ -174,7 +180,8 @@ pub fn Server.crash<Body>(edit self) {
 // Starts a new node from the inbox alone. A server that's running crashes first.
 pub fn Server.restart<Body: Copy + Owned>(edit self, now: Duration) -> Step<Stamped<Body>> {
   claim @node is some(node) and starts_over(node, result, now)
-  claim trusts_nobody(self) and result.sends.is_empty()
+  claim every peer: NodeId, id: MessageId { not trusts(self, peer, id) or @inbox.retired.has(id) }
+  claim result.sends.is_empty()
   claim every alarm: Alarm { not waits_for(self, alarm) or result.alarms.has(alarm) }
 
   (node, step) = Node.recover(@id, @neighbors, @timing, @inbox.unretired(), @inbox.retired, now)
@@ -185,6 +192,17 @@ pub fn Server.restart<Body: Copy + Owned>(edit self, now: Duration) -> Step<Stam
 // Drops from the journal all that has been handed over, and that every neighbor has shown that it
 // has. Returns how many that was, or none if the server is down.
 pub fn Server.trim<Body>(edit self) -> Size? {
+  claim every id: MessageId {
+    @inbox.journal.has(id) == ((old @inbox.journal).has(id) and not is_done(old self, id))
+  }
+
+  // The rest of the inbox stays as it was, and so do the node's links and searches.
+  claim only_drops(old @inbox, @inbox) and identical(@backlog, old @backlog)
+  claim identical(@node?.links, (old @node)?.links)
+    and identical(@node?.searches, (old @node)?.searches)
+  claim every peer: NodeId, id: MessageId { trusts(self, peer, id) == trusts(old self, peer, id) }
+  claim every alarm: Alarm { waits_for(self, alarm) == waits_for(old self, alarm) }
+
   edit node = @node else return none
 
   // The node drops its copy of a held message too, or its packets would depend on the order.
@@ -193,6 +211,20 @@ pub fn Server.trim<Body>(edit self) -> Size? {
 
 // What follows are the terms that the claims above use.
 
+// The input is this very message, or else it has this server publish one.
+spec fn brings<Body>(
+  input: Input<Body>,
+  server: NodeId,
+  id: MessageId,
+  body: Stamped<Body>,
+) -> Bool {
+  match input {
+    :publish(_) => id.origin == server
+    :packet(_, :full(message)) => message.id == id and identical(message.body, body)
+    else => false
+  }
+}
+
 // The server is running, and acts as if this neighbor has the message.
 pub spec fn trusts<Body>(server: Server<Body>, peer: NodeId, id: MessageId) -> Bool {
   server.node is some(node) and believes(node, peer, id)
@@ -200,6 +232,13 @@ pub spec fn trusts<Body>(server: Server<Body>, peer: NodeId, id: MessageId) -> B
 
 spec fn trusts_nobody<Body>(server: Server<Body>) -> Bool {
   every peer: NodeId, id: MessageId { not trusts(server, peer, id) }
+}
+
+// The server is running, has handed the message over, and has been shown it by every neighbor.
+spec fn is_done<Body>(server: Server<Body>, id: MessageId) -> Bool {
+  server.node is not none
+    and server.inbox.handed.any(message => message.id == id)
+    and every peer in server.neighbors { trusts(server, peer, id) }
 }
 
 pub spec fn has_saved<Body>(server: Server<Body>, id: MessageId, body: Stamped<Body>) -> Bool {
@@ -213,6 +252,20 @@ pub spec fn shows_only_saved<Body>(server: Server<Body>, step: Step<Stamped<Body
   }
 }
 
+spec fn offers_only_kept<Body>(server: Server<Body>, step: Step<Stamped<Body>>) -> Bool {
+  every send in step.sends {
+    match send.packet {
+      :full(message) => server.inbox.journal.has(message.id)
+      :signal(kind, id) => kind is not :announce or server.inbox.journal.has(id)
+    }
+  }
+}
+
 pub spec fn waits_for<Body>(server: Server<Body>, alarm: Alarm) -> Bool {
   server.node is some(node) and needs(node, alarm)
+}
+
+proof fn honest_step_fits_inbox<Body>(server: Server<Body>, step: Step<Stamped<Body>>) {
+  require server.node is some(node) and is_honest(node, step)
+  claim shows_only_saved(server, step) and offers_only_kept(server, step)
 }

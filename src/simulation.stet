@@ -37,6 +37,13 @@ pub type Simulation {
 
   claim every pending in @agenda.items() { is_true(@servers, pending.input) }
 
+  // No server has dropped a message that one of its neighbors has yet to get.
+  claim every server in @servers {
+    every peer: NodeId, id: MessageId {
+      if server.inbox.retired.has(id) and server.neighbors.has(peer) { has(@servers, peer, id) }
+    }
+  }
+
   // Every copy of a message has the body and the names that its publisher gave it.
   claim every server in @servers {
     every id, body in server.inbox.saved { is_genuine(@servers, id, body) }
@@ -83,6 +90,7 @@ pub fn Simulation.run(edit self, scenario: Scenario) -> Bool {
 // Makes an event happen now.
 pub fn Simulation.apply(edit self, event: Event) -> ignorable Effect? {
   claim if is_armed(old self) { is_armed(self) }
+  claim if event is not :trim(_) { Server.trim never called }
 
   match event {
     :publish(chosen, size) => {
@@ -106,6 +114,7 @@ pub fn Simulation.apply(edit self, event: Event) -> ignorable Effect? {
 
 pub fn Simulation.run_until(edit self, time: Duration) {
   require time >= @now
+  claim Server.trim never called
   claim if is_armed(old self) { is_armed(self) }
 
   while @agenda.peek() is some(next) and next.at <= time {
@@ -120,6 +129,7 @@ pub fn Simulation.run_until(edit self, time: Duration) {
 // Runs until nothing is left to spread, or for at most `limit`. Returns false if that ran out.
 pub fn Simulation.finish(edit self, limit: Duration) -> Bool {
   require limit >= 0s
+  claim Server.trim never called
   claim if result { has_spread(self) }
 
   // Nothing is sent, or counted as sent, after the limit, unless the run had settled by then.
@@ -215,6 +225,9 @@ fn Simulation.publish(edit self, origin: NodeId, size: BodySize) -> MessageId? {
 
 fn Simulation.trim(edit self, group: Group) -> Effect {
   claim if is_armed(old self) { is_armed(self) }
+
+  // No packet is sent.
+  claim identical(@agenda, old @agenda) and identical(@tallies, old @tallies)
 
   var dropped = 0, kept = 0
   for id in group.first..=group.last {
