@@ -56,12 +56,13 @@ It begins with `servers`, its other lines may be in any order, and `#` starts a 
 | `at 1s publish 3 2000` | Server 3 publishes 2,000 bytes. With `any` for 3, a random running server does |
 | `at 2s crash 3`, `at 3s restart 3` | A server loses all but its journal and its inbox, or starts again from those |
 | `at 4s cut 0 1`, `at 5s heal 0 1` | A link stops carrying packets, or starts again |
+| `at 5s trim 3` | Server 3 drops from its journal what it has handed over and all its neighbors have |
 | `at 6s loss 30%` | The loss changes |
 | `at 7s show` | Draws the tree |
 | `at 7s inbox 3` | Lists what server 3 has handed over, what it holds and what those await, even if it's down |
 
-`crash`, `restart`, `cut` and `heal` also take ranges, as in `cut 0..49 50..99`. To repeat an event,
-end it with words such as `times 100 every 1s`.
+`crash`, `restart`, `trim`, `cut` and `heal` also take ranges, as in `cut 0..49 50..99`. To repeat an
+event, end it with words such as `times 100 every 1s`.
 
 Nodes back off from an absent server. The wait doubles after every ten reminders to a silent neighbor,
 and after every ten requests for a missing message, up to `backoff`. That saves bandwidth, but a server
@@ -97,13 +98,34 @@ also say how often a held message was handed over, and how many are left on all 
 
     held        1 released, longest wait 40.0ms, 0 still held
 
+## Trimming
+A journal grows until it's trimmed, and a restarted server announces what's in it again. `trim` has
+each running server in its range drop every message that it has handed over, and that every neighbor
+has shown that it has. That includes a neighbor that's down or cut off, and a server that has restarted
+has to hear it from each neighbor again. A held message stays, and a server that's down drops nothing.
+Trimming sends no packet, and changes no link's role.
+
+The timeline adds up what the event dropped, and what's left in those running servers' journals:
+
+       2.000s  trim 0..49: 1,200 dropped, 3 kept
+
+A server never sends or announces a dropped message again. It keeps just the number, so a late copy is
+still a duplicate. The message still counts in `inbox`, the deliveries, `reached` and the outcome.
+
+So that the same packets go under either order, a message that a trim keeps only because it's held
+isn't sent or announced again either. The first trim after its hand-over drops it, even if the server
+has restarted since.
+
+Each trim looks through all that's left in the journals. With a dead neighbor that misses 20,000
+messages, 20,000 trims take about 6 seconds.
+
 ## The code
 src/node.stet has the rules, with its links and searches in src/link.stet and src/search.stet. A node
 uses no clock, disk or socket, so another host could run it, with bodies of any type.
 src/server.stet is the simulated host, and src/simulation.stet runs those over src/network.stet.
 A server's src/inbox.stet keeps what it has saved and handed over, and src/backlog.stet decides when a
 held message goes. The node knows nothing of order: it carries the names inside the body, and its own
-`held` is every body that it has.
+`held` is every body that it has, until a trim finds that all its neighbors have it too.
 
 ## What's proved
 A node's rules hold for any packets and alarms, in any order. They're proved for the simulator's type
@@ -111,6 +133,11 @@ of body.
 - A server never hands its application the same message twice, even after a restart. While it's
   running, it saves each body that's new to it, and hands it over at once if it has handed over all
   that the body names. It hands over its own at once.
+- A trim drops just those messages that a running server has handed over, and of which no neighbor
+  still needs reminding. It sends no packet, and changes no link, nothing that's held or handed over,
+  and nothing that the next message will name. Nothing else takes a message out of a journal.
+- A server never sends or announces a message that it has dropped, even after a restart. It still
+  confirms an announcement of it, and treats a copy as a duplicate.
 - No message stays held once its server has handed over all that it names. A crash or a restart changes
   neither what's held, nor its order of arrival, nor what the next message will name.
 - With `order causal`, a new message names just those that its publisher has handed over, less any that
@@ -123,7 +150,7 @@ of body.
   down every branch. A neighbor that has already sent or announced it gets a confirmation instead.
 - A node sends each neighbor one packet for a new message, and after that sends its body only when
   asked. It sends the very body that it saved, even after a restart, and never announces or
-  confirms a message that it lacks.
+  confirms a message that it hasn't had.
 - A duplicate demotes its link, and sends a prune, which demotes the other end. A new body or a
   request promotes the link that brought it. Links start as branches, and only these, asking, silence
   and a restart change their roles.
@@ -141,12 +168,15 @@ of body.
   from that neighbor starts the count again, and a wait that had grown then ends within `patience`.
 - Any announcement of a missing message starts its count of requests again. If it has been asked for,
   the next request is then due within `retry`. No other packet changes the count or the time.
-- A restarted node's links are all spare, and it sets a reminder of its whole journal for each one.
+- A restarted node's links are all spare, and it sets a reminder of its whole journal for each one,
+  less any messages that a trim kept only because they were held.
 
 These hold for a whole simulated run, with any losses, cuts, crashes and restarts.
 - With `order causal`, no server hands over a message before one that it follows, even after a restart.
   Every copy of a message has the body and the names that its publisher gave it.
-- No running server is ever wrong to think that a neighbor has a message. So if the simulator finds
+- No server ever drops a message that it hasn't handed over, or that one of its neighbors has yet to
+  get.
+- No running server is ever wrong to think that a neighbor has had a message. So if the simulator finds
   that a run has settled, each running server's messages have been saved by all its running neighbors
   that aren't cut off from it. That a run does settle is only tested.
 - Until the run is being finished, every running server's searches and reminders have their alarms
@@ -168,11 +198,11 @@ These hold for a whole simulated run, with any losses, cuts, crashes and restart
   the delays are compared with the quickest paths.
 - That servers get the neighbors that the scenario gives them, that each packet is put on the
   network, and that each event affects just the servers and links that it names.
-- That the same packets go at the same times under either order.
+- That the same packets go at the same times under either order, with or without trims.
 - That the ready message that arrived first goes next, and that names are sorted, and leave out all that
   another of them follows. Runs with random faults are compared with a slow model of those rules.
-- The scenario's format, the timeline, an inbox's rows, the outcome's wording and the numbers in the
-  report.
+- The scenario's format, the timeline, a trim's counts, an inbox's rows, the outcome's wording and the
+  numbers in the report.
 
 A node checks at run time that a packet or a reminder names one of its neighbors, and panics if not.
 Indexes and arithmetic that the compiler can't prove safe are checked at run time too.
