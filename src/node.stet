@@ -128,6 +128,7 @@ pub fn Node.recover<Body: Copy + Owned>(
 
   var links = Map<NodeId, Link>(), alarms = List<Alarm>()
   for peer in neighbors {
+    // Each link so far waits for all that was saved, and has its alarm.
     invariant every other, link in links { awaits_all(link, other, saved, alarms, now, timing) }
 
     var link = Link.new(:spare)
