@@ -128,66 +128,85 @@ held message goes. The node knows nothing of order: it carries the names inside 
 `held` is every body that it has, until a trim finds that all its neighbors have it too.
 
 ## What's proved
-A node's rules hold for any packets and alarms, in any order. They're proved for the simulator's type
-of body.
-- A server never hands its application the same message twice, even after a restart. While it's
-  running, it saves each body that's new to it, and hands it over at once if it has handed over all
+The rules for one server hold for any alarms and any packets from its neighbors, in any order, as long
+as nobody forges a message in its name. They're proved for the simulated servers, which can't crash
+between saving a message and handing it over.
+
+### Handing over
+- A server never hands its application the same message twice, even after a restart.
+- A running server saves each body that's new to it, and hands it over at once if it has handed over all
   that the body names. It hands over its own at once.
-- A trim drops just those messages that a running server has handed over, and of which no neighbor
-  still needs reminding. It sends no packet, and changes no link, nothing that's held or handed over,
-  and nothing that the next message will name. Nothing else takes a message out of a journal.
-- A server never sends or announces a message that it has dropped, even after a restart. It still
-  confirms an announcement of it, and treats a copy as a duplicate.
 - No message stays held once its server has handed over all that it names. A crash or a restart changes
   neither what's held, nor its order of arrival, nor what the next message will name.
 - With `order causal`, a new message names just those that its publisher has handed over, less any that
   another of those names. With `order any`, it names none.
-- A running node keeps every announcer of a missing message in a line, with an alarm set, until it
-  has the message. When the alarm rings, it asks the first in line, and promotes that link unless
-  it's silent. Whoever is asked goes to the back, and nobody else's place gets worse. The first
-  request goes out as soon as a branch announces the message, or else after `patience`.
-- A new message goes as an announcement, and not as a body, over every demoted link. It goes whole
-  down every branch. A neighbor that has already sent or announced it gets a confirmation instead.
+
+### Journals
+- A trim drops just those messages that a running server has handed over, and of which no neighbor
+  still needs reminding. Nothing else takes a message out of a journal.
+- A trim sends no packet, hands nothing over, and changes neither a link nor what the next message will
+  name. A held message stays held, though it may no longer be sent or announced (see Trimming).
+- A server never sends or announces a message that it has dropped, even after a restart. It still
+  confirms an announcement of it, and treats a copy as a duplicate.
+
+### Sending and pruning
+- A new message goes whole down every branch, and as an announcement over every spare link. A neighbor
+  that has already sent or announced it gets a confirmation instead.
 - A node sends each neighbor one packet for a new message, and after that sends its body only when
   asked. It sends the very body that it saved, even after a restart, and never announces or
   confirms a message that it hasn't had.
-- A duplicate demotes its link, and sends a prune, which demotes the other end. A new body or a
-  request promotes the link that brought it. Links start as branches, and only these, asking, silence
-  and a restart change their roles.
-- A running node goes on reminding a neighbor of a message until that neighbor shows that it has it,
-  and no longer. A message is overdue after `retry` on a branch, or `patience` on a spare link. Unless
-  the link is silent, its next reminder is due within that time of each new message. Other traffic
-  doesn't put it off. A message that isn't overdue yet waits for the reminder after that.
+- A duplicate demotes its link, and tells the other end to do the same. A new body or a request promotes
+  the link that brought it. Links start as branches, and otherwise change roles only as said below.
+
+### Asking for a missing message
+- A running node keeps every announcer of a missing message in a line, with an alarm set, until it
+  has the message.
+- The first request goes out as soon as a branch announces the message, or else after `patience`.
+- When the alarm rings, the node asks the first in line, and promotes that link unless the neighbor is
+  silent (see below). Whoever is asked goes to the back, and nobody else's place gets worse.
+
+### Reminding
+A *reminder* announces messages again. A neighbor is *silent* once it has ignored three in a row.
+- A running node goes on reminding a neighbor of a message until that neighbor shows that it has it.
+  That ends the reminders. That nothing but a restart starts them again is only tested.
+- A message is overdue after `retry` on a branch, or `patience` on a spare link. Unless the neighbor is
+  silent, a reminder is due within that time of each new message, and other traffic doesn't put it off.
 - A reminder announces every message that's overdue, however many there are, and sets the next one.
-  After three that went unanswered, it demotes the link, and announces just one. That silent link
-  stays spare until its neighbor is heard from.
-- No wait is longer than the largest of `backoff`, `patience` and `retry`. The wait after a request is
-  at least `retry`, and after a one-number reminder at least `patience`. After each of the first ten,
-  it's just that. That it then doubles every ten is only tested.
+- A reminder to a silent neighbor announces just one message, and demotes the link. It stays spare until
+  the neighbor is heard from.
+- A restarted node's links are all spare, and it sets a reminder of its whole journal for each one,
+  less any messages that a trim kept only because they were held.
+
+### Backing off
+- No wait is longer than the largest of `backoff`, `patience` and `retry`.
+- A node waits `retry` after each of its first ten requests for a message, and `patience` after each of
+  its first ten reminders to a silent neighbor. Later waits are at least that long. That they double
+  after every ten is only tested.
 - A new message neither counts as a reminder to a silent neighbor, nor brings one forward. Any packet
   from that neighbor starts the count again, and a wait that had grown then ends within `patience`.
 - Any announcement of a missing message starts its count of requests again. If it has been asked for,
   the next request is then due within `retry`. No other packet changes the count or the time.
-- A restarted node's links are all spare, and it sets a reminder of its whole journal for each one,
-  less any messages that a trim kept only because they were held.
 
-These hold for a whole simulated run, with any losses, cuts, crashes and restarts.
+### A whole run
+These hold with any losses, cuts, crashes and restarts.
 - With `order causal`, no server hands over a message before one that it follows, even after a restart.
   Every copy of a message has the body and the names that its publisher gave it.
 - No server ever drops a message that it hasn't handed over, or that one of its neighbors has yet to
   get.
-- No running server is ever wrong to think that a neighbor has had a message. So if the simulator finds
-  that a run has settled, each running server's messages have been saved by all its running neighbors
-  that aren't cut off from it. That a run does settle is only tested.
-- Until the run is being finished, every running server's searches and reminders have their alarms
-  set, for just when they're due. Ringing them in order is only tested.
+- No running server is ever wrong to think that a neighbor has had a message.
+- A run only counts as *settled* if each running server's messages have been saved by all its running
+  neighbors that aren't cut off from it. Some may still be held. That a run does settle is only tested.
+- Up to the last event, each running server's next requests and reminders have their alarms set, for
+  just when they're due. Ringing them in order, and after the last event, is only tested.
 - The tree has a link as a branch just when it works and either end sends bodies on it. Drawing it is
   only tested.
-- A run starts with its scenario's latencies, loss, jitter, timing and order. The network gives a packet
-  its link's latency plus at most the jitter, and loses one that's sent over a cut link. That the packet
-  then arrives on time, and that loss and jitter come out as they should, is only tested.
-- No packet is sent, or counted as sent, later than `settle` allows, unless the run had settled by
-  then. That the packets on their way still arrive, and are handed over, is only tested.
+- A run starts with its scenario's latencies, loss, jitter, order, `retry`, `patience` and `backoff`.
+  That it gets the scenario's `settle` is only tested.
+- The network gives a packet its link's latency plus at most the jitter, and loses one that's sent over
+  a cut link. That the packet then arrives on time, and that loss and jitter come out as they should, is
+  only tested.
+- Once time has run out on a run that hasn't settled, no packet is sent, or counted as sent. That the
+  packets on their way still arrive, and are handed over, is only tested.
 - A scenario that's accepted is within the limits on servers, mesh links and events. That one at the
   limits is accepted, and which line a refusal names, is only tested.
 
@@ -196,8 +215,10 @@ These hold for a whole simulated run, with any losses, cuts, crashes and restart
   includes how a restarted node catches up, with a backlog of up to 20,000 messages.
 - That the flood becomes a tree, and each body is sent about once per server. Without loss or jitter,
   the delays are compared with the quickest paths.
-- That servers get the neighbors that the scenario gives them, that each packet is put on the
-  network, and that each event affects just the servers and links that it names.
+- That each packet that a node sends is put on the network, and that each one that arrives is given to
+  its node. Where a rule above says that a node sends something, it's proved that the node decides to.
+- That servers get the neighbors that the scenario gives them, and that each event affects just the
+  servers and links that it names.
 - That the same packets go at the same times under either order, with or without trims.
 - That the ready message that arrived first goes next, and that names are sorted, and leave out all that
   another of them follows. Runs with random faults are compared with a slow model of those rules.
