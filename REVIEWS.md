@@ -67,3 +67,87 @@ README.md or NOTES.md allows each of these, but they could hurt a user. A `;` he
 
 I couldn't try a crash between saving a message and handing it over, which NOTES.md says would skip it.
 The simulator does both in one step.
+
+## 2027-01-07, of d858f75
+I found three bugs: one at the edge of `retry`, and two of speed in large scenarios. I saw no wrong
+figure, repeated hand-over or panic. The code is as it was at the last review, so its bugs still stand.
+A `;` below is a line break.
+
+### What I tried
+- 5,000 random scenarios of up to 14 servers, with every kind of fault and a `settle` from 0s to 1h.
+  The timeline's changes added up to each drawing, and to its counts of pieces and loops. The rows
+  added up to the totals. Adding `show` and `inbox` changed nothing, and two more hours brought nothing
+  that was "out of reach". The 2,500 without `trim` printed just what 1964e36 does, from before `trim`.
+- 80 runs of 3,000 messages, to see where the tree ends up. With one publisher, it came back to 1.00
+  bodies per delivery after jitter, crashes, restarts, a partition and a spell of loss.
+- `retry` around a round trip, long lines of announcers, and about 25 odd times, shares and characters.
+- About 30 large runs, for time: stars, two hubs, bursts, a million messages, many names on a message,
+  a flapping link and a long `settle`.
+
+### Bug 1: when `retry` is exactly a round trip, a broken branch never mends
+
+    servers 3
+    mesh 2
+    latency 10ms
+    retry 20ms
+    at 0s publish 0 100 times 100 every 1s
+    at 0.5s cut 0 1
+
+The second message should graft 1-2, and each later one should take 2 bodies and at most 20 ms, as
+with `retry 21ms`. Every answer comes within the 20 ms that a neighbor gets, and README.md warns of
+duplicates only *below* a round trip. NOTES.md's rule 6 has each body sent about once per server.
+
+Every message from 0:3 to 0:100 took 3 bodies and 240 ms. The run ends with `1 branch over
+3 servers, in 2 pieces`. A comment in src/link.stet does say that `retry` should exceed a round trip,
+but a user isn't told. Nor does README.md say that a shorter one can keep the tree in pieces for good,
+as `retry 19ms` does here.
+
+### Bug 2: a long `settle` takes minutes while next to nothing is sent
+
+    servers 20000
+    mesh 6
+    at 0s publish 0 100
+    at 10s loss 100%
+    at 10s publish 19999 100
+    settle 1d
+
+With `--summary`, this should take about a second, since only one server sends anything after 10s. With
+`at 86410s show; settle 0s` for the last line, the same day gives the same totals in 0.6 s. With server
+0 as the second publisher, it takes 0.7 s.
+
+It took 303 s. It needs no loss: `servers 100000; mesh 2; at 0s restart 0..99999; at 1s publish 0 200;
+settle 1d` took 64 s, and 0.4 s with `at 1d show` in place of the `settle`.
+
+### Bug 3: one flapping link takes minutes in a large network, even in a summary
+
+    servers 100000
+    mesh 20
+    at 0s publish 0 100
+    at 1s cut 99998 99999 times 86400 every 1s
+    at 1.5s heal 99998 99999 times 86400 every 1s
+
+With `--summary`, this should take about the 13 s that it does without the last two lines. Each of
+those events changes one link, and sends no packet.
+
+I stopped it after 280 s. With `mesh 6` it took 74 s, where as many `crash` and `loss` events take 2 s.
+
+### For the owner to decide
+README.md or NOTES.md allows each of these, but they could hurt a user.
+
+1. **A message can be lost with a publisher that outlived it by many round trips.** In `servers 100;
+   mesh 6; at 0s restart 0..99; at 10s publish 0 100; at 10.4s crash 0`, nobody else gets it, as the
+   publisher's links are all spare. It needs no restart: in `servers 100; mesh 20; at 2s crash 1..10;
+   at 0s publish any 200 times 3000 every 5ms`, no body of 2:5 is sent in the 265 ms before the crash.
+2. **One slow link sets the pace of every repair.** In `servers 100; mesh 6; link 0 50 5s;
+   at 0s publish 0 100; at 20s crash 1..10; at 21s publish 0 100`, `patience` defaults to 100 s. That's
+   over the default `settle`, and 44 servers never get 0:2. Without that link, all have it in 0.6 s.
+3. **A server with many announcers can wait several times `backoff` once it's back.** In `servers 200;
+   mesh 199; latency 20ms; settle 1h; at 0s restart 1; at 0s publish 0 1; at 1s cut 0 1;
+   at 2s publish 0 100; at 2.1s cut 1 0..199; at 1h heal 1 2`, server 1 gets 0:2 63 s after the heal,
+   and 6 s after it with `backoff 0s`. The link that works loses nothing.
+4. **A burst costs far more than README.md's 10 seconds and 370 MB.** `servers 1000; mesh 6;
+   at 0s publish any 100 times 2000 every 0s` takes 59 s and 1.2 GB.
+5. **The drawing of a deep tree is huge.** `servers 100000; mesh 2`, with no events, prints 7.5 GB.
+6. **The outcome reads as a success when every server is down.** `servers 3; mesh 2;
+   at 0s publish 0 100; at 0s crash 0..2` delivers nothing, and says `every running server has every
+   message`.
