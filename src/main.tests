@@ -1132,3 +1132,143 @@ test "a trim's counts have commas, and the next message still names a dropped on
     expect stdout.contains("   0.000s  server 0 publishes 0:1201, 1 byte, after 0:1200\n")
   })
 }
+
+test "a broken branch mends when `retry` is exactly a round trip" with scenarios {
+  input = """
+    servers 3
+    link 0 1 10ms
+    link 0 2 10ms
+    link 1 2 10ms
+    retry 20ms
+    at 0s publish 0 100 times 4 every 1s
+    at 0.5s cut 0 1
+    """
+  with_tool(() => {
+    expect run_command("", input: input) == CommandResult {
+      stdout: """
+        3 servers, 3 links, 0% loss, patience 200ms, retry 20ms
+
+           0.000s  server 0 publishes 0:1, 100 bytes
+                     dropped 1-2
+                     leaving 2 branches over 3 servers
+           0.500s  cut between 0 and 1
+                     dropped 0-1
+                     leaving 1 branch over 3 servers, in 2 pieces
+           1.000s  server 0 publishes 0:2, 100 bytes
+                     added   1-2
+                     leaving 2 branches over 3 servers
+           2.000s  server 0 publishes 0:3, 100 bytes
+           3.000s  server 0 publishes 0:4, 100 bytes
+           3.200s  the run ends
+                   0
+                   └─ 2
+                      └─ 1
+
+        message      at  reached  median  slowest  bodies  duplicate  lost  wasted bytes
+            0:1  0.000s      3/3  10.0ms   10.0ms       4          2     0           296
+            0:2  1.000s      3/3  10.0ms  240.0ms       4          0     2           744
+            0:3  2.000s      3/3  10.0ms   20.0ms       2          0     0            64
+            0:4  3.000s      3/3  10.0ms   20.0ms       2          0     0            64
+
+        deliveries  8, of 4 messages
+        delay       median 10.0ms, 99th percentile 240.0ms, slowest 240.0ms
+        bodies      1.50 per delivery (a flood: 2.00)
+        sent        2,096 bytes (a flood: 1,856)
+        wasted      1,168 bytes: 232 duplicate, 232 lost, 704 signals
+        tree        2 branches over 3 servers
+        outcome     every running server has every message
+
+        """,
+    }
+  })
+}
+
+test "a `retry` below a round trip leaves the tree in pieces" with scenarios {
+  input = """
+    servers 3
+    link 0 1 10ms
+    link 0 2 10ms
+    link 1 2 10ms
+    retry 19ms
+    at 0s publish 0 100 times 4 every 1s
+    at 0.5s cut 0 1
+    """
+  with_tool(() => {
+    expect run_command("", input: input) == CommandResult {
+      stdout: """
+        3 servers, 3 links, 0% loss, patience 190ms, retry 19ms
+
+           0.000s  server 0 publishes 0:1, 100 bytes
+                     dropped 1-2
+                     leaving 2 branches over 3 servers
+           0.500s  cut between 0 and 1
+                     dropped 0-1
+                     leaving 1 branch over 3 servers, in 2 pieces
+           1.000s  server 0 publishes 0:2, 100 bytes
+           2.000s  server 0 publishes 0:3, 100 bytes
+           3.000s  server 0 publishes 0:4, 100 bytes
+           3.380s  the run ends
+                   0
+                   └─ 2
+                   1
+
+        message      at  reached  median  slowest  bodies  duplicate  lost  wasted bytes
+            0:1  0.000s      3/3  10.0ms   10.0ms       4          2     0           360
+            0:2  1.000s      3/3  10.0ms  230.0ms       5          1     2           956
+            0:3  2.000s      3/3  10.0ms  230.0ms       3          1     0           292
+            0:4  3.000s      3/3  10.0ms  230.0ms       3          1     0           292
+
+        deliveries  8, of 4 messages
+        delay       median 10.0ms, 99th percentile 230.0ms, slowest 230.0ms
+        bodies      1.88 per delivery (a flood: 2.00)
+        sent        2,828 bytes (a flood: 1,856)
+        wasted      1,900 bytes: 580 duplicate, 232 lost, 1,088 signals
+        tree        1 branch over 3 servers, in 2 pieces
+        outcome     every running server has every message
+
+        """,
+    }
+  })
+}
+
+test "a body that comes at the very end of `patience` grafts nothing" with scenarios {
+  input = """
+    servers 3
+    link 0 1 30ms
+    link 1 2 30ms
+    link 0 2 10ms
+    retry 60ms
+    patience 50ms
+    at 0s publish 1 100
+    at 1s publish 0 100
+    """
+  with_tool(() => {
+    expect run_command("", input: input) == CommandResult {
+      stdout: """
+        3 servers, 3 links, 0% loss, patience 50ms, retry 60ms
+
+           0.000s  server 1 publishes 1:1, 100 bytes
+                     dropped 0-2
+                     leaving 2 branches over 3 servers
+           1.000s  server 0 publishes 0:1, 100 bytes
+           1.100s  the run ends
+                   0
+                   └─ 1
+                      └─ 2
+
+        message      at  reached  median  slowest  bodies  duplicate  lost  wasted bytes
+            1:1  0.000s      3/3  30.0ms   30.0ms       4          2     0           296
+            0:1  1.000s      3/3  30.0ms   60.0ms       2          0     0            96
+
+        deliveries  4, of 2 messages
+        delay       median 30.0ms, 99th percentile 60.0ms, slowest 60.0ms
+        bodies      1.50 per delivery (a flood: 2.00)
+        sent        856 bytes (a flood: 928)
+        wasted      392 bytes: 232 duplicate, 0 lost, 160 signals
+        tree        2 branches over 3 servers
+        outcome     every running server has every message
+
+        """,
+    }
+  })
+}
