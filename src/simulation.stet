@@ -29,6 +29,7 @@ pub type Simulation {
   patience: Duration,
 }
   claim every index, server in @servers { server.id == index }
+  claim is_heap(@agenda.items(), is_sooner)
 
   // No server is ever wrong to think that a neighbor has a message, and no packet in flight lies.
   claim every server in @servers {
@@ -240,7 +241,7 @@ fn Simulation.trim(edit self, group: Group) -> Effect {
 }
 
 fn Simulation.dispatch(edit self, pending: Pending) {
-  proved require is_true(@servers, pending.input)
+  proved require is_true(@servers, pending.input) and misses_no_packet(self, pending)
   claim every id: NodeId, alarm: Alarm {
     if is_forgotten(self, id, alarm) {
       is_forgotten(old self, id, alarm) and not rings(pending, id, alarm)
@@ -252,7 +253,7 @@ fn Simulation.dispatch(edit self, pending: Pending) {
 
 // Gives a server its packet or alarm. Returns what it would do next, or none if it's down.
 fn Simulation.take_in(edit self, pending: Pending) -> Step<Stamped<BodySize>>? {
-  proved require is_true(@servers, pending.input)
+  proved require is_true(@servers, pending.input) and misses_no_packet(self, pending)
   claim if result is some(step) {
     pending.to < @servers.size and shows_only_saved(@servers[pending.to], step)
   }
@@ -342,6 +343,13 @@ spec fn is_true(servers: [Server<BodySize>], input: Input<BodySize>) -> Bool {
   :packet(from, packet) = input else return true
   (every id: MessageId { not shows(packet, id) or has(servers, from, id) })
     and if packet is :full(message) { is_genuine(servers, message.id, message.body) }
+}
+
+// If this is an alarm, every packet that arrives by its time has been taken in.
+spec fn misses_no_packet(simulation: Simulation, pending: Pending) -> Bool {
+  pending.input is not :alarm(_) or every other in simulation.agenda.items() {
+    other.input is not :packet(_, _) or pending.at < other.at
+  }
 }
 
 spec fn rings(pending: Pending, id: NodeId, alarm: Alarm) -> Bool {
