@@ -26,6 +26,8 @@
 13. A server never drops a message that it hasn't handed over, or that one of its neighbors has yet to
     get.
 14. Nothing but `trim` takes a message out of a journal.
+15. A packet that arrives at the very end of a wait is in time, for `retry`, `patience` and a wait that
+    has grown.
 
 ## Other rules
 - An announcement is repeated until the neighbor confirms that it has the message. A body is only
@@ -82,6 +84,10 @@
   as released even if that takes no time. Those still held are counted on every server, running or not.
 - The flood in the totals has each server that got a message send it once to its other neighbors, with
   its names, even if that server still holds it.
+- At one instant, arriving packets are taken before any request or reminder that's due, even a packet
+  just sent over a link with no latency. Otherwise packets go in the order that they were sent, and
+  alarms in the order that they were set. Both come before an event at that instant, so a packet that
+  the event sends comes after them.
 - Events at the same time happen in the order of their lines. A packet that's already on its way
   survives a cut, or its sender's crash.
 - A server that's down publishes nothing. Restarting one that's running crashes it first.

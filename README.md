@@ -21,10 +21,10 @@ bytes for each message. Here is part of it:
 The second prints only the totals:
 
     deliveries  149,700, of 300 messages
-    delay       median 191.1ms, 99th percentile 17211.0ms, slowest 30955.5ms
+    delay       median 155.9ms, 99th percentile 17567.1ms, slowest 30967.1ms
     bodies      1.05 per delivery (a flood: 5.01)
-    sent        646,284,832 bytes (a flood: 3,013,204,800)
-    wasted      45,089,632 bytes: 15,232,688 duplicate, 14,272,864 lost, 15,584,080 signals
+    sent        647,294,736 bytes (a flood: 3,013,204,800)
+    wasted      46,099,536 bytes: 15,843,120 duplicate, 14,361,216 lost, 15,895,200 signals
     tree        499 branches over 500 servers
     outcome     every running server has every message
 
@@ -45,7 +45,7 @@ It begins with `servers`, its other lines may be in any order, and `#` starts a 
 | `jitter 2ms` | The most that's added to each packet's delay | `0s` |
 | `loss 2%` | The share of packets that's lost | `0%` |
 | `seed 7` | Decides everything that's random | `1` |
-| `retry 50ms` | How long a neighbor gets to answer. Below a round trip, it causes duplicates | The slowest round trip + 10ms |
+| `retry 50ms` | How long a neighbor gets to answer. Below a round trip, it causes duplicates, and can leave the tree in pieces for good | The slowest round trip + 10ms |
 | `patience 1s` | How long the tree gets to bring a message that has been announced | 10 × `retry` |
 | `backoff 1m` | The most that a wait may grow to when nobody answers. It never shortens one, so with `0s` none grows | `20s` |
 | `settle 5m` | The longest that servers go on sending after the last event, if the run hasn't settled. Packets on their way still arrive | `60s` |
@@ -63,6 +63,11 @@ It begins with `servers`, its other lines may be in any order, and `#` starts a 
 
 `crash`, `restart`, `trim`, `cut` and `heal` also take ranges, as in `cut 0..49 50..99`. To repeat an
 event, end it with words such as `times 100 every 1s`.
+
+A packet that arrives at the very end of a wait is in time, so `retry` may be exactly a round trip.
+**A shorter `retry` can leave the tree in pieces for good.** Each request is then repeated before its
+answer comes, and the second answer is a duplicate, which demotes the link that was just grafted.
+Messages still arrive, but each one waits `patience` at the break.
 
 Nodes back off from an absent server. The wait doubles after every ten reminders to a silent neighbor,
 and after every ten requests for a missing message, up to `backoff`. That saves bandwidth, but a server
@@ -198,6 +203,8 @@ These hold with any losses, cuts, crashes and restarts.
   neighbors that aren't cut off from it. Some may still be held. That a run does settle is only tested.
 - Up to the last event, each running server's next requests and reminders have their alarms set, for
   just when they're due. Ringing them in order, and after the last event, is only tested.
+- No alarm rings while a packet that arrives by then has yet to be taken in. So one that arrives at the
+  very end of a wait is in time.
 - The tree has a link as a branch just when it works and either end sends bodies on it. Drawing it is
   only tested.
 - A run starts with its scenario's latencies, loss, jitter, order, `retry`, `patience` and `backoff`.

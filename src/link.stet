@@ -10,7 +10,7 @@ pub type Interval = Duration where it > 0s
 
 pub data Timing {
   patience: Interval,  // How long the tree gets to bring a message that has been announced.
-  retry: Interval,     // How long a neighbor gets to answer. It should exceed a round trip.
+  retry: Interval,     // How long a neighbor gets to answer. It should cover a round trip.
   backoff: Duration,   // The most that either wait may grow to.
 }
 

@@ -42,20 +42,20 @@ test "a run prints the changing tree, the delays and the waste" with scenarios {
            1.000s  server 0 publishes 0:2, 984 bytes
                      added   0-2
                      leaving 2 branches over 3 servers
-           1.250s  the run ends
+           1.200s  the run ends
                    0
                    ├─ 1
                    └─ 2
 
         message      at  reached  median  slowest  bodies  duplicate  lost  wasted bytes
             0:1  0.000s      3/3  10.0ms   20.0ms       4          2     0         2,064
-            0:2  1.000s      3/3  10.0ms  175.0ms       4          0     2         2,160
+            0:2  1.000s      3/3  10.0ms  175.0ms       4          0     2         2,128
 
         deliveries  4, of 2 messages
         delay       median 10.0ms, 99th percentile 175.0ms, slowest 175.0ms
         bodies      2.00 per delivery (a flood: 2.00)
-        sent        8,224 bytes (a flood: 8,000)
-        wasted      4,224 bytes: 2,000 duplicate, 2,000 lost, 224 signals
+        sent        8,192 bytes (a flood: 8,000)
+        wasted      4,192 bytes: 2,000 duplicate, 2,000 lost, 192 signals
         tree        2 branches over 3 servers
         outcome     every running server has every message
 

@@ -13,7 +13,11 @@ import ./wire { MessageId, NodeId, Stamped }
 // A packet on its way, or an alarm that has yet to ring.
 type Pending { at: Duration, order: Int, to: NodeId, input: Input<BodySize> }
 
-fn is_sooner(a: Pending, b: Pending) -> Bool { (a.at, a.order) < (b.at, b.order) }
+// At one instant, packets come before alarms, so one at the very end of a wait is in time.
+fn is_sooner(a: Pending, b: Pending) -> Bool {
+  if a.at != b.at { return a.at < b.at }
+  (a.input is :alarm(_), a.order) < (b.input is :alarm(_), b.order)
+}
 
 // What came of an event, where the event itself doesn't say.
 pub type Effect = published(MessageId) | trimmed(dropped: Int, kept: Int)
