@@ -1,10 +1,7 @@
 # Notes
 
 ## Open questions
-- Should rule 12 give way to `trim`? A held message stays in the journal where `order any` would drop
-  it, so announcing it after a restart would send packets under just one order. Rule 12 is kept: once a
-  trim finds that every neighbor has a held message, it's never sent or announced again. The first trim
-  after its hand-over drops it, without hearing from the neighbors again, even after a restart.
+None.
 
 ## What must always hold
 1. No node hands the same message to its application twice, even after a restart.
@@ -28,6 +25,8 @@
 14. Nothing but `trim` takes a message out of a journal.
 15. A packet that arrives at the very end of a wait is in time, for `retry`, `patience` and a wait that
     has grown.
+16. Once a trim finds that every neighbor has a held message, it's never sent or announced again, and
+    the first trim after its hand-over drops it, even after a restart.
 
 ## Other rules
 - An announcement is repeated until the neighbor confirms that it has the message. A body is only

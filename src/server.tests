@@ -90,6 +90,19 @@ test "a restart doesn't reuse a dropped message's number" {
   expect server.inbox.handed.map(message => message.id.number) == [1, 2, 3]
 }
 
+test "a held message that every neighbor had is never offered again, and is dropped after a restart" {
+  var server = new_server()
+  held = MessageId { origin: 8, number: 1 }
+  arrive(edit server, held, [news_id])
+  expect trim_confirmed(edit server, held) == 0
+  expect server.restart(1s).alarms.is_empty()
+  expect server.handle(:packet(2, :signal(:graft, held)), 1s) == Step {}
+
+  // Server 2 has shown nothing since the restart, so the message that was awaited stays.
+  arrive(edit server, news_id, [])
+  expect server.trim() == 1 and server.inbox.journal.keys() == [news_id]
+}
+
 test "a trim keeps held messages in their order of arrival, and none waits for a dropped one" {
   var server = new_server()
   (gap, early, late) = (
