@@ -1,0 +1,28 @@
+#!/bin/sh
+# Runs the built program, $PROGRAM, on scenarios that are large but in which little happens. Each
+# takes a second or two, and would take minutes if a step's work grew with the whole run's size.
+set -eu
+
+# Runs the scenario in $2, where a `;` is a line break, with the options in $1. It gets 20 seconds of
+# the processor, and has to print each line that follows.
+quickly() {
+  options=$1 scenario=$2
+  shift 2
+  echo "$scenario" | tr ';' '\n' > scenario
+  if ! (ulimit -t 20 && exec "$PROGRAM" $options scenario > out); then
+    echo "too slow, or failed: $scenario"
+    exit 1
+  fi
+
+  for line in "$@"; do
+    grep -qxF -- "$line" out || { echo "expected '$line' from $scenario"; tail -n 9 out; exit 1; }
+  done
+}
+
+# A restart takes no longer for all that has been dropped.
+quickly -s 'servers 2; link 0 1 10ms; at 0s publish 0 100 times 150000 every 1s
+  at 0.5s trim 0..1 times 30000 every 5s; at 0.6s restart 0..1 times 30000 every 5s' \
+  'deliveries  150,000, of 150,000 messages' \
+  'delay       median 10.0ms, 99th percentile 330.0ms, slowest 330.0ms' \
+  'sent        21,240,000 bytes (a flood: 17,400,000)' \
+  'tree        1 branch over 2 servers'
