@@ -125,3 +125,31 @@ test "a trim keeps held messages in their order of arrival, and none waits for a
 fn arrive(edit server: Server<Text>, id: MessageId, names: List<MessageId>) {
   _ = server.handle(:packet(1, :full(Message { id, body: Stamped("", names) })), 0s)
 }
+
+type Number = Int where 1 <= it <= 4
+type Turn = publish | arrive(Number) | trim_own(Number) | trim_other(Number) | crash | restart
+
+test "however it trims and restarts, a server uses each number once and hands each message over once" (
+  turns: List<Turn>,
+) {
+  var server = new_server(), expected = List<MessageId>(), published = 0
+  for turn in turns {
+    is_running = server.node is not none
+    match turn {
+      :publish => if server.handle(:publish(""), 0s) is not none {
+        published += 1
+        expected.push(MessageId { origin: 0, number: published })
+      }
+      :arrive(number) => {
+        arrive(edit server, MessageId { origin: 9, number }, [])
+        if is_running { expected.push_unique(MessageId { origin: 9, number }) }
+      }
+      :trim_own(number) => _ = trim_confirmed(edit server, MessageId { origin: 0, number })
+      :trim_other(number) => _ = trim_confirmed(edit server, MessageId { origin: 9, number })
+      :crash => server.crash()
+      :restart => _ = server.restart(0s)
+    }
+
+    expect server.inbox.handed.map(message => message.id) == expected
+  }
+}

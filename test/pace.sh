@@ -26,3 +26,14 @@ quickly -s 'servers 2; link 0 1 10ms; at 0s publish 0 100 times 150000 every 1s
   'delay       median 10.0ms, 99th percentile 330.0ms, slowest 330.0ms' \
   'sent        21,240,000 bytes (a flood: 17,400,000)' \
   'tree        1 branch over 2 servers'
+
+# That holds however a server stops, whoever published, in either order, and after one large trim.
+for order in any causal; do
+  quickly -s "servers 3; mesh 2; order $order; at 0s publish any 1 times 100000 every 1s
+    at 0.4s trim 0..2 times 20000 every 5s; at 0.5s crash 1 times 100000 every 1s
+    at 0.6s restart 1 times 100000 every 1s" \
+    'deliveries  200,000, of 100,000 messages'
+  quickly -s "servers 2; link 0 1; order $order; at 0s publish 0 1 times 200000 every 1s
+    at 3d trim 0..1; at 4d restart 0..1 times 300000 every 1s; at 9d publish 0 1" \
+    'deliveries  200,001, of 200,001 messages'
+done
