@@ -97,18 +97,23 @@ pub fn Node.new<Body>(id: NodeId, neighbors: [NodeId], timing: Timing) -> Node<B
   Node { id, held: Map(), dropped: Set(), links, searches: Map(), timing, published: 0 }
 }
 
-// Starts a node again from the deliveries that its host saved, and the numbers of those that were
-// dropped. It doesn't know who has what, so it will announce all that's saved. The tree has grown
-// around it, so its links start as spares.
+// Starts a node again from the deliveries that its host saved, the numbers of those that were
+// dropped, and the highest of its own among those. It doesn't know who has what, so it will
+// announce all that's saved. The tree has grown around it, so its links start as spares.
 pub fn Node.recover<Body: Copy + Owned>(
   id: NodeId,
   neighbors: [NodeId],
   timing: Timing,
   take saved: Map<MessageId, Body>,
   take dropped: Set<MessageId>,
+  last_dropped: Int,
   now: Duration,
 ) -> (Node<Body>, Step<Body>) {
   proved require every message_id in dropped { not saved.has(message_id) }
+  proved require every message_id in dropped {
+    message_id.origin != id or message_id.number <= last_dropped
+  }
+
   claim result.0.id == id and result.0.timing == timing and identical(result.0.held, old saved)
   claim identical(result.0.dropped, old dropped)
   claim every peer: NodeId { result.0.links.has(peer) == neighbors.has(peer) }
@@ -117,12 +122,8 @@ pub fn Node.recover<Body: Copy + Owned>(
   claim result.0.searches.is_empty() and result.1.sends.is_empty()
   claim rings_soon(result.1, now, timing)
 
-  var published = 0
+  var published = last_dropped
   for message_id, _ in saved {
-    if message_id.origin == id { published = max(published, message_id.number) }
-  }
-
-  for message_id in dropped {
     if message_id.origin == id { published = max(published, message_id.number) }
   }
 
@@ -147,6 +148,9 @@ pub fn Node.recover<Body: Copy + Owned>(
 
   (Node { id, held: saved, dropped, links, searches: Map(), timing, published }, Step { alarms })
 }
+
+// Ends the node, and gives up its dropped numbers without copying them.
+pub fn Node.into_dropped<Body>(take self) -> Set<MessageId> { take @dropped }
 
 pub fn Node.publish<Body: Copy + Owned>(edit self, take body: Body, now: Duration) -> Step<Body> {
   claim wakes_searches(old self, self, result)

@@ -17,6 +17,9 @@ pub type Server<Body> {
   pub readonly inbox: Inbox<Body>,
   pub readonly backlog: Backlog,
   timing: Timing,
+  // These two spare a restart from going through all that has ever been dropped.
+  dropped: Set<MessageId> = Set(),  // The last node's own set, while the server is down.
+  last_dropped: Int = 0,            // The highest of the server's own numbers that's retired.
 }
   // A running node has just what's in the journal and isn't retired, with the very same bodies.
   claim if @node is some(node) {
@@ -29,6 +32,11 @@ pub type Server<Body> {
     every id: MessageId { node.dropped.has(id) == @inbox.retired.has(id) }
   }
 
+  claim if @node is none {
+    every id: MessageId { @dropped.has(id) == @inbox.retired.has(id) }
+  }
+
+  claim every id in @inbox.retired { id.origin != @id or id.number <= @last_dropped }
   claim if @node is some(node) {
     every id, body in node.held { identical(@inbox.journal[id], body) }
   }
@@ -174,7 +182,7 @@ pub fn Server.handle<Body: Copy + Owned>(
 pub fn Server.crash<Body>(edit self) {
   claim trusts_nobody(self)
 
-  @node = none
+  if @node.take() is some(node) { @dropped = node.into_dropped() }
 }
 
 // Starts a new node from the inbox alone. A server that's running crashes first.
@@ -184,7 +192,10 @@ pub fn Server.restart<Body: Copy + Owned>(edit self, now: Duration) -> Step<Stam
   claim result.sends.is_empty()
   claim every alarm: Alarm { not waits_for(self, alarm) or result.alarms.has(alarm) }
 
-  (node, step) = Node.recover(@id, @neighbors, @timing, @inbox.unretired(), @inbox.retired, now)
+  @crash()
+  dropped = replace(edit @dropped, Set())
+  (node, step) =
+    Node.recover(@id, @neighbors, @timing, @inbox.unretired(), dropped, @last_dropped, now)
   @node = node
   step
 }
@@ -206,7 +217,12 @@ pub fn Server.trim<Body>(edit self) -> Size? {
   edit node = @node else return none
 
   // The node drops its copy of a held message too, or its packets would depend on the order.
-  @inbox.trim(node.trim())
+  done = node.trim()
+  for id in done {
+    if id.origin == @id { @last_dropped = max(@last_dropped, id.number) }
+  }
+
+  @inbox.trim(done)
 }
 
 // What follows are the terms that the claims above use.
