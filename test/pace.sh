@@ -37,3 +37,14 @@ for order in any causal; do
     at 3d trim 0..1; at 4d restart 0..1 times 300000 every 1s; at 9d publish 0 1" \
     'deliveries  200,001, of 200,001 messages'
 done
+
+# A long `settle` takes no longer than the packets that are sent in it.
+quickly -s 'servers 20000; mesh 6; at 0s publish 0 100
+  at 10s loss 100%; at 10s publish 19999 100; settle 1d' \
+  'deliveries  19,999, of 2 messages' \
+  'outcome     time ran out, and 19,999 running servers lack messages'
+quickly -s 'servers 20000; mesh 2; latency 10ms; at 0s loss 100%; at 0s publish 19999 100
+  settle 12h' \
+  'wasted      71,080 bytes: 0 duplicate, 232 lost, 70,848 signals' \
+  'tree        20,000 branches over 20,000 servers, with 1 loop' \
+  'outcome     time ran out, and 19,999 running servers lack messages'
