@@ -551,6 +551,36 @@ test "when time runs out, just the packets on their way arrive, and their bodies
     == handed
 }
 
+// The slow model of how a run ends. It looks at the whole run once every `patience`.
+fn finish_plainly(edit simulation: Simulation, limit: Duration) -> Bool {
+  deadline = simulation.now + limit
+  while not simulation.is_settled() and simulation.now < deadline {
+    simulation.run_until(min(simulation.now + simulation.patience, deadline))
+  }
+
+  simulation.finish(0s)
+}
+
+test "through any faults, a run ends just when a look at all of it every `patience` would end it" (
+  seed: u8,
+  patience: Latency,
+  history: List<(Gap, Happening)>,
+  limit: Gap,
+) {
+  links = each("latency 0s 5ms\njitter 20ms", "latency {patience}ms", "latency 0s")
+  var simulation = Simulation.new(
+    parse("servers 6\nmesh 3\nloss 20%\nseed {seed}\npatience {patience}ms\n{links}")
+  )
+  for (gap, event) in busy_events(history) {
+    simulation.run_until(simulation.now + gap)
+    simulation.apply(event)
+  }
+
+  var plain = copy simulation
+  expect simulation.finish(limit * 5ms) == finish_plainly(edit plain, limit * 5ms)
+  expect simulation.now == plain.now and packets_sent(simulation) == packets_sent(plain)
+}
+
 fn stormy(seed: u8, order: Str) -> Simulation {
   text = "servers 6\nmesh 3\njitter 20ms\nloss 20%\nseed {seed}\norder {order}"
   Simulation.new(parse(text) catch e { panic("{e.message}") })

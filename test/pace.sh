@@ -10,12 +10,12 @@ quickly() {
   shift 2
   echo "$scenario" | tr ';' '\n' > scenario
   if ! (ulimit -t 20 && exec "$PROGRAM" $options scenario > out); then
-    echo "too slow, or failed: $scenario"
+    echo "too slow, or failed: $(head -n 9 scenario | tr '\n' ';')"
     exit 1
   fi
 
-  for line in "$@"; do
-    grep -qxF -- "$line" out || { echo "expected '$line' from $scenario"; tail -n 9 out; exit 1; }
+  for expected in "$@"; do
+    grep -qxF -- "$expected" out || { echo "expected '$expected', but got:"; tail -n 9 out; exit 1; }
   done
 }
 
@@ -48,3 +48,21 @@ quickly -s 'servers 20000; mesh 2; latency 10ms; at 0s loss 100%; at 0s publish 
   'wasted      71,080 bytes: 0 duplicate, 232 lost, 70,848 signals' \
   'tree        20,000 branches over 20,000 servers, with 1 loop' \
   'outcome     time ran out, and 19,999 running servers lack messages'
+
+# That holds wherever the work is left: with a message that creeps along a line in either direction,
+# on one link of a hub, or with a body on a slow link. Nor does a short `patience` add to it.
+line=$(seq 99999 | awk '{ print "link", $1 - 1, $1, "10ms" }')
+for origin in 0 99999; do
+  quickly -s "servers 100000; at 0s restart 0..99999; at 1s publish $origin 1; settle 1d; $line" \
+    'outcome     every running server has every message'
+done
+
+star=$(seq 99999 | awk '{ print "link 0", $1, "10ms" }')
+quickly -s "servers 100000; backoff 0s; at 0s cut 0 99999; at 0s publish 0 1; at 1s loss 100%
+  at 1s heal 0 99999; settle 2d; $star" \
+  'outcome     time ran out, and 1 running server lacks messages'
+quickly -s "servers 100000; link 1 2 2d; retry 1d; patience 100ms; at 0s publish 0 1; settle 1y
+  $star" \
+  'outcome     every running server has every message'
+quickly -s 'servers 2; link 0 1; patience 1us; loss 100%; at 0s publish 0 1; settle 30d' \
+  'outcome     time ran out, and 1 running server lacks messages'
