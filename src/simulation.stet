@@ -1,6 +1,7 @@
 // Runs servers over the simulated network, on a simulated clock. A seed always gives the same run.
 import random { Rng }
 import ./inbox { is_among_first, past_comes_first }
+import ./link { Interval, Link }
 import ./network { Network }
 import ./node { Alarm, Step, shows }
 import ./scenario { BodySize, Event, Scenario }
@@ -30,7 +31,10 @@ pub type Simulation {
   agenda: Heap<Pending> = Heap(),
   scheduled: Int = 0,
   publishers: Rng,
-  patience: Duration,
+  patience: Interval,
+  last_body_at: Duration = 0s,  // No body that has been sent arrives later than this.
+  // The servers that may be waiting for a confirmation, each with the first link that may be.
+  unchecked: Map<NodeId, Size> = Map(),
 }
   claim every index, server in @servers { server.id == index }
   claim is_heap(@agenda.items(), is_sooner)
@@ -147,10 +151,13 @@ pub fn Simulation.finish(edit self, limit: Duration) -> Bool {
   claim never uses count_sent except [Simulation.carry_out]
 
   deadline = @now + limit
+  @unchecked = Map.of(@servers, server => (server.id, 0))
   var has_settled = @is_settled()
   while not has_settled and @now < deadline {
-    @run_until(min(@now + @patience, deadline))
-    has_settled = @is_settled()
+    // The run is checked once every `patience`, but only if something has happened.
+    quiet = (@agenda.peek()?.at else deadline) - @now
+    @run_until(min(@now + max(quiet.round_up(@patience), @patience), deadline))
+    has_settled = not @is_busy() and @is_settled()
   }
 
   // Alarms would ring forever for a neighbor that's gone, so only the packets in flight are
@@ -205,10 +212,40 @@ fn Simulation.is_settled(self) -> Bool {
   if @agenda.unordered().any(pending => pending.input is :packet(_, :full(_))) { return false }
   @servers.all(server => {
     node = server.node else return true
-    node.links.all(
-      (peer, link) => link.unconfirmed.is_empty() or not @is_working(Pair(node.id, peer))
-    )
+    node.links.all((peer, link) => not @is_waiting(node.id, peer, link))
   })
+}
+
+// Finds the same as `not is_settled`, once the events are over, but goes on from where it stopped.
+// A link that isn't waiting then stays so until its server gets a new message.
+fn Simulation.is_busy(edit self) -> Bool {
+  if @now < @last_body_at { return true }
+  while not @unchecked.is_empty() {
+    id = @unchecked.key_at(@unchecked.size - 1)
+    if @first_waiting(id, @unchecked[id]) is some(place) {
+      @unchecked[id] = place
+      return true
+    }
+
+    @unchecked.swap_remove(id)
+  }
+
+  false
+}
+
+// Returns the position of a server's first link that's waiting, from `start` on.
+fn Simulation.first_waiting(self, id: NodeId, start: Size) -> Size? {
+  node = try @servers[id].node
+  for place in start..node.links.size {
+    if @is_waiting(id, node.links.key_at(place), node.links.value_at(place)) { return place }
+  }
+
+  none
+}
+
+// Whether this end of a link is waiting for a confirmation that can come.
+fn Simulation.is_waiting(self, id: NodeId, peer: NodeId, link: Link) -> Bool {
+  not link.unconfirmed.is_empty() and @is_working(Pair(id, peer))
 }
 
 fn Simulation.any_running(edit self) -> NodeId? {
@@ -270,6 +307,7 @@ fn Simulation.take_in(edit self, pending: Pending) -> Step<Stamped<BodySize>>? {
     if step.delivery is none {
       tally.duplicates += 1
     } else {
+      @unchecked[pending.to] = 0
       tally.arrivals += 1
       tally.flood_bodies += @servers[pending.to].neighbors.size - 1
     }
@@ -292,6 +330,7 @@ fn Simulation.carry_out(edit self, id: NodeId, step: Step<Stamped<BodySize>>) {
   for send in step.sends {
     count_sent(edit @tallies, send.packet)
     if @network.transit(id, send.to) is some(delay) {
+      if send.packet is :full(_) { @last_body_at = max(@last_body_at, @now + delay) }
       @schedule(@now + delay, send.to, :packet(id, send.packet))
     }
   }
