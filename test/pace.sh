@@ -66,3 +66,13 @@ quickly -s "servers 100000; link 1 2 2d; retry 1d; patience 100ms; at 0s publish
   'outcome     every running server has every message'
 quickly -s 'servers 2; link 0 1; patience 1us; loss 100%; at 0s publish 0 1; settle 30d' \
   'outcome     time ran out, and 1 running server lacks messages'
+
+# A cut or a heal of one link takes no longer for all the others.
+quickly -s 'servers 50000; mesh 2; latency 10ms; at 0s publish 0 100
+  at 1h cut 49998 49999 times 100000 every 1s; at 3600.5s heal 49998 49999 times 100000 every 1s' \
+  'delay       median 125000.0ms, 99th percentile 247500.0ms, slowest 250000.0ms' \
+  'wasted      800,248 bytes: 232 duplicate, 0 lost, 800,016 signals' \
+  'tree        49,999 branches over 50,000 servers'
+quickly -s 'servers 100000; mesh 6; at 0s publish 0 100
+  at 1s cut 99998 99999 times 86400 every 1s; at 1.5s heal 99998 99999 times 86400 every 1s' \
+  'deliveries  99,999, of 1 message'
