@@ -76,3 +76,23 @@ quickly -s 'servers 50000; mesh 2; latency 10ms; at 0s publish 0 100
 quickly -s 'servers 100000; mesh 6; at 0s publish 0 100
   at 1s cut 99998 99999 times 86400 every 1s; at 1.5s heal 99998 99999 times 86400 every 1s' \
   'deliveries  99,999, of 1 message'
+
+# That holds at a hub, for all of one server's links, beside a large cut that stays, and for events
+# that each have a line of their own.
+flap() { echo "at 1s cut $1 times 300000 every 1s; at 1.5s heal $1 times 300000 every 1s"; }
+quickly -s "servers 100000; $(flap '0 99999'); $star" \
+  'tree        99,999 branches over 100,000 servers'
+quickly -s "servers 100000; $(flap '0..99998 99999'); $line" \
+  'tree        99,999 branches over 100,000 servers'
+quickly -s "servers 100000; at 0s cut 0..99998 0..99998; $(flap '99998 99999'); $line" \
+  'tree        1 branch over 100,000 servers, in 99999 pieces'
+quickly -s "servers 100000; mesh 2; $(seq 400000 | sed "s/.*/at 0s heal 99997..99998 99999/")
+  $(seq 50000 99999 | awk '{ print "at 0s cut", $1 - 1, $1 }')" \
+  'tree        50,000 branches over 100,000 servers, in 50000 pieces'
+
+# Wide ranges take no longer for their width, if there are few links to cut or few cuts to heal.
+quickly -s "servers 100000; link 0 99999; $(flap '0..49999 50000..99999'); at 9d cut 0 99999" \
+  'tree        0 branches over 100,000 servers, in 100000 pieces'
+quickly -s "servers 100000; at 0s cut 1 2; at 1s heal 0 0..99999 times 300000 every 1s
+  at 1s heal 3..99999 3..99999 times 300000 every 1s; link 1 2; link 3 4; $star" \
+  'tree        100,000 branches over 100,000 servers, with 1 loop'
