@@ -1,12 +1,13 @@
 // The simulated network, which delays, reorders and loses packets.
 import random { Rng }
-import ./topology { Group, Pair }
+import ./topology { Group, Pair, look_up_links, neighbor_lists }
 import ./wire { NodeId }
 
 pub type Percent = F64 where 0.0 <= it <= 100.0
 
 pub type Network {
   pub readonly latencies: Map<Pair, Duration>,  // This has every link.
+  pub readonly neighbors: List<List<NodeId>>,   // Each server's, in order.
   pub loss: Percent,
   pub readonly jitter: Duration,
   pub readonly cut: Set<Pair>,
@@ -14,12 +15,14 @@ pub type Network {
 }
 
 pub fn Network.new(
+  servers: Size,
   take latencies: Map<Pair, Duration>,
   loss: Percent,
   jitter: Duration,
   take rng: Rng,
 ) -> Network {
-  Network { latencies, loss, jitter, cut: Set(), rng }
+  neighbors = neighbor_lists(servers, latencies.keys())
+  Network { latencies, neighbors, loss, jitter, cut: Set(), rng }
 }
 
 // Returns how long a packet that's sent now takes to arrive, or none if it's lost.
@@ -41,8 +44,12 @@ pub fn Network.cut_between(edit self, a: Group, b: Group) {
     @cut.has(pair) == ((old @cut).has(pair) or (@latencies.has(pair) and pair.joins(a, b)))
   }
 
-  for pair, _ in @latencies {
-    if pair.joins(a, b) { @cut.add(pair) }
+  if look_up_links(@neighbors, a, b, @latencies.size) is some(pairs) {
+    for pair in pairs { @cut.add(pair) }
+  } else {
+    for pair, _ in @latencies {
+      if pair.joins(a, b) { @cut.add(pair) }
+    }
   }
 }
 
@@ -51,7 +58,11 @@ pub fn Network.heal_between(edit self, a: Group, b: Group) {
     @cut.has(pair) == ((old @cut).has(pair) and not pair.joins(a, b))
   }
 
-  @cut.retain(pair => not pair.joins(a, b))
+  if look_up_links(@neighbors, a, b, @cut.size) is some(pairs) {
+    for pair in pairs { @cut.swap_remove(pair) }
+  } else {
+    @cut.retain(pair => not pair.joins(a, b))
+  }
 }
 
 pub fn random_duration(edit rng: Rng, low: Duration, high: Duration) -> Duration {

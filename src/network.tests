@@ -3,7 +3,7 @@ import ./topology { mesh }
 
 fn triangle(loss: Percent, jitter: Duration) -> Network {
   latencies = Map.of_pairs([(Pair(0, 1), 10ms), (Pair(1, 2), 20ms), (Pair(2, 0), 30ms)])
-  Network.new(latencies, loss, jitter, random.new(1))
+  Network.new(3, latencies, loss, jitter, random.new(1))
 }
 
 fn thousand_transits(take network: Network) -> List<Duration> {
@@ -48,7 +48,7 @@ test "a cut or a heal changes just the links between its groups, however wide th
 ) {
   var rng = random.new(seed)
   links = mesh(40, 20, edit rng)
-  var network = Network.new(Map.of(links.keys(), pair => (pair, 1ms)), 0.0, 0s, rng)
+  var network = Network.new(40, Map.of(links.keys(), pair => (pair, 1ms)), 0.0, 0s, rng)
   var cut = Set<Pair>()
   if each(false, true) {
     network.cut_between(group(0, 39), group(0, 39))

@@ -4,7 +4,7 @@ import time
 import ./inbox { Order }
 import ./link { Interval, Timing }
 import ./network { Percent, random_duration }
-import ./topology { Group, Pair, mesh }
+import ./topology { Group, Pair, look_up_links, mesh, neighbor_lists }
 import ./wire { NodeId }
 
 // A simulated body is nothing but its size in bytes.
@@ -187,7 +187,7 @@ fn finish(take draft: Draft) -> Scenario {
   }
 
   var events = take draft.events
-  for timed in events { check_links(timed, latencies) }
+  check_links(events, draft.servers, latencies)
   events.sort_by(timed => timed.at)
 
   slowest_trip = (latencies.values().max() else 0s) + draft.jitter
@@ -205,11 +205,23 @@ fn finish(take draft: Draft) -> Scenario {
   }
 }
 
-fn check_links(timed: Timed, latencies: Map<Pair, Duration>) {
-  if timed.event is :cut(a, b) | :heal(a, b) and not latencies.any((pair, _) => pair.joins(a, b)) {
-    fail Mistake {
-      line: timed.line,
-      message: "there's no link between {a.label()} and {b.label()}",
+// Refuses the first cut or heal that names no link. Each two groups are checked just once.
+fn check_links(events: [Timed], servers: Size, latencies: Map<Pair, Duration>) {
+  var first_lines = Map<(Group, Group), Int>()
+  for timed in events {
+    if timed.event is :cut(a, b) | :heal(a, b) { _ = first_lines.get_or_insert((a, b), timed.line) }
+  }
+
+  if first_lines.is_empty() { return }
+  neighbors = neighbor_lists(servers, latencies.keys())
+  for (a, b), line in first_lines {
+    has_link = match look_up_links(neighbors, a, b, latencies.size) {
+      some(pairs) => not pairs.is_empty()
+      none => latencies.any((pair, _) => pair.joins(a, b))
+    }
+
+    if not has_link {
+      fail Mistake { line, message: "there's no link between {a.label()} and {b.label()}" }
     }
   }
 }

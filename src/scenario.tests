@@ -135,6 +135,13 @@ test "a mistake is reported with its line" {
   expect mistake("servers 3\nlink 0 1\n{line}") == "3: {message}"
 }
 
+test "in a large network too, the first cut or heal that names no link is refused" {
+  lines = List.filled_by(99, id => "link {id} {id + 1}").join("\n")
+  (a, b) = each(("7", "9"), ("7", "7"), ("50..99", "0..2"), ("0..40", "42..99"))
+  events = "at 9s cut 8 7\nat 2s {each("cut", "heal")} {a} {b}\nat 1s cut 0 2\nat 0s cut {a} {b}"
+  expect mistake("servers 100\n{events}\n{lines}") == "3: there's no link between {a} and {b}"
+}
+
 test "the order is given at most once" {
   expect mistake("servers 1\norder any\norder {each("any", "causal")}")
     == "3: `order` is already set"

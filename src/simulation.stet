@@ -7,7 +7,7 @@ import ./node { Alarm, Step, shows }
 import ./scenario { BodySize, Event, Scenario }
 import ./server { Input, Server, has_saved, shows_only_saved, trusts, waits_for }
 import ./tally { Tallies, Tally, count_sent }
-import ./topology { Group, Pair, neighbor_lists }
+import ./topology { Group, Pair }
 import ./tree { Tree }
 import ./wire { MessageId, NodeId, Stamped }
 
@@ -71,14 +71,15 @@ pub fn Simulation.new(scenario: Scenario) -> Simulation {
   // Events and time keep this true. It's not the type's claim, since `finish` drops the alarms.
   claim is_armed(result)
 
-  neighbors = neighbor_lists(scenario.servers, scenario.latencies.keys())
   packets = random.stream(scenario.seed, 1)
+  network =
+    Network.new(scenario.servers, scenario.latencies, scenario.loss, scenario.jitter, packets)
   Simulation {
     servers: List.filled_by(
       scenario.servers,
-      id => Server.new(id, neighbors[id], scenario.timing, scenario.order),
+      id => Server.new(id, network.neighbors[id], scenario.timing, scenario.order),
     ),
-    network: Network.new(scenario.latencies, scenario.loss, scenario.jitter, packets),
+    network,
     publishers: random.stream(scenario.seed, 2),
     patience: scenario.timing.patience,
   }

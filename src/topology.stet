@@ -3,7 +3,7 @@ import random { Rng }
 import ./wire { NodeId }
 
 // The two ends of a link.
-pub data Pair { low: NodeId, high: NodeId }
+pub data Pair { low: NodeId, high: NodeId } where low <= high
 
 pub fn Pair.new(a: NodeId, b: NodeId) -> Pair { Pair { low: min(a, b), high: max(a, b) } }
 
@@ -13,6 +13,8 @@ pub fn Pair.label(self) -> Text { "{@low}-{@high}" }
 pub data Group { first: NodeId, last: NodeId }
 
 pub fn Group.has(self, id: NodeId) -> Bool { @first <= id <= @last }
+
+fn Group.size(self) -> Int { @last - @first + 1 }
 
 pub fn Group.label(self) -> Text {
   if @first == @last { "{@first}" } else { "{@first}..{@last}" }
@@ -48,4 +50,26 @@ pub fn neighbor_lists(servers: Size, pairs: [Pair]) -> List<List<NodeId>> {
 
   for edit list in lists { list.sort() }
   lists
+}
+
+// Looking a link up costs about as much as passing over this many in a row.
+const lookup_cost = 16
+
+// Returns the links between two groups, some perhaps twice, from each server's neighbors in order.
+// Returns none if it would be quicker to go through `rivals` links, and test each of them.
+pub fn look_up_links(neighbors: [List<NodeId>], a: Group, b: Group, rivals: Size) -> List<Pair>? {
+  (narrow, wide) = if a.size() <= b.size() { (a, b) } else { (b, a) }
+  limit = rivals / lookup_cost
+  if narrow.size() > limit { return none }
+
+  var pairs = List<Pair>()
+  for id in narrow.first..=narrow.last {
+    peers = neighbors[id]
+    start = peers.partition_point(peer => peer < wide.first)
+    end = peers.partition_point(peer => peer <= wide.last)
+    if pairs.size + end - start > limit { return none }
+    for at in start..end { pairs.push(Pair(id, peers[at])) }
+  }
+
+  pairs
 }
