@@ -96,3 +96,8 @@ quickly -s "servers 100000; link 0 99999; $(flap '0..49999 50000..99999'); at 9d
 quickly -s "servers 100000; at 0s cut 1 2; at 1s heal 0 0..99999 times 300000 every 1s
   at 1s heal 3..99999 3..99999 times 300000 every 1s; link 1 2; link 3 4; $star" \
   'tree        100,000 branches over 100,000 servers, with 1 loop'
+
+# The timeline spends next to nothing on an event that leaves the tree as it was.
+quickly '' 'servers 20000; mesh 6; at 0s publish 0 100; at 1s trim 3 times 86400 every 1s' \
+  '86400.000s  trim 3: 0 dropped, 0 kept' \
+  'tree        19,999 branches over 20,000 servers'
