@@ -101,3 +101,15 @@ quickly -s "servers 100000; at 0s cut 1 2; at 1s heal 0 0..99999 times 300000 ev
 quickly '' 'servers 20000; mesh 6; at 0s publish 0 100; at 1s trim 3 times 86400 every 1s' \
   '86400.000s  trim 3: 0 dropped, 0 kept' \
   'tree        19,999 branches over 20,000 servers'
+
+# That holds for every kind of event, and while a few packets go, even at a hub. Here 1-2 is spare,
+# server 3 is down, server 4 has no link, and server 0 goes on reminding server 3.
+hub="servers 20000; link 1 2 10ms; $(seq 19999 | sed '/^4$/d; s/.*/link 0 & 10ms/')
+  backoff 0s; at 0s crash 3; at 0s publish 0 1"
+for event in 'publish 4 1' 'publish 3 1' 'crash 3' 'restart 5' 'cut 1 2' 'heal 0..19999 0..19999' \
+  'loss 0%' 'inbox 0'; do
+  quickly '' "$hub; at 1s $event times 100000 every 1s" \
+    'tree        19,997 branches over 19,999 servers, in 2 pieces'
+done
+
+quickly '' "$hub; $(flap '1 2')" 'tree        19,997 branches over 19,999 servers, in 2 pieces'
