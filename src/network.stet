@@ -65,6 +65,18 @@ pub fn Network.heal_between(edit self, a: Group, b: Group) {
   }
 }
 
+// Returns every link that a cut between two groups could change.
+pub fn Network.links_to_cut(self, a: Group, b: Group) -> List<Pair> {
+  look_up_links(@neighbors, a, b, @latencies.size)
+    else @latencies.filter_map((pair, _) => if pair.joins(a, b) { pair } else { none })
+}
+
+// Returns every link that a heal between two groups could change.
+pub fn Network.links_to_heal(self, a: Group, b: Group) -> List<Pair> {
+  look_up_links(@neighbors, a, b, @cut.size)
+    else @cut.filter_map(pair => if pair.joins(a, b) { pair } else { none })
+}
+
 pub fn random_duration(edit rng: Rng, low: Duration, high: Duration) -> Duration {
   rng.between(low.micros(), high.micros()) * 1us
 }

@@ -179,6 +179,15 @@ pub fn Server.handle<Body: Copy + Owned>(
   step
 }
 
+// Returns the only neighbor whose link may have changed its role, in the step that an input caused.
+pub fn switched_link<Body>(input: Input<Body>, step: Step<Stamped<Body>>) -> NodeId? {
+  match input {
+    :publish(_) | :packet(_, :signal(:announce | :confirm, _)) => none
+    :packet(from, _) => from
+    :alarm(_) => step.sends.first()?.to
+  }
+}
+
 pub fn Server.crash<Body>(edit self) {
   claim trusts_nobody(self)
 

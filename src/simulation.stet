@@ -5,7 +5,7 @@ import ./link { Interval, Link }
 import ./network { Network }
 import ./node { Alarm, Step, shows }
 import ./scenario { BodySize, Event, Scenario }
-import ./server { Input, Server, has_saved, shows_only_saved, trusts, waits_for }
+import ./server { Input, Server, has_saved, shows_only_saved, switched_link, trusts, waits_for }
 import ./tally { Tallies, Tally, count_sent }
 import ./topology { Group, Pair }
 import ./tree { Tree }
@@ -28,6 +28,9 @@ pub type Simulation {
   pub readonly servers: List<Server<BodySize>>,
   pub readonly network: Network,
   pub readonly tallies: Tallies = Map(),
+  pub readonly seen: Tree = Tree { is_running: [], branches: Set() },  // As of the last `look`.
+  // The links at which the tree may differ from `seen`, or none if it may differ anywhere.
+  touched: List<Pair>? = none,
   agenda: Heap<Pending> = Heap(),
   scheduled: Int = 0,
   publishers: Rng,
@@ -107,14 +110,17 @@ pub fn Simulation.apply(edit self, event: Event) -> ignorable Effect? {
       origin = try (chosen else @any_running())
       return :published(try @publish(origin, size))
     }
-    :crash(group) => for id in group.first..=group.last { @servers[id].crash() }
-    :restart(group) => for id in group.first..=group.last {
-      step = @servers[id].restart(@now)
-      @carry_out(id, step)
-    }
+    :crash(group) => for id in group.first..=group.last { @crash(id) }
+    :restart(group) => for id in group.first..=group.last { @restart(id) }
     :trim(group) => return @trim(group)
-    :cut(a, b) => @network.cut_between(a, b)
-    :heal(a, b) => @network.heal_between(a, b)
+    :cut(a, b) => {
+      if @touched is not none { @touch(@network.links_to_cut(a, b)) }
+      @network.cut_between(a, b)
+    }
+    :heal(a, b) => {
+      if @touched is not none { @touch(@network.links_to_heal(a, b)) }
+      @network.heal_between(a, b)
+    }
     :loss(share) => @network.loss = share
     :show | :inbox(_) => {}
   }
@@ -171,6 +177,18 @@ pub fn Simulation.finish(edit self, limit: Duration) -> Bool {
   @is_settled()
 }
 
+// Brings `seen` up to date. Returns what it was before, or none if the tree hasn't changed.
+pub fn Simulation.look(edit self) -> Tree? {
+  if @touched is some(pairs) and pairs.all(pair => @is_in_tree(pair) == @seen.branches.has(pair)) {
+    @touched = List<Pair>()
+    return none
+  }
+
+  earlier = replace(edit @seen, @tree())
+  @touched = List<Pair>()
+  if earlier == @seen { none } else { earlier }
+}
+
 pub fn Simulation.tree(self) -> Tree {
   // A link is shown as a branch just when it works, and either end sends bodies on it.
   claim every pair in result.branches { is_branch(self, pair) }
@@ -197,6 +215,19 @@ pub fn Simulation.tree(self) -> Tree {
   }
 
   Tree { is_running: @servers.map(server => server.node is not none), branches }
+}
+
+fn Simulation.is_in_tree(self, pair: Pair) -> Bool {
+  @is_working(pair)
+    and (@servers[pair.low].node?.links.get(pair.high)?.role == :branch
+      or @servers[pair.high].node?.links.get(pair.low)?.role == :branch)
+}
+
+// Notes links for the next `look`, until it would be as quick for that to build the whole tree.
+fn Simulation.touch(edit self, pairs: [Pair]) {
+  most = @servers.size + @network.latencies.size
+  edit touched = @touched else return
+  if touched.size + pairs.size <= most { touched.extend(pairs) } else { @touched = none }
 }
 
 fn Simulation.is_running(self, id: NodeId) -> Bool { @servers[id].node is not none }
@@ -266,6 +297,18 @@ fn Simulation.publish(edit self, origin: NodeId, size: BodySize) -> MessageId? {
   message.id
 }
 
+fn Simulation.crash(edit self, id: NodeId) {
+  if @is_running(id) { @touched = none }
+  @servers[id].crash()
+}
+
+fn Simulation.restart(edit self, id: NodeId) {
+  if not @is_running(id) { @touched = none }
+  if @touched is not none { @touch(@servers[id].neighbors.map(peer => Pair(id, peer))) }
+  step = @servers[id].restart(@now)
+  @carry_out(id, step)
+}
+
 fn Simulation.trim(edit self, group: Group) -> Effect {
   claim if is_armed(old self) { is_armed(self) }
 
@@ -303,6 +346,7 @@ fn Simulation.take_in(edit self, pending: Pending) -> Step<Stamped<BodySize>>? {
   @now = pending.at
   handed_before = @servers[pending.to].inbox.handed.size
   step = try @servers[pending.to].handle(pending.input, @now)
+  if switched_link(pending.input, step) is some(peer) { @touch([Pair(pending.to, peer)]) }
   if pending.input is :packet(_, :full(message)) {
     edit tally = @tallies[message.id]
     if step.delivery is none {

@@ -3,7 +3,7 @@ import ./inbox { Inbox }
 import ./report { Holding, message_table, seconds, totals }
 import ./scenario { BodySize, Event, Scenario }
 import ./simulation { Effect, Simulation }
-import ./tree { Tree, print_list }
+import ./tree { print_list }
 import ./wire { MessageId }
 
 // A summary leaves out the events, the drawings and the row for each message.
@@ -34,31 +34,30 @@ fn run_with_timeline<E>(
   print: fn(Str) fails E,
 ) -> Bool {
   print("")
-  var tree = simulation.tree()
+  _ = simulation.look()
   for timed in scenario.events {
     simulation.run_until(timed.at)
-    follow_tree(edit tree, simulation.tree(), print)
+    follow_tree(edit simulation, print)
     effect = simulation.apply(timed.event)
     print_event(timed.at, describe(timed.event, effect, simulation), print)
-    if timed.event is :show { tree.draw(line => print("{indent}{line}")) }
+    if timed.event is :show { simulation.seen.draw(line => print("{indent}{line}")) }
     if timed.event is :inbox(id) { print_inbox(simulation.servers[id].inbox, print) }
   }
 
   is_settled = simulation.finish(scenario.settle)
-  follow_tree(edit tree, simulation.tree(), print)
+  follow_tree(edit simulation, print)
   print_event(simulation.now, "the run ends", print)
-  tree.draw(line => print("{indent}{line}"))
+  simulation.seen.draw(line => print("{indent}{line}"))
   print("")
   for row in message_table(simulation.tallies, scenario.servers).lines() { print(row) }
   is_settled
 }
 
 // Prints how the tree has changed since it was last seen, if it has.
-fn follow_tree<E>(edit seen: Tree, take tree: Tree, print: fn(Str) fails E) {
-  if tree == seen { return }
-  tree.print_changes(seen, line => print("{indent}  {line}"))
-  print("{indent}  leaving {tree.describe()}")
-  seen = tree
+fn follow_tree<E>(edit simulation: Simulation, print: fn(Str) fails E) {
+  earlier = simulation.look() else return
+  simulation.seen.print_changes(earlier, line => print("{indent}  {line}"))
+  print("{indent}  leaving {simulation.seen.describe()}")
 }
 
 fn print_inbox<E>(inbox: Inbox<BodySize>, print: fn(Str) fails E) {

@@ -1,4 +1,5 @@
 import ./scenario { parse }
+import ./tree { Tree }
 
 type Id = Int where 0 <= it < 8
 type Gap = Int where 0 <= it <= 300
