@@ -239,6 +239,19 @@ test "`any` is a running server that the seed chooses" {
   expect publishers_with(1) != publishers_with(2)
 }
 
+test "`any` chooses among the servers that are running at that moment" {
+  simulation = play("""
+    servers 2
+    at 0s publish any 1 times 80 every 1s
+    at 19.5s crash 0
+    at 39.5s crash 1
+    at 39.5s restart 0
+    at 59.5s restart 1
+    """)
+  expect simulation.tallies.keys().map(id => id.origin).chunks(20).map(ids => Set.of(ids))
+    == [Set.of([0, 1]), Set.of([1]), Set.of([0]), Set.of([0, 1])]
+}
+
 test "each name adds 8 bytes to every copy of a body, and none to a signal" {
   tallies = play("""
     {triangle}

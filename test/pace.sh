@@ -113,3 +113,7 @@ for event in 'publish 4 1' 'publish 3 1' 'crash 3' 'restart 5' 'cut 1 2' 'heal 0
 done
 
 quickly '' "$hub; $(flap '1 2')" 'tree        19,997 branches over 19,999 servers, in 2 pieces'
+
+# Nor does choosing a publisher take longer for the servers that its message never reaches.
+quickly '' 'servers 100000; at 0s crash 7; at 0s publish any 1 times 200000 every 1s' \
+  'deliveries  0, of 200,000 messages'
