@@ -34,6 +34,7 @@ pub type Simulation {
   agenda: Heap<Pending> = Heap(),
   scheduled: Int = 0,
   publishers: Rng,
+  running: List<NodeId>? = none,  // This is none until it's needed, and after it changes.
   patience: Interval,
   last_body_at: Duration = 0s,  // No body that has been sent arrives later than this.
   // The servers that may be waiting for a confirmation, each with the first link that may be.
@@ -281,7 +282,8 @@ fn Simulation.is_waiting(self, id: NodeId, peer: NodeId, link: Link) -> Bool {
 }
 
 fn Simulation.any_running(edit self) -> NodeId? {
-  running = @servers.filter_map(server => server.node?.id)
+  if @running is none { @running = @servers.filter_map(server => server.node?.id) }
+  running = @running else panic("they have just been listed")
   @publishers.choice(running)
 }
 
@@ -298,15 +300,20 @@ fn Simulation.publish(edit self, origin: NodeId, size: BodySize) -> MessageId? {
 }
 
 fn Simulation.crash(edit self, id: NodeId) {
-  if @is_running(id) { @touched = none }
+  if @is_running(id) { @forget_who_runs() }
   @servers[id].crash()
 }
 
 fn Simulation.restart(edit self, id: NodeId) {
-  if not @is_running(id) { @touched = none }
+  if not @is_running(id) { @forget_who_runs() }
   if @touched is not none { @touch(@servers[id].neighbors.map(peer => Pair(id, peer))) }
   step = @servers[id].restart(@now)
   @carry_out(id, step)
+}
+
+fn Simulation.forget_who_runs(edit self) {
+  @running = none
+  @touched = none
 }
 
 fn Simulation.trim(edit self, group: Group) -> Effect {
