@@ -1,6 +1,6 @@
 // The simulated network, which delays, reorders and loses packets.
 import random { Rng }
-import ./topology { Group, Pair, look_up_links, neighbor_lists }
+import ./topology { Group, Pair, are_in_order, lists_peer, look_up_links, neighbor_lists }
 import ./wire { NodeId }
 
 pub type Percent = F64 where 0.0 <= it <= 100.0
@@ -13,6 +13,12 @@ pub type Network {
   pub readonly cut: Set<Pair>,
   rng: Rng,
 }
+  claim are_in_order(@neighbors)
+  claim every id: NodeId, peer: NodeId {
+    lists_peer(@neighbors, id, peer) == @latencies.has(Pair(id, peer))
+  }
+
+  claim every pair in @cut { @latencies.has(pair) }
 
 pub fn Network.new(
   servers: Size,
@@ -67,12 +73,16 @@ pub fn Network.heal_between(edit self, a: Group, b: Group) {
 
 // Returns every link that a cut between two groups could change.
 pub fn Network.links_to_cut(self, a: Group, b: Group) -> List<Pair> {
+  claim every pair, _ in @latencies { not pair.joins(a, b) or result.has(pair) }
+
   look_up_links(@neighbors, a, b, @latencies.size)
     else @latencies.filter_map((pair, _) => if pair.joins(a, b) { pair } else { none })
 }
 
 // Returns every link that a heal between two groups could change.
 pub fn Network.links_to_heal(self, a: Group, b: Group) -> List<Pair> {
+  claim every pair in @cut { not pair.joins(a, b) or result.has(pair) }
+
   look_up_links(@neighbors, a, b, @cut.size)
     else @cut.filter_map(pair => if pair.joins(a, b) { pair } else { none })
 }

@@ -227,11 +227,20 @@ pub fn Server.trim<Body>(edit self) -> Size? {
 
   // The node drops its copy of a held message too, or its packets would depend on the order.
   done = node.trim()
-  for id in done {
-    if id.origin == @id { @last_dropped = max(@last_dropped, id.number) }
+  @last_dropped = max(@last_dropped, highest_number(done, @id))
+  @inbox.trim(done)
+}
+
+// Returns 0 if none of these is from that publisher.
+fn highest_number(ids: Set<MessageId>, origin: NodeId) -> Int {
+  claim every id in ids { id.origin != origin or id.number <= result }
+
+  var highest = 0
+  for id in ids {
+    if id.origin == origin { highest = max(highest, id.number) }
   }
 
-  @inbox.trim(done)
+  highest
 }
 
 // What follows are the terms that the claims above use.

@@ -300,11 +300,15 @@ fn Simulation.publish(edit self, origin: NodeId, size: BodySize) -> MessageId? {
 }
 
 fn Simulation.crash(edit self, id: NodeId) {
+  claim if is_armed(old self) { is_armed(self) }
+
   if @is_running(id) { @forget_who_runs() }
   @servers[id].crash()
 }
 
 fn Simulation.restart(edit self, id: NodeId) {
+  claim if is_armed(old self) { is_armed(self) }
+
   if not @is_running(id) { @forget_who_runs() }
   if @touched is not none { @touch(@servers[id].neighbors.map(peer => Pair(id, peer))) }
   step = @servers[id].restart(@now)

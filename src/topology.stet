@@ -42,8 +42,15 @@ pub fn mesh(servers: Size, degree: Size, edit rng: Rng) -> Set<Pair> {
 
 // Returns each server's neighbors, in order.
 pub fn neighbor_lists(servers: Size, pairs: [Pair]) -> List<List<NodeId>> {
+  claim result.size == servers and are_in_order(result)
+  claim every id: NodeId, peer: NodeId { lists_peer(result, id, peer) == pairs.has(Pair(id, peer)) }
+
   var lists = List.filled(servers, List<NodeId>())
-  for pair in pairs {
+  for at, pair in pairs {
+    invariant every id: NodeId, peer: NodeId {
+      lists_peer(lists, id, peer) == pairs[..at].has(Pair(id, peer))
+    }
+
     lists[pair.low].push(pair.high)
     lists[pair.high].push(pair.low)
   }
@@ -52,24 +59,55 @@ pub fn neighbor_lists(servers: Size, pairs: [Pair]) -> List<List<NodeId>> {
   lists
 }
 
-// Looking a link up costs about as much as passing over this many in a row.
-const lookup_cost = 16
+// A lookup is only tried if it takes this many times fewer steps, so giving one up wastes little.
+const lookup_margin = 64
 
 // Returns the links between two groups, some perhaps twice, from each server's neighbors in order.
-// Returns none if it would be quicker to go through `rivals` links, and test each of them.
+// Returns none if it would be about as quick to go through `rivals` links, and test each of them.
 pub fn look_up_links(neighbors: [List<NodeId>], a: Group, b: Group, rivals: Size) -> List<Pair>? {
+  proved require are_in_order(neighbors)
+  proved require every id: NodeId, peer: NodeId {
+    lists_peer(neighbors, id, peer) == lists_peer(neighbors, peer, id)
+  }
+
+  claim if result is some(pairs) {
+    every pair: Pair {
+      pairs.has(pair) == (lists_peer(neighbors, pair.low, pair.high) and pair.joins(a, b))
+    }
+  }
+
   (narrow, wide) = if a.size() <= b.size() { (a, b) } else { (b, a) }
-  limit = rivals / lookup_cost
+  limit = rivals / lookup_margin
   if narrow.size() > limit { return none }
 
   var pairs = List<Pair>()
-  for id in narrow.first..=narrow.last {
+  for id in narrow.first..narrow.last + 1 {
+    invariant every pair in pairs {
+      lists_peer(neighbors, pair.low, pair.high) and pair.joins(a, b)
+    }
+
+    invariant every done in narrow.first..id {
+      every peer: NodeId {
+        not (lists_peer(neighbors, done, peer) and wide.has(peer)) or pairs.has(Pair(done, peer))
+      }
+    }
+
     peers = neighbors[id]
     start = peers.partition_point(peer => peer < wide.first)
     end = peers.partition_point(peer => peer <= wide.last)
     if pairs.size + end - start > limit { return none }
-    for at in start..end { pairs.push(Pair(id, peers[at])) }
+    pairs.append(peers[start..end].map(peer => Pair(id, peer)))
   }
 
   pairs
+}
+
+// What follows are the terms that the claims above use.
+
+pub spec fn lists_peer(neighbors: [List<NodeId>], id: Int, peer: NodeId) -> Bool {
+  0 <= id < neighbors.size and neighbors[id].has(peer)
+}
+
+pub spec fn are_in_order(neighbors: [List<NodeId>]) -> Bool {
+  every peers in neighbors { peers.is_sorted() }
 }
