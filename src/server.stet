@@ -146,6 +146,12 @@ pub fn Server.handle<Body: Copy + Owned>(
   // It never sends or announces a message that it has dropped.
   claim if result is some(step) { offers_only_kept(self, step) }
 
+  // At most one link changes its role.
+  claim every peer: NodeId {
+    sends_bodies(self, peer) == sends_bodies(old self, peer)
+      or (result is some(step) and switched_link(input, step) == peer)
+  }
+
   // Each alarm that it waits for is set now, unless it was set before and hasn't just rung.
   claim every alarm: Alarm {
     not waits_for(self, alarm)
@@ -262,6 +268,11 @@ spec fn brings<Body>(
 // The server is running, and acts as if this neighbor has the message.
 pub spec fn trusts<Body>(server: Server<Body>, peer: NodeId, id: MessageId) -> Bool {
   server.node is some(node) and believes(node, peer, id)
+}
+
+// The server is running, and its end of the link is a branch.
+pub spec fn sends_bodies<Body>(server: Server<Body>, peer: NodeId) -> Bool {
+  server.node is some(node) and node.links.get(peer)?.role == :branch
 }
 
 spec fn trusts_nobody<Body>(server: Server<Body>) -> Bool {

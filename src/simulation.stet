@@ -5,7 +5,9 @@ import ./link { Interval, Link }
 import ./network { Network }
 import ./node { Alarm, Step, shows }
 import ./scenario { BodySize, Event, Scenario }
-import ./server { Input, Server, has_saved, shows_only_saved, switched_link, trusts, waits_for }
+import ./server {
+  Input, Server, has_saved, sends_bodies, shows_only_saved, switched_link, trusts, waits_for,
+}
 import ./tally { Tallies, Tally, count_sent }
 import ./topology { Group, Pair }
 import ./tree { Tree }
@@ -23,14 +25,26 @@ fn is_sooner(a: Pending, b: Pending) -> Bool {
 // What came of an event, where the event itself doesn't say.
 pub type Effect = published(MessageId) | trimmed(dropped: Int, kept: Int)
 
+// The links at which the tree may have changed since it was last seen.
+type Touched {
+  pairs: List<Pair>? = none,  // This is none if it may have changed anywhere.
+  most: Int,                  // With any more, it's as quick to build the whole tree.
+}
+
+fn Touched.add(edit self, more: [Pair]) {
+  claim if @pairs is some(pairs) { old @pairs is some(earlier) and pairs == earlier + more }
+
+  edit pairs = @pairs else return
+  if pairs.size + more.size <= @most { pairs.extend(more) } else { @pairs = none }
+}
+
 pub type Simulation {
   pub readonly now: Duration = 0s,
   pub readonly servers: List<Server<BodySize>>,
   pub readonly network: Network,
   pub readonly tallies: Tallies = Map(),
   pub readonly seen: Tree = Tree { is_running: [], branches: Set() },  // As of the last `look`.
-  // The links at which the tree may differ from `seen`, or none if it may differ anywhere.
-  touched: List<Pair>? = none,
+  touched: Touched,
   agenda: Heap<Pending> = Heap(),
   scheduled: Int = 0,
   publishers: Rng,
@@ -62,6 +76,13 @@ pub type Simulation {
     every id, body in server.inbox.saved { is_genuine(@servers, id, body) }
   }
 
+  // The list of running servers is never stale, and nor is `seen`, but for the touched links.
+  claim if @running is some(ids) {
+    every id: NodeId { ids.has(id) == runs(@servers, id) }
+  }
+
+  claim if @touched.pairs is some(pairs) { is_current(@seen, @servers, @network.cut, pairs) }
+
 pub fn Simulation.new(scenario: Scenario) -> Simulation {
   // The run gets the scenario's own links and settings.
   claim result.network.latencies == scenario.latencies
@@ -84,6 +105,7 @@ pub fn Simulation.new(scenario: Scenario) -> Simulation {
       id => Server.new(id, network.neighbors[id], scenario.timing, scenario.order),
     ),
     network,
+    touched: Touched { most: scenario.servers + scenario.latencies.size },
     publishers: random.stream(scenario.seed, 2),
     patience: scenario.timing.patience,
   }
@@ -115,11 +137,11 @@ pub fn Simulation.apply(edit self, event: Event) -> ignorable Effect? {
     :restart(group) => for id in group.first..=group.last { @restart(id) }
     :trim(group) => return @trim(group)
     :cut(a, b) => {
-      if @touched is not none { @touch(@network.links_to_cut(a, b)) }
+      if @touched.pairs is not none { @touched.add(@network.links_to_cut(a, b)) }
       @network.cut_between(a, b)
     }
     :heal(a, b) => {
-      if @touched is not none { @touch(@network.links_to_heal(a, b)) }
+      if @touched.pairs is not none { @touched.add(@network.links_to_heal(a, b)) }
       @network.heal_between(a, b)
     }
     :loss(share) => @network.loss = share
@@ -131,6 +153,7 @@ pub fn Simulation.apply(edit self, event: Event) -> ignorable Effect? {
 
 pub fn Simulation.run_until(edit self, time: Duration) {
   require time >= @now
+  claim before Simulation.carry_out(run) { run.now <= time }
   claim Server.trim never called
   claim if is_armed(old self) { is_armed(self) }
 
@@ -162,6 +185,11 @@ pub fn Simulation.finish(edit self, limit: Duration) -> Bool {
   @unchecked = Map.of(@servers, server => (server.id, 0))
   var has_settled = @is_settled()
   while not has_settled and @now < deadline {
+    invariant @now <= deadline
+    invariant if has_settled {
+      any Simulation.is_settled(checked) returned true { checked.now <= deadline }
+    }
+
     // The run is checked once every `patience`, but only if something has happened.
     quiet = (@agenda.peek()?.at else deadline) - @now
     @run_until(min(@now + max(quiet.round_up(@patience), @patience), deadline))
@@ -180,13 +208,20 @@ pub fn Simulation.finish(edit self, limit: Duration) -> Bool {
 
 // Brings `seen` up to date. Returns what it was before, or none if the tree hasn't changed.
 pub fn Simulation.look(edit self) -> Tree? {
-  if @touched is some(pairs) and pairs.all(pair => @is_in_tree(pair) == @seen.branches.has(pair)) {
-    @touched = List<Pair>()
+  claim is_current(@seen, @servers, @network.cut, [])
+  claim match result {
+    some(earlier) => identical(earlier, old @seen) and earlier != @seen
+    none => @seen == old @seen
+  }
+
+  if @touched.pairs is some(pairs)
+      and pairs.all(pair => @is_in_tree(pair) == @seen.branches.has(pair)) {
+    @touched.pairs = List<Pair>()
     return none
   }
 
   earlier = replace(edit @seen, @tree())
-  @touched = List<Pair>()
+  @touched.pairs = List<Pair>()
   if earlier == @seen { none } else { earlier }
 }
 
@@ -194,6 +229,7 @@ pub fn Simulation.tree(self) -> Tree {
   // A link is shown as a branch just when it works, and either end sends bodies on it.
   claim every pair in result.branches { is_branch(self, pair) }
   claim every a: NodeId, b: NodeId { not feeds(self, a, b) or result.branches.has(Pair(a, b)) }
+  claim shows_who_runs(result, @servers)
 
   var branches = Set<Pair>()
   for index, server in @servers {
@@ -222,13 +258,6 @@ fn Simulation.is_in_tree(self, pair: Pair) -> Bool {
   @is_working(pair)
     and (@servers[pair.low].node?.links.get(pair.high)?.role == :branch
       or @servers[pair.high].node?.links.get(pair.low)?.role == :branch)
-}
-
-// Notes links for the next `look`, until it would be as quick for that to build the whole tree.
-fn Simulation.touch(edit self, pairs: [Pair]) {
-  most = @servers.size + @network.latencies.size
-  edit touched = @touched else return
-  if touched.size + pairs.size <= most { touched.extend(pairs) } else { @touched = none }
 }
 
 fn Simulation.is_running(self, id: NodeId) -> Bool { @servers[id].node is not none }
@@ -310,14 +339,19 @@ fn Simulation.restart(edit self, id: NodeId) {
   claim if is_armed(old self) { is_armed(self) }
 
   if not @is_running(id) { @forget_who_runs() }
-  if @touched is not none { @touch(@servers[id].neighbors.map(peer => Pair(id, peer))) }
+  if @touched.pairs is not none {
+    @touched.add(@servers[id].neighbors.map(peer => Pair(id, peer)))
+  }
+
   step = @servers[id].restart(@now)
   @carry_out(id, step)
 }
 
 fn Simulation.forget_who_runs(edit self) {
+  claim @running is none and @touched.pairs is none
+
   @running = none
-  @touched = none
+  @touched.pairs = none
 }
 
 fn Simulation.trim(edit self, group: Group) -> Effect {
@@ -350,6 +384,7 @@ fn Simulation.dispatch(edit self, pending: Pending) {
 // Gives a server its packet or alarm. Returns what it would do next, or none if it's down.
 fn Simulation.take_in(edit self, pending: Pending) -> Step<Stamped<BodySize>>? {
   proved require is_true(@servers, pending.input) and misses_no_packet(self, pending)
+  claim @now == pending.at
   claim if result is some(step) {
     pending.to < @servers.size and shows_only_saved(@servers[pending.to], step)
   }
@@ -357,7 +392,7 @@ fn Simulation.take_in(edit self, pending: Pending) -> Step<Stamped<BodySize>>? {
   @now = pending.at
   handed_before = @servers[pending.to].inbox.handed.size
   step = try @servers[pending.to].handle(pending.input, @now)
-  if switched_link(pending.input, step) is some(peer) { @touch([Pair(pending.to, peer)]) }
+  if switched_link(pending.input, step) is some(peer) { @touched.add([Pair(pending.to, peer)]) }
   if pending.input is :packet(_, :full(message)) {
     edit tally = @tallies[message.id]
     if step.delivery is none {
@@ -494,6 +529,31 @@ spec fn feeds(simulation: Simulation, from: NodeId, to: NodeId) -> Bool {
 
 spec fn is_branch(simulation: Simulation, pair: Pair) -> Bool {
   feeds(simulation, pair.low, pair.high) or feeds(simulation, pair.high, pair.low)
+}
+
+spec fn runs(servers: [Server<BodySize>], id: NodeId) -> Bool { servers.get(id)?.node is not none }
+
+spec fn shows_who_runs(tree: Tree, servers: [Server<BodySize>]) -> Bool {
+  tree.is_running.size == servers.size
+    and every id in 0..servers.size { tree.is_running[id] == runs(servers, id) }
+}
+
+// The tree has just the working links on which either end sends bodies, but for some exceptions.
+spec fn is_current(
+  tree: Tree,
+  servers: [Server<BodySize>],
+  cut: Set<Pair>,
+  exceptions: [Pair],
+) -> Bool {
+  shows_who_runs(tree, servers) and every pair: Pair {
+    exceptions.has(pair)
+      or tree.branches.has(pair)
+        == (runs(servers, pair.low)
+          and runs(servers, pair.high)
+          and not cut.has(pair)
+          and (sends_bodies(servers[pair.low], pair.high)
+            or sends_bodies(servers[pair.high], pair.low)))
+  }
 }
 
 // Each server's messages have reached every neighbor to which it has a working link.
