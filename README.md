@@ -79,6 +79,9 @@ down), and 1,000,000 events, counting repeats. The first line that goes over a l
 Memory still grows with servers × messages, and nothing limits that. 1,000 servers and 2,000 messages
 take about 10 seconds and 370 MB.
 
+The timeline counts the tree's pieces and loops afresh each time that it changes. So use `--summary` if
+a branch flaps thousands of times in a large network.
+
 ## Causal order
 With `order any`, a correction can be handed over before the setting that it corrects. With
 `order causal`, a message *follows* every message that its publisher had handed over before publishing
@@ -138,7 +141,8 @@ as nobody forges a message in its name. They're proved for the simulated servers
 between saving a message and handing it over.
 
 ### Handing over
-- A server never hands its application the same message twice, even after a restart.
+- A server never hands its application the same message twice, or uses a number twice, however often it
+  trims and restarts.
 - A running server saves each body that's new to it, and hands it over at once if it has handed over all
   that the body names. It hands over its own at once.
 - No message stays held once its server has handed over all that it names. A crash or a restart changes
@@ -200,13 +204,15 @@ These hold with any losses, cuts, crashes and restarts.
   get.
 - No running server is ever wrong to think that a neighbor has had a message.
 - A run only counts as *settled* if each running server's messages have been saved by all its running
-  neighbors that aren't cut off from it. Some may still be held. That a run does settle is only tested.
+  neighbors that aren't cut off from it. Some may still be held. That a run does settle, and
+  ends at the first check after that, is only tested.
 - Up to the last event, each running server's next requests and reminders have their alarms set, for
   just when they're due. Ringing them in order, and after the last event, is only tested.
 - No alarm rings while a packet that arrives by then has yet to be taken in. So one that arrives at the
   very end of a wait is in time.
-- The tree has a link as a branch just when it works and either end sends bodies on it. Drawing it is
-  only tested.
+- The tree has a link as a branch just when it works and either end sends bodies on it. Each time that
+  the timeline looks, it gets that very tree, and is told of a change just when there's one. Drawing it
+  and listing its changes are only tested.
 - A run starts with its scenario's latencies, loss, jitter, order, `retry`, `patience` and `backoff`.
   That it gets the scenario's `settle` is only tested.
 - The network gives a packet its link's latency plus at most the jitter, and loses one that's sent over
@@ -229,6 +235,7 @@ These hold with any losses, cuts, crashes and restarts.
 - That the same packets go at the same times under either order, with or without trims.
 - That the ready message that arrived first goes next, and that names are sorted, and leave out all that
   another of them follows. Runs with random faults are compared with a slow model of those rules.
+- How long a run takes. test/pace.sh times large scenarios in which little happens.
 - The scenario's format, the timeline, a trim's counts, an inbox's rows, the outcome's wording and the
   numbers in the report.
 
