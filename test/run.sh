@@ -1,5 +1,5 @@
 #!/bin/sh
-# Runs the built program, $PROGRAM, on the scenarios that come with it, and on a large one.
+# Runs the built program, $PROGRAM, on the scenarios that come with it, and on six large ones.
 set -eu
 scenarios=$(dirname "$0")/../scenarios
 
@@ -19,6 +19,7 @@ expect_line '^bodies +1\.0[0-9] per delivery'
 # The same scenario gives the same run.
 "$PROGRAM" < "$scenarios/fleet.txt" | cmp - out
 
+# A tenth of 2,000 servers are down for a while, and bodies are still sent about once per server.
 "$PROGRAM" --summary > out <<END
 servers 2000
 mesh 8

@@ -62,3 +62,20 @@ test "a trim of a server that doesn't exist is a mistake" {
     }
   })
 }
+
+test "the first line whose cut or heal names no link is the mistake, and not the earliest event" {
+  input = """
+    servers 4
+    link 0 1
+    link 2 3
+    at 5s cut 0 1
+    at 9s heal 0..1 2..3
+    at 1s cut 0 3
+    """
+  with_tool(() => {
+    expect run_command("", input: input) == CommandResult {
+      exit_code: 1,
+      stderr: "mendcast: line 5: there's no link between 0..1 and 2..3\n",
+    }
+  })
+}

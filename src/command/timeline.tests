@@ -100,3 +100,72 @@ test "the timeline shows each change to the tree, and none for events that leave
 
     """
 }
+
+test "the timeline shows loops, and cuts and heals between ranges that overlap" {
+  input = """
+    servers 5
+    link 0 1 10ms
+    link 0 2 11ms
+    link 1 2 13ms
+    link 1 3 17ms
+    link 2 3 19ms
+    link 3 4 7ms
+    at 0s crash 4
+    at 0s show
+    at 1s cut 1..3 1..3
+    at 1s show
+    at 2s heal 2..3 0..2
+    at 3s publish 3 100
+    at 5s restart 4
+    """
+  expect output_of(input) == """
+    5 servers, 6 links, 0% loss, patience 480ms, retry 48ms
+
+       0.000s  crash 4
+                 dropped 3-4
+                 leaving 5 branches over 4 servers, with 2 loops
+       0.000s  the tree
+               0
+               ├─ 1
+               │  └─ 3
+               └─ 2
+               loops: 1-2 2-3
+               down: 4
+       1.000s  cut between 1..3 and 1..3
+                 dropped 1-2 1-3 2-3
+                 leaving 2 branches over 4 servers, in 2 pieces
+       1.000s  the tree
+               0
+               ├─ 1
+               └─ 2
+               3
+               down: 4
+       2.000s  heal between 2..3 and 0..2
+                 added   1-2 1-3 2-3
+                 leaving 5 branches over 4 servers, with 2 loops
+       3.000s  server 3 publishes 3:1, 100 bytes
+                 dropped 0-2 1-2
+                 leaving 3 branches over 4 servers
+       5.000s  restart 4
+                 added   3-4
+                 leaving 4 branches over 5 servers
+       5.960s  the run ends
+               0
+               └─ 1
+                  └─ 3
+                     ├─ 2
+                     └─ 4
+
+    message      at  reached  median   slowest  bodies  duplicate  lost  wasted bytes
+        3:1  3.000s      5/5  19.0ms  2613.0ms       9          4     1           868
+
+    deliveries  4, of 1 message
+    delay       median 19.0ms, 99th percentile 2613.0ms, slowest 2613.0ms
+    bodies      2.25 per delivery (a flood: 2.00)
+    sent        1,332 bytes (a flood: 928)
+    wasted      868 bytes: 464 duplicate, 116 lost, 288 signals
+    tree        4 branches over 5 servers
+    outcome     every running server has every message
+
+    """
+}

@@ -257,3 +257,40 @@ test "a new message doesn't hurry a slow reminder, but a packet from the neighbo
 
     """
 }
+
+test "over links with no latency, one reminder's answer comes before the next reminder" {
+  input = """
+    servers 3
+    link 0 1 0s
+    link 0 2 0s
+    link 1 2 0s
+    at 0s loss 100%
+    at 0s publish 0 100
+    at 0s loss 0%
+    """
+  expect output_of(input) == """
+    3 servers, 3 links, 0% loss, patience 100ms, retry 10ms
+
+       0.000s  loss becomes 100%
+       0.000s  server 0 publishes 0:1, 100 bytes
+       0.000s  loss becomes 0%
+                 dropped 0-2
+                 leaving 2 branches over 3 servers
+       0.100s  the run ends
+               0
+               └─ 1
+                  └─ 2
+
+    message      at  reached  median  slowest  bodies  duplicate  lost  wasted bytes
+        0:1  0.000s      3/3  10.0ms   10.0ms       5          1     2           428
+
+    deliveries  2, of 1 message
+    delay       median 10.0ms, 99th percentile 10.0ms, slowest 10.0ms
+    bodies      2.50 per delivery (a flood: 2.00)
+    sent        660 bytes (a flood: 464)
+    wasted      428 bytes: 116 duplicate, 232 lost, 80 signals
+    tree        2 branches over 3 servers
+    outcome     every running server has every message
+
+    """
+}
