@@ -8,7 +8,7 @@ import ./scenario { BodySize, Event, Scenario }
 import ./server {
   Input, Server, has_saved, sends_bodies, shows_only_saved, switched_link, trusts, waits_for,
 }
-import ./tally { Tallies, Tally, count_sent }
+import ./tally { Tallies, count_handed, count_published, count_received, count_sent }
 import ./topology { Group, Pair }
 import ./tree { Tree }
 import ./wire { MessageId, NodeId, Stamped }
@@ -321,9 +321,7 @@ fn Simulation.publish(edit self, origin: NodeId, size: BodySize) -> MessageId? {
 
   step = try @servers[origin].handle(:publish(size), @now)
   message = step.delivery else panic("a node delivers its own messages")
-  flood_bodies = @servers[origin].neighbors.size
-  names = message.body.names().size
-  @tallies[message.id] = Tally { published_at: @now, size, names, flood_bodies }
+  count_published(edit @tallies, message, @servers[origin].neighbors.size, @now)
   @carry_out(origin, step)
   message.id
 }
@@ -393,22 +391,14 @@ fn Simulation.take_in(edit self, pending: Pending) -> Step<Stamped<BodySize>>? {
   handed_before = @servers[pending.to].inbox.handed.size
   step = try @servers[pending.to].handle(pending.input, @now)
   if switched_link(pending.input, step) is some(peer) { @touched.add([Pair(pending.to, peer)]) }
+  if step.delivery is not none { @unchecked[pending.to] = 0 }
+
+  server = @servers[pending.to]
   if pending.input is :packet(_, :full(message)) {
-    edit tally = @tallies[message.id]
-    if step.delivery is none {
-      tally.duplicates += 1
-    } else {
-      @unchecked[pending.to] = 0
-      tally.arrivals += 1
-      tally.flood_bodies += @servers[pending.to].neighbors.size - 1
-    }
+    count_received(edit @tallies, message.id, step.delivery is not none, server.neighbors.size)
   }
 
-  for message in @servers[pending.to].inbox.handed[handed_before..] {
-    edit tally = @tallies[message.id]
-    tally.delays.push(@now - tally.published_at)
-  }
-
+  count_handed(edit @tallies, server.inbox.handed[handed_before..], @now)
   step
 }
 
