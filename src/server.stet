@@ -265,6 +265,10 @@ spec fn brings<Body>(
   }
 }
 
+pub spec fn runs<Body>(servers: [Server<Body>], id: NodeId) -> Bool {
+  servers.get(id)?.node is not none
+}
+
 // The server is running, and acts as if this neighbor has the message.
 pub spec fn trusts<Body>(server: Server<Body>, peer: NodeId, id: MessageId) -> Bool {
   server.node is some(node) and believes(node, peer, id)

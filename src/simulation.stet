@@ -1,12 +1,13 @@
 // Runs servers over the simulated network, on a simulated clock. A seed always gives the same run.
-import random { Rng }
+import random
 import ./inbox { is_among_first, past_comes_first }
 import ./link { Interval, Link }
 import ./network { Network }
 import ./node { Alarm, Step, shows }
+import ./publishers { Publishers, knows_who_runs }
 import ./scenario { BodySize, Event, Scenario }
 import ./server {
-  Input, Server, has_saved, sends_bodies, shows_only_saved, switched_link, trusts, waits_for,
+  Input, Server, has_saved, runs, sends_bodies, shows_only_saved, switched_link, trusts, waits_for,
 }
 import ./tally { Tallies, count_handed, count_published, count_received, count_sent }
 import ./topology { Group, Pair }
@@ -47,8 +48,7 @@ pub type Simulation {
   touched: Touched,
   agenda: Heap<Pending> = Heap(),
   scheduled: Int = 0,
-  publishers: Rng,
-  running: List<NodeId>? = none,  // This is none until it's needed, and after it changes.
+  publishers: Publishers,
   patience: Interval,
   last_body_at: Duration = 0s,  // No body that has been sent arrives later than this.
   // The servers that may be waiting for a confirmation, each with the first link that may be.
@@ -77,10 +77,7 @@ pub type Simulation {
   }
 
   // The list of running servers is never stale, and nor is `seen`, but for the touched links.
-  claim if @running is some(ids) {
-    every id: NodeId { ids.has(id) == runs(@servers, id) }
-  }
-
+  claim knows_who_runs(@publishers, @servers)
   claim if @touched.pairs is some(pairs) { is_current(@seen, @servers, @network.cut, pairs) }
 
 pub fn Simulation.new(scenario: Scenario) -> Simulation {
@@ -106,7 +103,7 @@ pub fn Simulation.new(scenario: Scenario) -> Simulation {
     ),
     network,
     touched: Touched { most: scenario.servers + scenario.latencies.size },
-    publishers: random.stream(scenario.seed, 2),
+    publishers: Publishers(random.stream(scenario.seed, 2)),
     patience: scenario.timing.patience,
   }
 }
@@ -130,7 +127,7 @@ pub fn Simulation.apply(edit self, event: Event) -> ignorable Effect? {
 
   match event {
     :publish(chosen, size) => {
-      origin = try (chosen else @any_running())
+      origin = try (chosen else @publishers.choose(@servers))
       return :published(try @publish(origin, size))
     }
     :crash(group) => for id in group.first..=group.last { @crash(id) }
@@ -310,12 +307,6 @@ fn Simulation.is_waiting(self, id: NodeId, peer: NodeId, link: Link) -> Bool {
   not link.unconfirmed.is_empty() and @is_working(Pair(id, peer))
 }
 
-fn Simulation.any_running(edit self) -> NodeId? {
-  if @running is none { @running = @servers.filter_map(server => server.node?.id) }
-  running = @running else panic("they have just been listed")
-  @publishers.choice(running)
-}
-
 fn Simulation.publish(edit self, origin: NodeId, size: BodySize) -> MessageId? {
   claim if is_armed(old self) { is_armed(self) }
 
@@ -346,9 +337,9 @@ fn Simulation.restart(edit self, id: NodeId) {
 }
 
 fn Simulation.forget_who_runs(edit self) {
-  claim @running is none and @touched.pairs is none
+  claim @touched.pairs is none
 
-  @running = none
+  @publishers.forget_who_runs()
   @touched.pairs = none
 }
 
@@ -520,8 +511,6 @@ spec fn feeds(simulation: Simulation, from: NodeId, to: NodeId) -> Bool {
 spec fn is_branch(simulation: Simulation, pair: Pair) -> Bool {
   feeds(simulation, pair.low, pair.high) or feeds(simulation, pair.high, pair.low)
 }
-
-spec fn runs(servers: [Server<BodySize>], id: NodeId) -> Bool { servers.get(id)?.node is not none }
 
 spec fn shows_who_runs(tree: Tree, servers: [Server<BodySize>]) -> Bool {
   tree.is_running.size == servers.size
