@@ -104,6 +104,8 @@ pub fn Server.new<Body: Copy + Owned>(
   }
 }
 
+pub fn Server.is_running<Body>(self) -> Bool { @node is not none }
+
 // Returns what's left for the network and the clock to do, or none if the server is down.
 pub fn Server.handle<Body: Copy + Owned>(
   edit self,

@@ -1,7 +1,8 @@
 // Runs servers over the simulated network, on a simulated clock. A seed always gives the same run.
 import random
+import ./fleet { is_working }
 import ./inbox { is_among_first, past_comes_first }
-import ./link { Interval, Link }
+import ./link { Interval }
 import ./network { Network }
 import ./node { Alarm, Step, shows }
 import ./publishers { Publishers, knows_who_runs }
@@ -9,6 +10,7 @@ import ./scenario { BodySize, Event, Scenario }
 import ./server {
   Input, Server, has_saved, runs, sends_bodies, shows_only_saved, switched_link, trusts, waits_for,
 }
+import ./settling { Settling, is_waiting }
 import ./tally { Tallies, count_handed, count_published, count_received, count_sent }
 import ./topology { Group, Pair }
 import ./tree { Tree }
@@ -50,9 +52,7 @@ pub type Simulation {
   scheduled: Int = 0,
   publishers: Publishers,
   patience: Interval,
-  last_body_at: Duration = 0s,  // No body that has been sent arrives later than this.
-  // The servers that may be waiting for a confirmation, each with the first link that may be.
-  unchecked: Map<NodeId, Size> = Map(),
+  settling: Settling = Settling(),
 }
   claim every index, server in @servers { server.id == index }
   claim is_heap(@agenda.items(), is_sooner)
@@ -179,7 +179,7 @@ pub fn Simulation.finish(edit self, limit: Duration) -> Bool {
   claim never uses count_sent except [Simulation.carry_out]
 
   deadline = @now + limit
-  @unchecked = Map.of(@servers, server => (server.id, 0))
+  @settling.begin(@servers)
   var has_settled = @is_settled()
   while not has_settled and @now < deadline {
     invariant @now <= deadline
@@ -190,7 +190,10 @@ pub fn Simulation.finish(edit self, limit: Duration) -> Bool {
     // The run is checked once every `patience`, but only if something has happened.
     quiet = (@agenda.peek()?.at else deadline) - @now
     @run_until(min(@now + max(quiet.round_up(@patience), @patience), deadline))
-    has_settled = not @is_busy() and @is_settled()
+
+    // Both checks ask the same question. The quick one spares a long `settle` from looking at the
+    // whole run each time, but only the whole look is proved, so that has the last word.
+    has_settled = @settling.seems_settled(@servers, @network, @now) and @is_settled()
   }
 
   // Alarms would ring forever for a neighbor that's gone, so only the packets in flight are
@@ -244,67 +247,29 @@ pub fn Simulation.tree(self) -> Tree {
       }
 
       pair = Pair(node.id, peer)
-      if link.role is :branch and @is_working(pair) { branches.add(pair) }
+      if link.role is :branch and is_working(@servers, @network, pair) { branches.add(pair) }
     }
   }
 
-  Tree { is_running: @servers.map(server => server.node is not none), branches }
+  Tree { is_running: @servers.map(server => server.is_running()), branches }
 }
 
 fn Simulation.is_in_tree(self, pair: Pair) -> Bool {
-  @is_working(pair)
+  is_working(@servers, @network, pair)
     and (@servers[pair.low].node?.links.get(pair.high)?.role == :branch
       or @servers[pair.high].node?.links.get(pair.low)?.role == :branch)
 }
 
-fn Simulation.is_running(self, id: NodeId) -> Bool { @servers[id].node is not none }
-
-fn Simulation.is_working(self, pair: Pair) -> Bool {
-  @is_running(pair.low) and @is_running(pair.high) and not @network.is_cut(pair)
-}
-
-// Whether every message has been confirmed over every link that works. A body may also be on its
-// way over one that has just failed.
+// Looks at the whole run, to see that every message has been confirmed over every link that works.
+// A body may also be on its way over one that has just failed.
 fn Simulation.is_settled(self) -> Bool {
   claim if result { has_spread(self) }
 
   if @agenda.unordered().any(pending => pending.input is :packet(_, :full(_))) { return false }
   @servers.all(server => {
     node = server.node else return true
-    node.links.all((peer, link) => not @is_waiting(node.id, peer, link))
+    node.links.all((peer, link) => not is_waiting(@servers, @network, node.id, peer, link))
   })
-}
-
-// Finds the same as `not is_settled`, once the events are over, but goes on from where it stopped.
-// A link that isn't waiting then stays so until its server gets a new message.
-fn Simulation.is_busy(edit self) -> Bool {
-  if @now < @last_body_at { return true }
-  while not @unchecked.is_empty() {
-    id = @unchecked.key_at(@unchecked.size - 1)
-    if @first_waiting(id, @unchecked[id]) is some(place) {
-      @unchecked[id] = place
-      return true
-    }
-
-    @unchecked.swap_remove(id)
-  }
-
-  false
-}
-
-// Returns the position of a server's first link that's waiting, from `start` on.
-fn Simulation.first_waiting(self, id: NodeId, start: Size) -> Size? {
-  node = try @servers[id].node
-  for place in start..node.links.size {
-    if @is_waiting(id, node.links.key_at(place), node.links.value_at(place)) { return place }
-  }
-
-  none
-}
-
-// Whether this end of a link is waiting for a confirmation that can come.
-fn Simulation.is_waiting(self, id: NodeId, peer: NodeId, link: Link) -> Bool {
-  not link.unconfirmed.is_empty() and @is_working(Pair(id, peer))
 }
 
 fn Simulation.publish(edit self, origin: NodeId, size: BodySize) -> MessageId? {
@@ -320,14 +285,14 @@ fn Simulation.publish(edit self, origin: NodeId, size: BodySize) -> MessageId? {
 fn Simulation.crash(edit self, id: NodeId) {
   claim if is_armed(old self) { is_armed(self) }
 
-  if @is_running(id) { @forget_who_runs() }
+  if @servers[id].is_running() { @forget_who_runs() }
   @servers[id].crash()
 }
 
 fn Simulation.restart(edit self, id: NodeId) {
   claim if is_armed(old self) { is_armed(self) }
 
-  if not @is_running(id) { @forget_who_runs() }
+  if not @servers[id].is_running() { @forget_who_runs() }
   if @touched.pairs is not none {
     @touched.add(@servers[id].neighbors.map(peer => Pair(id, peer)))
   }
@@ -382,7 +347,7 @@ fn Simulation.take_in(edit self, pending: Pending) -> Step<Stamped<BodySize>>? {
   handed_before = @servers[pending.to].inbox.handed.size
   step = try @servers[pending.to].handle(pending.input, @now)
   if switched_link(pending.input, step) is some(peer) { @touched.add([Pair(pending.to, peer)]) }
-  if step.delivery is not none { @unchecked[pending.to] = 0 }
+  if step.delivery is not none { @settling.note_new_message(pending.to) }
 
   server = @servers[pending.to]
   if pending.input is :packet(_, :full(message)) {
@@ -402,7 +367,7 @@ fn Simulation.carry_out(edit self, id: NodeId, step: Step<Stamped<BodySize>>) {
   for send in step.sends {
     count_sent(edit @tallies, send.packet)
     if @network.transit(id, send.to) is some(delay) {
-      if send.packet is :full(_) { @last_body_at = max(@last_body_at, @now + delay) }
+      if send.packet is :full(_) { @settling.note_body_sent(@now + delay) }
       @schedule(@now + delay, send.to, :packet(id, send.packet))
     }
   }

@@ -485,7 +485,9 @@ test "whatever stays down or cut, connected servers end up with the same message
   expect simulation.finish(10m)
   handed = sizes_handed(simulation)
   for pair, _ in simulation.network.latencies {
-    if simulation.is_working(pair) { expect handed[pair.low] == handed[pair.high] }
+    if is_working(simulation.servers, simulation.network, pair) {
+      expect handed[pair.low] == handed[pair.high]
+    }
   }
 }
 
@@ -517,7 +519,7 @@ test "once all is mended, every server has been handed each published message ex
   everyone = Group { first: 0, last: 5 }
   simulation.apply(:heal(everyone, everyone))
   for id in 0..6 {
-    if not simulation.is_running(id) { simulation.apply(:restart(only(id))) }
+    if not simulation.servers[id].is_running() { simulation.apply(:restart(only(id))) }
   }
 
   expect simulation.finish(10m)
@@ -552,7 +554,7 @@ test "when time runs out, just the packets on their way arrive, and their bodies
   for pending in at_limit.agenda.unordered() {
     :packet(_, packet) = pending.input else continue
     end = max(end, pending.at)
-    if packet is :full(message) and at_limit.is_running(pending.to) {
+    if packet is :full(message) and at_limit.servers[pending.to].is_running() {
       handed[pending.to].add(message.id)
     }
   }
@@ -777,7 +779,7 @@ test "through any faults, a trim drops just what's been handed over, and shown b
 
     var expected = journals(simulation), dropped = 0, kept = 0
     for id in group.first..=group.last {
-      if not simulation.is_running(id) { continue }
+      if not simulation.servers[id].is_running() { continue }
       left = models[id].trim(simulation.servers[id])
       dropped += expected[id].size - left.size
       kept += left.size

@@ -113,7 +113,7 @@ fn holding(simulation: Simulation) -> Holding {
 
 fn outcome(simulation: Simulation, is_settled: Bool) -> Text {
   behind = simulation.servers.count(server => {
-    server.node is not none and server.inbox.handed.size < simulation.tallies.size
+    server.is_running() and server.inbox.handed.size < simulation.tallies.size
   })
 
   if behind == 0 { return "every running server has every message" }
