@@ -1,6 +1,6 @@
 // The simulated network, which delays, reorders and loses packets.
 import random { Rng }
-import ./topology { Group, Pair, are_in_order, lists_peer, look_up_links, neighbor_lists }
+import ./topology { Group, Pair, are_in_order, links_between, lists_peer, neighbor_lists }
 import ./wire { NodeId }
 
 pub type Percent = F64 where 0.0 <= it <= 100.0
@@ -10,7 +10,7 @@ pub type Network {
   pub readonly neighbors: List<List<NodeId>>,   // Each server's, in order.
   pub loss: Percent,
   pub readonly jitter: Duration,
-  pub readonly cut: Set<Pair>,
+  pub readonly cut: Map<Pair, ()>,  // A set, but `links_between` searches a Map.
   rng: Rng,
 }
   claim are_in_order(@neighbors)
@@ -18,7 +18,7 @@ pub type Network {
     lists_peer(@neighbors, id, peer) == @latencies.has(Pair(id, peer))
   }
 
-  claim every pair in @cut { @latencies.has(pair) }
+  claim every pair, _ in @cut { @latencies.has(pair) }
 
 pub fn Network.new(
   servers: Size,
@@ -28,7 +28,7 @@ pub fn Network.new(
   take rng: Rng,
 ) -> Network {
   neighbors = neighbor_lists(servers, latencies.keys())
-  Network { latencies, neighbors, loss, jitter, cut: Set(), rng }
+  Network { latencies, neighbors, loss, jitter, cut: Map(), rng }
 }
 
 // Returns how long a packet that's sent now takes to arrive, or none if it's lost.
@@ -45,46 +45,37 @@ pub fn Network.transit(edit self, from: NodeId, to: NodeId) -> Duration? {
 
 pub fn Network.is_cut(self, pair: Pair) -> Bool { @cut.has(pair) }
 
-pub fn Network.cut_between(edit self, a: Group, b: Group) {
+// Returns the links that it cut, among which may be some that already were.
+pub fn Network.cut_between(edit self, a: Group, b: Group) -> ignorable List<Pair> {
   claim every pair: Pair {
     @cut.has(pair) == ((old @cut).has(pair) or (@latencies.has(pair) and pair.joins(a, b)))
   }
 
-  if look_up_links(@neighbors, a, b, @latencies.size) is some(pairs) {
-    for pair in pairs { @cut.add(pair) }
-  } else {
-    for pair, _ in @latencies {
-      if pair.joins(a, b) { @cut.add(pair) }
-    }
-  }
+  claim every pair, _ in @latencies { not pair.joins(a, b) or result.has(pair) }
+
+  pairs = links_between(@neighbors, @latencies, a, b)
+  for pair in pairs { @cut[pair] = () }
+  pairs
 }
 
-pub fn Network.heal_between(edit self, a: Group, b: Group) {
+// Returns the links that it healed, among which may be some that weren't cut.
+pub fn Network.heal_between(edit self, a: Group, b: Group) -> ignorable List<Pair> {
   claim every pair: Pair {
     @cut.has(pair) == ((old @cut).has(pair) and not pair.joins(a, b))
   }
 
-  if look_up_links(@neighbors, a, b, @cut.size) is some(pairs) {
-    for pair in pairs { @cut.swap_remove(pair) }
+  claim every pair, _ in old @cut { not pair.joins(a, b) or result.has(pair) }
+
+  pairs = links_between(@neighbors, @cut, a, b)
+
+  // Taking many out one at a time is slower than keeping the rest.
+  if pairs.size > @cut.size / 8 {
+    @cut.retain((pair, _) => not pair.joins(a, b))
   } else {
-    @cut.retain(pair => not pair.joins(a, b))
+    for pair in pairs { @cut.swap_remove(pair) }
   }
-}
 
-// Returns every link that a cut between two groups could change.
-pub fn Network.links_to_cut(self, a: Group, b: Group) -> List<Pair> {
-  claim every pair, _ in @latencies { not pair.joins(a, b) or result.has(pair) }
-
-  look_up_links(@neighbors, a, b, @latencies.size)
-    else @latencies.filter_map((pair, _) => if pair.joins(a, b) { pair } else { none })
-}
-
-// Returns every link that a heal between two groups could change.
-pub fn Network.links_to_heal(self, a: Group, b: Group) -> List<Pair> {
-  claim every pair in @cut { not pair.joins(a, b) or result.has(pair) }
-
-  look_up_links(@neighbors, a, b, @cut.size)
-    else @cut.filter_map(pair => if pair.joins(a, b) { pair } else { none })
+  pairs
 }
 
 pub fn random_duration(edit rng: Rng, low: Duration, high: Duration) -> Duration {

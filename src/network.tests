@@ -65,6 +65,6 @@ test "a cut or a heal changes just the links between its groups, however wide th
       }
     }
 
-    expect network.cut == cut
+    expect Set.of(network.cut.keys()) == cut
   }
 }

@@ -4,7 +4,7 @@ import time
 import ./inbox { Order }
 import ./link { Interval, Timing }
 import ./network { Percent, random_duration }
-import ./topology { Group, Pair, look_up_links, mesh, neighbor_lists }
+import ./topology { Group, Pair, links_between, mesh, neighbor_lists }
 import ./wire { NodeId }
 
 // A simulated body is nothing but its size in bytes.
@@ -215,12 +215,7 @@ fn check_links(events: [Timed], servers: Size, latencies: Map<Pair, Duration>) {
   if first_lines.is_empty() { return }
   neighbors = neighbor_lists(servers, latencies.keys())
   for (a, b), line in first_lines {
-    has_link = match look_up_links(neighbors, a, b, latencies.size) {
-      some(pairs) => not pairs.is_empty()
-      none => latencies.any((pair, _) => pair.joins(a, b))
-    }
-
-    if not has_link {
+    if links_between(neighbors, latencies, a, b, one_will_do: true).is_empty() {
       fail Mistake { line, message: "there's no link between {a.label()} and {b.label()}" }
     }
   }

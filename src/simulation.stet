@@ -133,14 +133,8 @@ pub fn Simulation.apply(edit self, event: Event) -> ignorable Effect? {
     :crash(group) => for id in group.first..=group.last { @crash(id) }
     :restart(group) => for id in group.first..=group.last { @restart(id) }
     :trim(group) => return @trim(group)
-    :cut(a, b) => {
-      if @touched.pairs is not none { @touched.add(@network.links_to_cut(a, b)) }
-      @network.cut_between(a, b)
-    }
-    :heal(a, b) => {
-      if @touched.pairs is not none { @touched.add(@network.links_to_heal(a, b)) }
-      @network.heal_between(a, b)
-    }
+    :cut(a, b) => @touched.add(@network.cut_between(a, b))
+    :heal(a, b) => @touched.add(@network.heal_between(a, b))
     :loss(share) => @network.loss = share
     :show | :inbox(_) => {}
   }
@@ -486,7 +480,7 @@ spec fn shows_who_runs(tree: Tree, servers: [Server<BodySize>]) -> Bool {
 spec fn is_current(
   tree: Tree,
   servers: [Server<BodySize>],
-  cut: Set<Pair>,
+  cut: Map<Pair, ()>,
   exceptions: [Pair],
 ) -> Bool {
   shows_who_runs(tree, servers) and every pair: Pair {

@@ -59,17 +59,45 @@ pub fn neighbor_lists(servers: Size, pairs: [Pair]) -> List<List<NodeId>> {
   lists
 }
 
-// A lookup is only tried if it takes this many times fewer steps, so giving one up wastes little.
+// A lookup is only tried if it takes this many times fewer steps than a scan, so giving one up
+// wastes little.
 const lookup_margin = 64
 
-// Returns the links between two groups, some perhaps twice, from each server's neighbors in order.
-// Returns none if it would be about as quick to go through `rivals` links, and test each of them.
-pub fn look_up_links(neighbors: [List<NodeId>], a: Group, b: Group, rivals: Size) -> List<Pair>? {
-  proved require are_in_order(neighbors)
-  proved require every id: NodeId, peer: NodeId {
-    lists_peer(neighbors, id, peer) == lists_peer(neighbors, peer, id)
+// Returns each of the `candidates` that joins two groups. It may return some twice, and other links
+// that join them too. With `one_will_do`, it may stop at the first.
+pub fn links_between<V>(
+  neighbors: [List<NodeId>],
+  candidates: Map<Pair, V>,
+  a: Group,
+  b: Group,
+  one_will_do: Bool = false,
+) -> List<Pair> {
+  proved require are_in_order(neighbors) and are_mutual(neighbors)
+  proved require every pair, _ in candidates { lists_peer(neighbors, pair.low, pair.high) }
+  claim every pair in result {
+    lists_peer(neighbors, pair.low, pair.high) and pair.joins(a, b)
   }
 
+  claim (one_will_do and not result.is_empty())
+    or every pair, _ in candidates { not pair.joins(a, b) or result.has(pair) }
+
+  if look_up_links(neighbors, a, b, candidates.size / lookup_margin) is some(found) { return found }
+
+  var pairs = List<Pair>()
+  if not one_will_do { pairs.reserve(candidates.size) }
+  for pair, _ in candidates {
+    if not pair.joins(a, b) { continue }
+    pairs.push(pair)
+    if one_will_do { break }
+  }
+
+  pairs
+}
+
+// Finds the links between two groups in the narrower one's lists of neighbors. Returns none if that
+// would take it through more than `limit` servers, or more than `limit` links.
+fn look_up_links(neighbors: [List<NodeId>], a: Group, b: Group, limit: Size) -> List<Pair>? {
+  proved require are_in_order(neighbors) and are_mutual(neighbors)
   claim if result is some(pairs) {
     every pair: Pair {
       pairs.has(pair) == (lists_peer(neighbors, pair.low, pair.high) and pair.joins(a, b))
@@ -77,7 +105,6 @@ pub fn look_up_links(neighbors: [List<NodeId>], a: Group, b: Group, rivals: Size
   }
 
   (narrow, wide) = if a.size() <= b.size() { (a, b) } else { (b, a) }
-  limit = rivals / lookup_margin
   if narrow.size() > limit { return none }
 
   var pairs = List<Pair>()
@@ -110,4 +137,10 @@ pub spec fn lists_peer(neighbors: [List<NodeId>], id: Int, peer: NodeId) -> Bool
 
 pub spec fn are_in_order(neighbors: [List<NodeId>]) -> Bool {
   every peers in neighbors { peers.is_sorted() }
+}
+
+pub spec fn are_mutual(neighbors: [List<NodeId>]) -> Bool {
+  every id: NodeId, peer: NodeId {
+    lists_peer(neighbors, id, peer) == lists_peer(neighbors, peer, id)
+  }
 }
