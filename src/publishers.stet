@@ -21,6 +21,8 @@ pub fn Publishers.choose(edit self, servers: [Server<BodySize>]) -> NodeId? {
 // Call this whenever a server starts or stops.
 pub fn Publishers.forget_who_runs(edit self) { @running = none }
 
+pub spec fn has_no_list(publishers: Publishers) -> Bool { publishers.running is none }
+
 // If there's a list of running servers, it has just those that are running now.
 pub spec fn knows_who_runs(publishers: Publishers, servers: [Server<BodySize>]) -> Bool {
   if publishers.running is some(ids) {

@@ -1,19 +1,20 @@
 // Runs servers over the simulated network, on a simulated clock. A seed always gives the same run.
 import random
-import ./fleet { is_working }
+import ./fleet { whole_tree, works }
 import ./inbox { is_among_first, past_comes_first }
 import ./link { Interval }
 import ./network { Network }
 import ./node { Alarm, Step, shows }
-import ./publishers { Publishers, knows_who_runs }
+import ./publishers { Publishers, has_no_list, knows_who_runs }
 import ./scenario { BodySize, Event, Scenario }
 import ./server {
-  Input, Server, has_saved, runs, sends_bodies, shows_only_saved, switched_link, trusts, waits_for,
+  Input, Server, has_saved, runs, shows_only_saved, switched_link, trusts, waits_for,
 }
 import ./settling { Settling, is_waiting }
 import ./tally { Tallies, count_handed, count_published, count_received, count_sent }
 import ./topology { Group, Pair }
 import ./tree { Tree }
+import ./watch { Watch, is_all_touched, is_current, misses_no_change, touched_server_may_change }
 import ./wire { MessageId, NodeId, Stamped }
 
 // A packet on its way, or an alarm that has yet to ring.
@@ -28,31 +29,18 @@ fn is_sooner(a: Pending, b: Pending) -> Bool {
 // What came of an event, where the event itself doesn't say.
 pub type Effect = published(MessageId) | trimmed(dropped: Int, kept: Int)
 
-// The links at which the tree may have changed since it was last seen.
-type Touched {
-  pairs: List<Pair>? = none,  // This is none if it may have changed anywhere.
-  most: Int,                  // With any more, it's as quick to build the whole tree.
-}
-
-fn Touched.add(edit self, more: [Pair]) {
-  claim if @pairs is some(pairs) { old @pairs is some(earlier) and pairs == earlier + more }
-
-  edit pairs = @pairs else return
-  if pairs.size + more.size <= @most { pairs.extend(more) } else { @pairs = none }
-}
-
 pub type Simulation {
   pub readonly now: Duration = 0s,
   pub readonly servers: List<Server<BodySize>>,
   pub readonly network: Network,
   pub readonly tallies: Tallies = Map(),
-  pub readonly seen: Tree = Tree { is_running: [], branches: Set() },  // As of the last `look`.
-  touched: Touched,
   agenda: Heap<Pending> = Heap(),
   scheduled: Int = 0,
-  publishers: Publishers,
   patience: Interval,
+  // Each of these spares one job from going through the whole run, and has to be told of changes.
+  publishers: Publishers,
   settling: Settling = Settling(),
+  watch: Watch? = none,  // This is none if nobody is looking at the tree.
 }
   claim every index, server in @servers { server.id == index }
   claim is_heap(@agenda.items(), is_sooner)
@@ -76,9 +64,9 @@ pub type Simulation {
     every id, body in server.inbox.saved { is_genuine(@servers, id, body) }
   }
 
-  // The list of running servers is never stale, and nor is `seen`, but for the touched links.
+  // The list of running servers is never stale, and nor is the watch's tree.
   claim knows_who_runs(@publishers, @servers)
-  claim if @touched.pairs is some(pairs) { is_current(@seen, @servers, @network.cut, pairs) }
+  claim if @watch is some(watch) { misses_no_change(watch, @servers, @network.cut) }
 
 pub fn Simulation.new(scenario: Scenario) -> Simulation {
   // The run gets the scenario's own links and settings.
@@ -102,7 +90,6 @@ pub fn Simulation.new(scenario: Scenario) -> Simulation {
       id => Server.new(id, network.neighbors[id], scenario.timing, scenario.order),
     ),
     network,
-    touched: Touched { most: scenario.servers + scenario.latencies.size },
     publishers: Publishers(random.stream(scenario.seed, 2)),
     patience: scenario.timing.patience,
   }
@@ -133,8 +120,14 @@ pub fn Simulation.apply(edit self, event: Event) -> ignorable Effect? {
     :crash(group) => for id in group.first..=group.last { @crash(id) }
     :restart(group) => for id in group.first..=group.last { @restart(id) }
     :trim(group) => return @trim(group)
-    :cut(a, b) => @touched.add(@network.cut_between(a, b))
-    :heal(a, b) => @touched.add(@network.heal_between(a, b))
+    :cut(a, b) => {
+      pairs = @network.cut_between(a, b)
+      @watch?.touch(pairs)
+    }
+    :heal(a, b) => {
+      pairs = @network.heal_between(a, b)
+      @watch?.touch(pairs)
+    }
     :loss(share) => @network.loss = share
     :show | :inbox(_) => {}
   }
@@ -200,59 +193,25 @@ pub fn Simulation.finish(edit self, limit: Duration) -> Bool {
   @is_settled()
 }
 
+pub fn Simulation.tree(self) -> Tree { whole_tree(@servers, @network) }
+
+// Call this before `look` or `seen`.
+pub fn Simulation.start_watching(edit self) { @watch = Watch(@servers, @network) }
+
 // Brings `seen` up to date. Returns what it was before, or none if the tree hasn't changed.
 pub fn Simulation.look(edit self) -> Tree? {
-  claim is_current(@seen, @servers, @network.cut, [])
-  claim match result {
-    some(earlier) => identical(earlier, old @seen) and earlier != @seen
-    none => @seen == old @seen
+  require @watch is not none
+  claim @watch is some(watch) and is_current(watch.seen, @servers, @network.cut, [])
+  claim old @watch is some(before) and @watch is some(after) and match result {
+    some(earlier) => identical(earlier, before.seen) and earlier != after.seen
+    none => after.seen == before.seen
   }
 
-  if @touched.pairs is some(pairs)
-      and pairs.all(pair => @is_in_tree(pair) == @seen.branches.has(pair)) {
-    @touched.pairs = List<Pair>()
-    return none
-  }
-
-  earlier = replace(edit @seen, @tree())
-  @touched.pairs = List<Pair>()
-  if earlier == @seen { none } else { earlier }
+  @watch?.look(@servers, @network)
 }
 
-pub fn Simulation.tree(self) -> Tree {
-  // A link is shown as a branch just when it works, and either end sends bodies on it.
-  claim every pair in result.branches { is_branch(self, pair) }
-  claim every a: NodeId, b: NodeId { not feeds(self, a, b) or result.branches.has(Pair(a, b)) }
-  claim shows_who_runs(result, @servers)
-
-  var branches = Set<Pair>()
-  for index, server in @servers {
-    invariant every pair in branches { is_branch(self, pair) }
-    invariant every a in 0..index {
-      every b: NodeId { not feeds(self, a, b) or branches.has(Pair(a, b)) }
-    }
-
-    node = server.node else continue
-    spec earlier = branches
-    for peer, link in node.links {
-      invariant every kept in earlier { branches.has(kept) }
-      invariant every b: NodeId {
-        _rest.has(b) or not feeds(self, index, b) or branches.has(Pair(index, b))
-      }
-
-      pair = Pair(node.id, peer)
-      if link.role is :branch and is_working(@servers, @network, pair) { branches.add(pair) }
-    }
-  }
-
-  Tree { is_running: @servers.map(server => server.is_running()), branches }
-}
-
-fn Simulation.is_in_tree(self, pair: Pair) -> Bool {
-  is_working(@servers, @network, pair)
-    and (@servers[pair.low].node?.links.get(pair.high)?.role == :branch
-      or @servers[pair.high].node?.links.get(pair.low)?.role == :branch)
-}
+// Returns the tree as of the last `look`.
+pub fn Simulation.seen(self) -> read Tree { @watch?.seen else panic("the tree is being watched") }
 
 // Looks at the whole run, to see that every message has been confirmed over every link that works.
 // A body may also be on its way over one that has just failed.
@@ -287,19 +246,25 @@ fn Simulation.restart(edit self, id: NodeId) {
   claim if is_armed(old self) { is_armed(self) }
 
   if not @servers[id].is_running() { @forget_who_runs() }
-  if @touched.pairs is not none {
-    @touched.add(@servers[id].neighbors.map(peer => Pair(id, peer)))
+  @watch?.touch(@servers[id].neighbors.map(peer => Pair(id, peer)))
+  spec before = @servers
+  step = @servers[id].restart(@now)
+  prove every other: NodeId { other == id or runs(@servers, other) == runs(before, other) }
+  prove if @watch is some(watch) { misses_no_change(watch, @servers, @network.cut) } by {
+    if @watch is some(noted) {
+      touched_server_may_change(noted, before, @servers, @network.cut, id)
+    }
   }
 
-  step = @servers[id].restart(@now)
   @carry_out(id, step)
 }
 
+// Call this just before a server starts or stops.
 fn Simulation.forget_who_runs(edit self) {
-  claim @touched.pairs is none
+  claim has_no_list(@publishers) and if @watch is some(watch) { is_all_touched(watch) }
 
   @publishers.forget_who_runs()
-  @touched.pairs = none
+  @watch?.touch_everything()
 }
 
 fn Simulation.trim(edit self, group: Group) -> Effect {
@@ -340,7 +305,7 @@ fn Simulation.take_in(edit self, pending: Pending) -> Step<Stamped<BodySize>>? {
   @now = pending.at
   handed_before = @servers[pending.to].inbox.handed.size
   step = try @servers[pending.to].handle(pending.input, @now)
-  if switched_link(pending.input, step) is some(peer) { @touched.add([Pair(pending.to, peer)]) }
+  if switched_link(pending.input, step) is some(peer) { @watch?.touch([Pair(pending.to, peer)]) }
   if step.delivery is not none { @settling.note_new_message(pending.to) }
 
   server = @servers[pending.to]
@@ -453,52 +418,11 @@ spec fn is_armed(simulation: Simulation) -> Bool {
   every id: NodeId, alarm: Alarm { not is_forgotten(simulation, id, alarm) }
 }
 
-// Both ends are running, and the link between them isn't cut.
-spec fn works(simulation: Simulation, a: NodeId, b: NodeId) -> Bool {
-  simulation.servers.get(a)?.node is not none
-    and simulation.servers.get(b)?.node is not none
-    and not simulation.network.cut.has(Pair(a, b))
-}
-
-// One server sends bodies to the other, over a link that works.
-spec fn feeds(simulation: Simulation, from: NodeId, to: NodeId) -> Bool {
-  works(simulation, from, to)
-    and simulation.servers[from].node is some(node)
-    and node.links.get(to)?.role == :branch
-}
-
-spec fn is_branch(simulation: Simulation, pair: Pair) -> Bool {
-  feeds(simulation, pair.low, pair.high) or feeds(simulation, pair.high, pair.low)
-}
-
-spec fn shows_who_runs(tree: Tree, servers: [Server<BodySize>]) -> Bool {
-  tree.is_running.size == servers.size
-    and every id in 0..servers.size { tree.is_running[id] == runs(servers, id) }
-}
-
-// The tree has just the working links on which either end sends bodies, but for some exceptions.
-spec fn is_current(
-  tree: Tree,
-  servers: [Server<BodySize>],
-  cut: Map<Pair, ()>,
-  exceptions: [Pair],
-) -> Bool {
-  shows_who_runs(tree, servers) and every pair: Pair {
-    exceptions.has(pair)
-      or tree.branches.has(pair)
-        == (runs(servers, pair.low)
-          and runs(servers, pair.high)
-          and not cut.has(pair)
-          and (sends_bodies(servers[pair.low], pair.high)
-            or sends_bodies(servers[pair.high], pair.low)))
-  }
-}
-
 // Each server's messages have reached every neighbor to which it has a working link.
 spec fn has_spread(simulation: Simulation) -> Bool {
   every server in simulation.servers {
     every peer in server.neighbors {
-      not works(simulation, server.id, peer)
+      not works(simulation.servers, simulation.network, server.id, peer)
         or every id, _ in server.inbox.saved { has(simulation.servers, peer, id) }
     }
   }

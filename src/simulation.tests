@@ -1,3 +1,4 @@
+import ./fleet { is_working }
 import ./scenario { parse }
 import ./topology { Group }
 

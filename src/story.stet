@@ -34,20 +34,20 @@ fn run_with_timeline<E>(
   print: fn(Str) fails E,
 ) -> Bool {
   print("")
-  _ = simulation.look()
+  simulation.start_watching()
   for timed in scenario.events {
     simulation.run_until(timed.at)
     follow_tree(edit simulation, print)
     effect = simulation.apply(timed.event)
     print_event(timed.at, describe(timed.event, effect, simulation), print)
-    if timed.event is :show { simulation.seen.draw(line => print("{indent}{line}")) }
+    if timed.event is :show { simulation.seen().draw(line => print("{indent}{line}")) }
     if timed.event is :inbox(id) { print_inbox(simulation.servers[id].inbox, print) }
   }
 
   is_settled = simulation.finish(scenario.settle)
   follow_tree(edit simulation, print)
   print_event(simulation.now, "the run ends", print)
-  simulation.seen.draw(line => print("{indent}{line}"))
+  simulation.seen().draw(line => print("{indent}{line}"))
   print("")
   for row in message_table(simulation.tallies, scenario.servers).lines() { print(row) }
   is_settled
@@ -56,8 +56,8 @@ fn run_with_timeline<E>(
 // Prints how the tree has changed since it was last seen, if it has.
 fn follow_tree<E>(edit simulation: Simulation, print: fn(Str) fails E) {
   earlier = simulation.look() else return
-  simulation.seen.print_changes(earlier, line => print("{indent}  {line}"))
-  print("{indent}  leaving {simulation.seen.describe()}")
+  simulation.seen().print_changes(earlier, line => print("{indent}  {line}"))
+  print("{indent}  leaving {simulation.seen().describe()}")
 }
 
 fn print_inbox<E>(inbox: Inbox<BodySize>, print: fn(Str) fails E) {
