@@ -1,4 +1,9 @@
 // What a server has saved, and what it has handed to its application. It outlasts a crash.
+//
+// A message is *saved* from when it first enters the journal, and *held* from then until it's
+// *handed over*. It's *retired* once a trim finds that every neighbor has it, and the node then
+// never sends or announces it. It's *dropped* from the journal by the first trim that finds it both
+// retired and handed over.
 import ./wire { Message, MessageId, Stamped }
 
 // This only decides whether a server's own messages have names.
@@ -10,8 +15,7 @@ pub type Inbox<Body> {
   pub readonly handed: List<Message<Body>> = [],  // All that the application has been given.
   pub readonly held: Set<MessageId> = Set(),  // Saved, but not yet handed over.
   frontier: Set<MessageId> = Set(),  // Those that the next message will name.
-  // Those that the node has dropped. The journal keeps each until a trim finds it handed over.
-  pub readonly retired: Set<MessageId> = Set(),
+  pub readonly retired: Set<MessageId> = Set(),  // Some may not have been dropped yet.
   // All that has ever been in the journal.
   pub readonly saved: ProofOnly<SpecMap<MessageId, Stamped<Body>>> =
     proof_only(SpecMap<MessageId, Stamped<Body>>()),
@@ -116,10 +120,13 @@ pub fn Inbox.hand_over<Body: Copy + Owned>(edit self, id: MessageId) {
   }
 }
 
-// Notes what the node has just dropped. Returns how many messages left the journal.
-pub fn Inbox.trim<Body>(edit self, done: Set<MessageId>) -> Size {
-  proved require every id in done { @journal.has(id) }
-  claim every id: MessageId { @retired.has(id) == ((old @retired).has(id) or done.has(id)) }
+// Notes what the node has just retired, and drops all that it can. Returns how many it dropped.
+pub fn Inbox.trim<Body>(edit self, retiring: Set<MessageId>) -> Size {
+  proved require every id in retiring { @journal.has(id) }
+  claim every id: MessageId {
+    @retired.has(id) == ((old @retired).has(id) or retiring.has(id))
+  }
+
   claim every id: MessageId {
     @journal.has(id) == ((old @journal).has(id) and (@held.has(id) or not @retired.has(id)))
   }
@@ -127,7 +134,7 @@ pub fn Inbox.trim<Body>(edit self, done: Set<MessageId>) -> Size {
   claim only_drops(old self, self)
 
   size_before = @journal.size
-  @retired.add_all(done)
+  @retired.add_all(retiring)
   @journal.retain((id, _) => @held.has(id) or not @retired.has(id))
   size_before - @journal.size
 }

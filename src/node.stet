@@ -19,46 +19,46 @@ pub data Step<Body> {
 
 pub type Node<Body> {
   pub readonly id: NodeId,
-  pub readonly held: Map<MessageId, Body>,
-  pub readonly dropped: Set<MessageId>,  // It has had these, and is done with their bodies.
+  pub readonly bodies: Map<MessageId, Body>,  // All that it has had, and that isn't retired.
+  pub readonly retired: Set<MessageId>,       // A trim has found that every neighbor has these.
   pub readonly links: Map<NodeId, Link>,
   pub readonly searches: Map<MessageId, Search>,
   pub readonly timing: Timing,
   published: Int,
 }
   // The next number to publish has never been used.
-  claim every id, _ in @held { id.origin != @id or id.number <= @published }
-  claim every id in @dropped { id.origin != @id or id.number <= @published }
+  claim every id, _ in @bodies { id.origin != @id or id.number <= @published }
+  claim every id in @retired { id.origin != @id or id.number <= @published }
 
-  // A dropped message is never taken in again, or looked for.
-  claim every id in @dropped { not @held.has(id) and not @searches.has(id) }
+  // A retired message is never taken in again, or looked for.
+  claim every id in @retired { not @bodies.has(id) and not @searches.has(id) }
 
   // A node only looks for what it lacks, and only among its neighbors.
   claim every id, search in @searches {
-    not @held.has(id) and search.line.all(peer => @links.has(peer))
+    not @bodies.has(id) and search.line.all(peer => @links.has(peer))
   }
 
   // It only reminds its neighbors of what it has.
   claim every _, link in @links {
-    every id, _ in link.unconfirmed { @held.has(id) }
+    every id, _ in link.unconfirmed { @bodies.has(id) }
   }
 
-  // A body that it holds is never changed, and only a trim drops one.
+  // A body is never changed, and only a trim retires one.
   claim every method except [trim] {
-    every id, body in old @held { @held.has(id) and identical(@held[id], body) }
+    every id, body in old @bodies { @bodies.has(id) and identical(@bodies[id], body) }
   }
 
-  claim every method except [trim] { identical(@dropped, old @dropped) }
+  claim every method except [trim] { identical(@retired, old @retired) }
 
   // It never gives up on a message, or on an announcer, until it has the message.
   claim every method {
     every id, search in old @searches {
-      @held.has(id)
+      @bodies.has(id)
         or (@searches.get(id) is some(still) and search.line.all(peer => still.line.has(peer)))
     }
   }
 
-  // A link is never dropped, whatever its role.
+  // A link is never removed, whatever its role.
   claim every method {
     every peer, _ in old @links { @links.has(peer) }
   }
@@ -94,47 +94,47 @@ pub fn Node.new<Body>(id: NodeId, neighbors: [NodeId], timing: Timing) -> Node<B
   claim every _, link in result.links { link.role is :branch }
 
   links = Map.of(neighbors, peer => (peer, Link.new(:branch)))
-  Node { id, held: Map(), dropped: Set(), links, searches: Map(), timing, published: 0 }
+  Node { id, bodies: Map(), retired: Set(), links, searches: Map(), timing, published: 0 }
 }
 
-// Starts a node again from the deliveries that its host saved, the numbers of those that were
-// dropped, and the highest of its own among those. It doesn't know who has what, so it will
-// announce all that's saved. The tree has grown around it, so its links start as spares.
+// Starts a node again from what its host kept: the bodies that aren't retired, the numbers of those
+// that are, and the highest of its own among those. It doesn't know who has what, so it will
+// announce every body. The tree has grown around it, so its links start as spares.
 pub fn Node.recover<Body: Copy + Owned>(
   id: NodeId,
   neighbors: [NodeId],
   timing: Timing,
-  take saved: Map<MessageId, Body>,
-  take dropped: Set<MessageId>,
-  last_dropped: Int,
+  take bodies: Map<MessageId, Body>,
+  take retired: Set<MessageId>,
+  last_retired: Int,
   now: Duration,
 ) -> (Node<Body>, Step<Body>) {
-  proved require every message_id in dropped { not saved.has(message_id) }
-  proved require every message_id in dropped {
-    message_id.origin != id or message_id.number <= last_dropped
+  proved require every message_id in retired { not bodies.has(message_id) }
+  proved require every message_id in retired {
+    message_id.origin != id or message_id.number <= last_retired
   }
 
-  claim result.0.id == id and result.0.timing == timing and identical(result.0.held, old saved)
-  claim identical(result.0.dropped, old dropped)
+  claim result.0.id == id and result.0.timing == timing and identical(result.0.bodies, old bodies)
+  claim identical(result.0.retired, old retired)
   claim every peer: NodeId { result.0.links.has(peer) == neighbors.has(peer) }
   claim starts_over(result.0, result.1, now)
   claim every alarm: Alarm { not needs(result.0, alarm) or result.1.alarms.has(alarm) }
   claim result.0.searches.is_empty() and result.1.sends.is_empty()
   claim rings_soon(result.1, now, timing)
 
-  var published = last_dropped
-  for message_id, _ in saved {
+  var published = last_retired
+  for message_id, _ in bodies {
     if message_id.origin == id { published = max(published, message_id.number) }
   }
 
   var links = Map<NodeId, Link>(), alarms = List<Alarm>()
   for peer in neighbors {
-    // Each link so far waits for all that was saved, and has its alarm.
-    invariant every other, link in links { awaits_all(link, other, saved, alarms, now, timing) }
+    // Each link so far waits for every body, and has its alarm.
+    invariant every other, link in links { awaits_all(link, other, bodies, alarms, now, timing) }
 
     var link = Link.new(:spare)
-    for message_id, _ in saved {
-      invariant every done, _ in saved { _rest.has(done) or link.unconfirmed.get(done) == now }
+    for message_id, _ in bodies {
+      invariant every done, _ in bodies { _rest.has(done) or link.unconfirmed.get(done) == now }
 
       link.await_confirmation(message_id, now)
     }
@@ -146,11 +146,11 @@ pub fn Node.recover<Body: Copy + Owned>(
     links[peer] = link
   }
 
-  (Node { id, held: saved, dropped, links, searches: Map(), timing, published }, Step { alarms })
+  (Node { id, bodies, retired, links, searches: Map(), timing, published }, Step { alarms })
 }
 
-// Ends the node, and gives up its dropped numbers without copying them.
-pub fn Node.into_dropped<Body>(take self) -> Set<MessageId> { take @dropped }
+// Ends the node, and gives up its retired numbers without copying them.
+pub fn Node.into_retired<Body>(take self) -> Set<MessageId> { take @retired }
 
 pub fn Node.publish<Body: Copy + Owned>(edit self, take body: Body, now: Duration) -> Step<Body> {
   claim wakes_searches(old self, self, result)
@@ -248,9 +248,9 @@ pub fn Node.receive<Body: Copy + Owned>(
     @links[from].role is :branch
   }
 
-  // A graft promotes this end too, and is answered if the body is held.
+  // A graft promotes this end too, and is answered if the node has the body.
   claim if packet is :signal(:graft, id) {
-    @links[from].role is :branch and sends_body(result, from, id) == @held.has(id)
+    @links[from].role is :branch and sends_body(result, from, id) == @bodies.has(id)
   }
 
   // Nothing else changes a link's role, and any packet shows that its sender is reachable.
@@ -289,7 +289,7 @@ pub fn Node.receive<Body: Copy + Owned>(
     :signal(:confirm, _) => Step {}
     :signal(:graft, id) => {
       @links[from].role = :branch
-      match @held.get(id) {
+      match @bodies.get(id) {
         some(body) => Step { sends: [Send { to: from, packet: :full(Message { id, body }) }] }
         none => Step {}
       }
@@ -360,45 +360,48 @@ pub fn Node.wake<Body>(edit self, task: Task, now: Duration) -> Step<Body> {
   }
 }
 
-// Drops each body that every neighbor has shown that it has. Returns their numbers, which the host
-// has to save for `recover`.
+// Retires each message that every neighbor has shown that it has. Returns their numbers, which the
+// host has to keep for `recover`.
 pub fn Node.trim<Body>(edit self) -> Set<MessageId> {
   claim every id: MessageId {
-    result.has(id) == ((old @held).has(id) and awaits_nobody(old self, id))
+    result.has(id) == ((old @bodies).has(id) and awaits_nobody(old self, id))
   }
 
   claim every id: MessageId {
-    @held.has(id) == ((old @held).has(id) and not result.has(id))
+    @bodies.has(id) == ((old @bodies).has(id) and not result.has(id))
   }
 
   claim every id: MessageId {
-    @dropped.has(id) == ((old @dropped).has(id) or result.has(id))
+    @retired.has(id) == ((old @retired).has(id) or result.has(id))
   }
 
-  claim every id, body in @held { identical((old @held)[id], body) }
+  claim every id, body in @bodies { identical((old @bodies)[id], body) }
   claim identical(@links, old @links) and identical(@searches, old @searches)
 
-  done = @confirmed_by_all()
-  @held.retain((id, _) => not done.has(id))
-  prove every id: MessageId { @held.has(id) == ((old @held).has(id) and not done.has(id)) }
-  @dropped.add_all(done)
-  done
+  retiring = @confirmed_by_all()
+  @bodies.retain((id, _) => not retiring.has(id))
+  prove every id: MessageId {
+    @bodies.has(id) == ((old @bodies).has(id) and not retiring.has(id))
+  }
+
+  @retired.add_all(retiring)
+  retiring
 }
 
 fn Node.confirmed_by_all<Body>(self) -> Set<MessageId> {
   claim every id: MessageId {
-    result.has(id) == (@held.has(id) and awaits_nobody(self, id))
+    result.has(id) == (@bodies.has(id) and awaits_nobody(self, id))
   }
 
   var ids = Set<MessageId>()
-  for id, _ in @held {
+  for id, _ in @bodies {
     if @links.all((_, link) => not link.unconfirmed.has(id)) { ids.add(id) }
   }
 
   ids
 }
 
-fn Node.lacks<Body>(self, id: MessageId) -> Bool { not @held.has(id) and not @dropped.has(id) }
+fn Node.lacks<Body>(self, id: MessageId) -> Bool { not @bodies.has(id) and not @retired.has(id) }
 
 fn Node.hear_of<Body>(edit self, id: MessageId, announcer: NodeId, now: Duration) -> Step<Body> {
   if not @lacks(id) { return Step { sends: [signal(announcer, :confirm, id)] } }
@@ -464,27 +467,27 @@ fn Node.accept<Body: Copy + Owned>(
       or (peer == from and id == message.id)
   }
 
-  @held[message.id] = message.body
+  @bodies[message.id] = message.body
   if message.id.origin == @id { @published = max(@published, message.id.number) }
   search = @searches.swap_remove(message.id)
-  var holders = if search is some(ended) { copy ended.line } else { List<NodeId>() }
-  if from is some(sender) { holders.push(sender) }
+  var informed = if search is some(ended) { copy ended.line } else { List<NodeId>() }
+  if from is some(sender) { informed.push(sender) }
 
   sends: List<Send<Body>> = @links.map((peer, link) => match link.role {
-    _ if holders.has(peer) => signal(peer, :confirm, message.id)
+    _ if informed.has(peer) => signal(peer, :confirm, message.id)
     :branch => Send { to: peer, packet: :full(message) }
     :spare => signal(peer, :announce, message.id)
   })
 
-  alarms = await_confirmations(edit @links, message.id, holders, now, @timing)
+  alarms = await_confirmations(edit @links, message.id, informed, now, @timing)
   Step { delivery: message, sends, alarms }
 }
 
-// Has every link wait for its neighbor to confirm a message, apart from those to its holders.
+// Has every link wait for its neighbor to confirm a message, apart from those that have it.
 fn await_confirmations(
   edit links: Map<NodeId, Link>,
   id: MessageId,
-  holders: [NodeId],
+  informed: [NodeId],
   now: Duration,
   timing: Timing,
 ) -> List<Alarm> {
@@ -493,8 +496,8 @@ fn await_confirmations(
       and every awaited, _ in link.unconfirmed { links[peer].unconfirmed.has(awaited) }
   }
 
-  claim every peer, link in old links { not holders.has(peer) or identical(links[peer], link) }
-  claim every peer, link in links { holders.has(peer) or starts_waiting(link, id, now, timing) }
+  claim every peer, link in old links { not informed.has(peer) or identical(links[peer], link) }
+  claim every peer, link in links { informed.has(peer) or starts_waiting(link, id, now, timing) }
   claim every peer, link in links {
     if link.reminder_due is some(at) {
       ((old links).get(peer) is some(earlier) and earlier.reminder_due == at)
@@ -504,7 +507,7 @@ fn await_confirmations(
 
   var alarms = List<Alarm>()
   for peer, edit link in links {
-    if holders.has(peer) { continue }
+    if informed.has(peer) { continue }
     link.await_confirmation(id, now)
     if link.schedule_reminder(now, timing) is some(at) {
       alarms.push(Alarm { at, task: :remind(peer) })
@@ -521,7 +524,7 @@ fn signal<Body>(to: NodeId, kind: Signal, id: MessageId) -> Send<Body> {
 // What follows are the terms that the claims above use.
 
 spec fn has_had<Body>(node: Node<Body>, id: MessageId) -> Bool {
-  node.held.has(id) or node.dropped.has(id)
+  node.bodies.has(id) or node.retired.has(id)
 }
 
 spec fn signals<Body>(step: Step<Body>, peer: NodeId, kind: Signal, id: MessageId) -> Bool {
@@ -534,13 +537,15 @@ spec fn sends_body<Body>(step: Step<Body>, peer: NodeId, id: MessageId) -> Bool 
   step.sends.any(send => send.to == peer and send.packet is :full(message) and message.id == id)
 }
 
-// Packets only go to neighbors, and none of them misleads. A body is the one that's held, and only
-// a request names a message that the node has never had. A dropped one isn't sent or announced.
+// Packets only go to neighbors, and none of them misleads. A body is the node's own copy, and
+// only a request names a message that the node has never had. A retired one isn't sent or
+// announced.
 pub spec fn is_honest<Body>(node: Node<Body>, step: Step<Body>) -> Bool {
   every send in step.sends {
     node.links.has(send.to) and match send.packet {
-      :full(message) => node.held.has(message.id) and identical(node.held[message.id], message.body)
-      :signal(:announce, id) => node.held.has(id)
+      :full(message) =>
+        node.bodies.has(message.id) and identical(node.bodies[message.id], message.body)
+      :signal(:announce, id) => node.bodies.has(id)
       :signal(kind, id) => has_had(node, id) == (kind is not :graft)
     }
   }
@@ -571,22 +576,22 @@ spec fn passes_on<Body>(
 
 pub spec fn starts_over<Body>(node: Node<Body>, step: Step<Body>, now: Duration) -> Bool {
   every peer, link in node.links {
-    awaits_all(link, peer, node.held, step.alarms, now, node.timing)
+    awaits_all(link, peer, node.bodies, step.alarms, now, node.timing)
   }
 }
 
-// The link is spare, and waits for its neighbor to confirm all that's held. Its first reminder
-// rings after `patience`, when all of that is overdue.
+// The link is spare, and waits for its neighbor to confirm every body. Its first reminder rings
+// after `patience`, when all of them are overdue.
 spec fn awaits_all<Body>(
   link: Link,
   peer: NodeId,
-  held: Map<MessageId, Body>,
+  bodies: Map<MessageId, Body>,
   alarms: [Alarm],
   now: Duration,
   timing: Timing,
 ) -> Bool {
   due = now + timing.patience
-  link.role is :spare and every id, _ in held {
+  link.role is :spare and every id, _ in bodies {
     link.unconfirmed.get(id) == now
       and link.reminder_due == due
       and alarms.has(Alarm { at: due, task: :remind(peer) })

@@ -88,7 +88,7 @@ test "a new body promotes the link that brought it, and no other" {
     == [full(1, own), signal(2, :announce, own), signal(3, :announce, own)]
 }
 
-test "a graft gets the message, and those that follow it" {
+test "a graft gets the message, and later ones come whole too" {
   var node = pruned_node()
   expect node.receive(2, :signal(:graft, first), 1s).sends == [full(2, first)]
   expect node.receive(1, :full(message(second)), 2s).sends
@@ -323,7 +323,7 @@ test "a packet doesn't hurry a reminder whose wait hadn't grown, even if it's be
   expect node.receive(2, :signal(:confirm, second), reminders * 1s + 1ms) == Step {}
 }
 
-test "a trim drops a message once every neighbor has shown that it has it" {
+test "a trim retires a message once every neighbor has shown that it has it" {
   var node = new_node()
   _ = node.receive(2, :signal(:announce, first), 0s)
   _ = node.receive(1, :full(message(first)), 0s)
@@ -332,10 +332,10 @@ test "a trim drops a message once every neighbor has shown that it has it" {
 
   _ = node.receive(3, :signal(each(Signal.announce, Signal.confirm, Signal.prune), first), 0s)
   expect node.trim() == Set.of([first])
-  expect node.held.is_empty()
+  expect node.bodies.is_empty()
 }
 
-test "a dropped message is confirmed, and a late copy is a duplicate, but it's never sent" {
+test "a retired message is confirmed, and a late copy is a duplicate, but it's never sent" {
   var node = pruned_node()
   _ = node.trim()
   expect node.receive(2, :signal(:graft, first), 1s) == Step {}

@@ -17,28 +17,29 @@ pub type Server<Body> {
   pub readonly inbox: Inbox<Body>,
   pub readonly backlog: Backlog,
   timing: Timing,
-  // These two spare a restart from going through all that has ever been dropped.
-  dropped: Set<MessageId> = Set(),  // The last node's own set, while the server is down.
-  last_dropped: Int = 0,            // The highest of the server's own numbers that's retired.
+  // These two spare a restart from going through all that has ever been retired.
+  // The last node's copy of the inbox's, while the server is down.
+  retired: Set<MessageId> = Set(),
+  last_retired: Int = 0,  // The highest of the server's own numbers that's retired.
 }
   // A running node has just what's in the journal and isn't retired, with the very same bodies.
   claim if @node is some(node) {
     every id: MessageId {
-      node.held.has(id) == (@inbox.journal.has(id) and not @inbox.retired.has(id))
+      node.bodies.has(id) == (@inbox.journal.has(id) and not @inbox.retired.has(id))
     }
   }
 
   claim if @node is some(node) {
-    every id: MessageId { node.dropped.has(id) == @inbox.retired.has(id) }
+    every id: MessageId { node.retired.has(id) == @inbox.retired.has(id) }
   }
 
   claim if @node is none {
-    every id: MessageId { @dropped.has(id) == @inbox.retired.has(id) }
+    every id: MessageId { @retired.has(id) == @inbox.retired.has(id) }
   }
 
-  claim every id in @inbox.retired { id.origin != @id or id.number <= @last_dropped }
+  claim every id in @inbox.retired { id.origin != @id or id.number <= @last_retired }
   claim if @node is some(node) {
-    every id, body in node.held { identical(@inbox.journal[id], body) }
+    every id, body in node.bodies { identical(@inbox.journal[id], body) }
   }
 
   // No message stays held once all that it names has been handed over.
@@ -188,6 +189,8 @@ pub fn Server.handle<Body: Copy + Owned>(
 }
 
 // Returns the only neighbor whose link may have changed its role, in the step that an input caused.
+// An alarm only changes a role by asking an announcer or reminding a silent neighbor. Either way it
+// sends just one packet, over that very link.
 pub fn switched_link<Body>(input: Input<Body>, step: Step<Stamped<Body>>) -> NodeId? {
   match input {
     :publish(_) | :packet(_, :signal(:announce | :confirm, _)) => none
@@ -199,10 +202,11 @@ pub fn switched_link<Body>(input: Input<Body>, step: Step<Stamped<Body>>) -> Nod
 pub fn Server.crash<Body>(edit self) {
   claim trusts_nobody(self)
 
-  if @node.take() is some(node) { @dropped = node.into_dropped() }
+  if @node.take() is some(node) { @retired = node.into_retired() }
 }
 
-// Starts a new node from the inbox alone. A server that's running crashes first.
+// Starts a new node from the journal, and the numbers that the last node had retired. A server
+// that's running crashes first.
 pub fn Server.restart<Body: Copy + Owned>(edit self, now: Duration) -> Step<Stamped<Body>> {
   claim @node is some(node) and starts_over(node, result, now)
   claim every peer: NodeId, id: MessageId { not trusts(self, peer, id) or @inbox.retired.has(id) }
@@ -210,9 +214,9 @@ pub fn Server.restart<Body: Copy + Owned>(edit self, now: Duration) -> Step<Stam
   claim every alarm: Alarm { not waits_for(self, alarm) or result.alarms.has(alarm) }
 
   @crash()
-  dropped = replace(edit @dropped, Set())
+  retired = replace(edit @retired, Set())
   (node, step) =
-    Node.recover(@id, @neighbors, @timing, @inbox.unretired(), dropped, @last_dropped, now)
+    Node.recover(@id, @neighbors, @timing, @inbox.unretired(), retired, @last_retired, now)
   @node = node
   step
 }
@@ -221,7 +225,7 @@ pub fn Server.restart<Body: Copy + Owned>(edit self, now: Duration) -> Step<Stam
 // has. Returns how many that was, or none if the server is down.
 pub fn Server.trim<Body>(edit self) -> Size? {
   claim every id: MessageId {
-    @inbox.journal.has(id) == ((old @inbox.journal).has(id) and not is_done(old self, id))
+    @inbox.journal.has(id) == ((old @inbox.journal).has(id) and not may_drop(old self, id))
   }
 
   // The rest of the inbox stays as it was, and so do the node's links and searches.
@@ -233,10 +237,10 @@ pub fn Server.trim<Body>(edit self) -> Size? {
 
   edit node = @node else return none
 
-  // The node drops its copy of a held message too, or its packets would depend on the order.
-  done = node.trim()
-  @last_dropped = max(@last_dropped, highest_number(done, @id))
-  @inbox.trim(done)
+  // The node retires a held message too, or its packets would depend on the order.
+  retiring = node.trim()
+  @last_retired = max(@last_retired, highest_number(retiring, @id))
+  @inbox.trim(retiring)
 }
 
 // Returns 0 if none of these is from that publisher.
@@ -286,7 +290,7 @@ spec fn trusts_nobody<Body>(server: Server<Body>) -> Bool {
 }
 
 // The server is running, has handed the message over, and has been shown it by every neighbor.
-spec fn is_done<Body>(server: Server<Body>, id: MessageId) -> Bool {
+spec fn may_drop<Body>(server: Server<Body>, id: MessageId) -> Bool {
   server.node is not none
     and server.inbox.handed.any(message => message.id == id)
     and every peer in server.neighbors { trusts(server, peer, id) }

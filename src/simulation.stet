@@ -52,7 +52,7 @@ pub type Simulation {
 
   claim every pending in @agenda.items() { is_true(@servers, pending.input) }
 
-  // No server has dropped a message that one of its neighbors has yet to get.
+  // No server has retired, or dropped, a message that one of its neighbors has yet to get.
   claim every server in @servers {
     every peer: NodeId, id: MessageId {
       if server.inbox.retired.has(id) and server.neighbors.has(peer) { has(@servers, peer, id) }
@@ -369,8 +369,8 @@ pub proof fn order_is_causal(
 
 // What follows are the terms that the claims above use.
 
-spec fn has(servers: [Server<BodySize>], holder: NodeId, id: MessageId) -> Bool {
-  holder < servers.size and servers[holder].inbox.saved.has(id)
+spec fn has(servers: [Server<BodySize>], owner: NodeId, id: MessageId) -> Bool {
+  owner < servers.size and servers[owner].inbox.saved.has(id)
 }
 
 spec fn is_genuine(servers: [Server<BodySize>], id: MessageId, body: Stamped<BodySize>) -> Bool {

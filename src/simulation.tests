@@ -729,7 +729,7 @@ test "a held message that a trim has kept causes no packet that `order any` woul
 // The slow model of what a server may drop. It watches the packets, and knows nothing of links.
 type PlainTrim {
   shown: Set<(NodeId, MessageId)> = Set(),  // By each neighbor, since the server last started.
-  spread: Set<MessageId> = Set(),           // A trim has found that every neighbor had shown these.
+  retired: Set<MessageId> = Set(),          // A trim has found that every neighbor had shown these.
 }
 
 // Runs until this time, and tells each server's model what its neighbors show it.
@@ -753,10 +753,10 @@ fn watch_until(edit simulation: Simulation, time: Duration, edit models: List<Pl
 fn PlainTrim.trim(edit self, server: Server<BodySize>) -> List<MessageId> {
   ids = server.inbox.journal.keys()
   for id in ids {
-    if server.neighbors.all(peer => @shown.has((peer, id))) { @spread.add(id) }
+    if server.neighbors.all(peer => @shown.has((peer, id))) { @retired.add(id) }
   }
 
-  ids.filter(id => not (@spread.has(id) and server.inbox.handed.any(message => message.id == id)))
+  ids.filter(id => not (@retired.has(id) and server.inbox.handed.any(message => message.id == id)))
 }
 
 fn journals(simulation: Simulation) -> List<List<MessageId>> {

@@ -30,7 +30,7 @@ pub fn Stamped.names<Body>(self) -> [MessageId] {
 pub type Signal =
   | announce  // "I have this message. Tell me when you do."
   | confirm   // "I have it too."
-  | graft     // "Send me this message, and those that follow it."
+  | graft     // "Send me this message, and whole messages from now on."
   | prune     // "I had it already, so send me only numbers from now on."
 
 pub type Packet<Body> = full(Message<Body>) | signal(Signal, MessageId)
