@@ -1,5 +1,7 @@
 // The rules that each node follows. A node has no clock, disk or socket: its host tells it what
 // happened, and carries out the Step that it returns.
+part terms/asking, terms/reminding, terms/sending
+
 import ./link { Link, Role, Timing }
 import ./search { Search }
 import ./wire { Message, MessageId, NodeId, Packet, Signal }
@@ -67,7 +69,7 @@ pub type Node<Body> {
   claim every method except [receive] {
     every peer, link in old @links {
       @links[peer].unanswered >= link.unanswered
-        and if link.unanswered >= 3 and link.role is :spare { @links[peer].role is :spare }
+        and if counts_as_silent(link) and link.role is :spare { @links[peer].role is :spare }
     }
   }
 
@@ -266,7 +268,7 @@ pub fn Node.receive<Body: Copy + Owned>(
 
   // That ends a wait that had grown. Otherwise the sender's reminder stays as it was.
   claim @links[from].reminder_due == match (old @links)[from].reminder_due {
-    some(due) if (old @links)[from].unanswered > 3 => min(due, now + @timing.patience)
+    some(due) if one_number_reminders((old @links)[from]) > 0 => min(due, now + @timing.patience)
     some(due) => due
     none => none
   }
@@ -306,7 +308,7 @@ pub fn Node.wake<Body>(edit self, task: Task, now: Duration) -> Step<Body> {
   claim if task is :ask(id) and (old @searches).get(id) is some(search) and search.due <= now {
     signals(result, search.line[0], :graft, id)
       and result.sends.size == 1
-      and (@links[search.line[0]].role is :branch or (old @links)[search.line[0]].unanswered >= 3)
+      and (@links[search.line[0]].role is :branch or counts_as_silent((old @links)[search.line[0]]))
       and @searches[id].line == search.line[1..] + [search.line[0]]
       and @searches[id].has_asked
       and @searches[id].requests == search.requests + 1
@@ -521,7 +523,7 @@ fn signal<Body>(to: NodeId, kind: Signal, id: MessageId) -> Send<Body> {
   Send { to, packet: :signal(kind, id) }
 }
 
-// What follows are the terms that the claims above use.
+// What follows are the terms that several rules' claims share. The others are in terms/, by rule.
 
 spec fn has_had<Body>(node: Node<Body>, id: MessageId) -> Bool {
   node.bodies.has(id) or node.retired.has(id)
@@ -537,160 +539,6 @@ spec fn sends_body<Body>(step: Step<Body>, peer: NodeId, id: MessageId) -> Bool 
   step.sends.any(send => send.to == peer and send.packet is :full(message) and message.id == id)
 }
 
-// Packets only go to neighbors, and none of them misleads. A body is the node's own copy, and
-// only a request names a message that the node has never had. A retired one isn't sent or
-// announced.
-pub spec fn is_honest<Body>(node: Node<Body>, step: Step<Body>) -> Bool {
-  every send in step.sends {
-    node.links.has(send.to) and match send.packet {
-      :full(message) =>
-        node.bodies.has(message.id) and identical(node.bodies[message.id], message.body)
-      :signal(:announce, id) => node.bodies.has(id)
-      :signal(kind, id) => has_had(node, id) == (kind is not :graft)
-    }
-  }
-}
-
-// A new message goes whole down each branch, and as an announcement over each spare link. Only a
-// neighbor that has sent or announced it gets a confirmation instead. Nothing else is sent.
-spec fn passes_on<Body>(
-  before: Node<Body>,
-  after: Node<Body>,
-  step: Step<Body>,
-  from: NodeId?,
-  now: Duration,
-) -> Bool {
-  message = step.delivery else return true
-  step.sends.size == before.links.size and every peer, link in before.links {
-    if peer == from or (before.searches.get(message.id) is some(search) and search.line.has(peer)) {
-      signals(step, peer, :confirm, message.id) and not sends_body(step, peer, message.id)
-    } else {
-      starts_waiting(after.links[peer], message.id, now, after.timing) and match link.role {
-        :branch => sends_body(step, peer, message.id)
-        :spare =>
-          signals(step, peer, :announce, message.id) and not sends_body(step, peer, message.id)
-      }
-    }
-  }
-}
-
-pub spec fn starts_over<Body>(node: Node<Body>, step: Step<Body>, now: Duration) -> Bool {
-  every peer, link in node.links {
-    awaits_all(link, peer, node.bodies, step.alarms, now, node.timing)
-  }
-}
-
-// The link is spare, and waits for its neighbor to confirm every body. Its first reminder rings
-// after `patience`, when all of them are overdue.
-spec fn awaits_all<Body>(
-  link: Link,
-  peer: NodeId,
-  bodies: Map<MessageId, Body>,
-  alarms: [Alarm],
-  now: Duration,
-  timing: Timing,
-) -> Bool {
-  due = now + timing.patience
-  link.role is :spare and every id, _ in bodies {
-    link.unconfirmed.get(id) == now
-      and link.reminder_due == due
-      and alarms.has(Alarm { at: due, task: :remind(peer) })
-  }
-}
-
-// A reminder announces every message that's overdue, however many there are. A neighbor that has
-// ignored three in a row is demoted, and gets just one number. Either way, another reminder is set,
-// and the wait for it grows with the count of those that had one number.
-spec fn reminds<Body>(
-  before: Link,
-  after: Link,
-  peer: NodeId,
-  step: Step<Body>,
-  now: Duration,
-  timing: Timing,
-) -> Bool {
-  next = now
-    + if before.unanswered < 3 {
-      time_to_answer(after, timing)
-    } else {
-      timing.wait_after(after.unanswered - 3, timing.patience)
-    }
-
-  after.reminder_due == next
-    and step.alarms.has(Alarm { at: next, task: :remind(peer) })
-    and if before.unanswered < 3 {
-      after.role == before.role
-        and after.unanswered == before.unanswered + (if step.sends.is_empty() { 0 } else { 1 })
-        and every id, mentioned in before.unconfirmed {
-          is_overdue = mentioned <= now - time_to_answer(before, timing)
-          signals(step, peer, :announce, id) == is_overdue
-            and after.unconfirmed.get(id) == if is_overdue { now } else { mentioned }
-        }
-    } else {
-      after.role is :spare
-        and after.unanswered == before.unanswered + 1
-        and step.sends.size == 1
-        and before.unconfirmed.any((id, _) => signals(step, peer, :announce, id))
-    }
-}
-
-// The wait for the neighbor to confirm this message begins now, and a reminder is on its way. It's
-// due by the end of that wait, unless the neighbor is silent.
-spec fn starts_waiting(link: Link, id: MessageId, now: Duration, timing: Timing) -> Bool {
-  link.unconfirmed.get(id) == now
-    and link.reminder_due is some(due)
-    and (link.unanswered >= 3 or due <= now + time_to_answer(link, timing))
-}
-
-spec fn stays_slow(before: Link, after: Link) -> Bool {
-  before.unanswered < 3 or before.reminder_due is none or after.reminder_due == before.reminder_due
-}
-
-// The reminder is due no later, each message in it is as overdue as it was, and the neighbor is no
-// closer to being called silent.
-spec fn keeps_pace(before: Link, after: Link) -> Bool {
-  after.unanswered <= before.unanswered
-    and (if before.reminder_due is some(due) { after.reminder_due is some(still) and still <= due })
-    and every id, mentioned in before.unconfirmed {
-      not after.unconfirmed.has(id) or after.unconfirmed[id] == mentioned
-    }
-}
-
-spec fn time_to_answer(link: Link, timing: Timing) -> Duration {
-  if link.role is :branch { timing.retry } else { timing.patience }
-}
-
-spec fn awaits<Body>(node: Node<Body>, peer: NodeId, id: MessageId) -> Bool {
-  node.links.get(peer) is some(link) and link.unconfirmed.has(id)
-}
-
-spec fn awaits_nobody<Body>(node: Node<Body>, id: MessageId) -> Bool {
-  every _, link in node.links { not link.unconfirmed.has(id) }
-}
-
-// The packet says that its sender has this message.
-pub spec fn shows<Body>(packet: Packet<Body>, id: MessageId) -> Bool {
-  match packet {
-    :full(message) => message.id == id
-    :signal(kind, about) => about == id and kind is not :graft
-  }
-}
-
-// The node acts as if this neighbor has the message. It would ask it for the message, or else it
-// has had the message too, and won't mention it again.
-pub spec fn believes<Body>(node: Node<Body>, peer: NodeId, id: MessageId) -> Bool {
-  (node.searches.get(id) is some(search) and search.line.has(peer))
-    or (has_had(node, id) and node.links.has(peer) and not awaits(node, peer, id))
-}
-
-spec fn learns_nothing<Body>(before: Node<Body>, after: Node<Body>) -> Bool {
-  every peer: NodeId, id: MessageId { not believes(after, peer, id) or believes(before, peer, id) }
-}
-
-spec fn keeps_roles<Body>(before: Node<Body>, after: Node<Body>, except: NodeId?) -> Bool {
-  every peer, link in before.links { peer == except or after.links.get(peer)?.role == link.role }
-}
-
 // The node is waiting for this alarm, to go on with a search or to send a reminder.
 pub spec fn needs<Body>(node: Node<Body>, alarm: Alarm) -> Bool {
   match alarm.task {
@@ -704,77 +552,4 @@ spec fn rings_soon<Body>(step: Step<Body>, now: Duration, timing: Timing) -> Boo
   every alarm in step.alarms {
     alarm.at <= now + max(timing.backoff, max(timing.patience, timing.retry))
   }
-}
-
-// Every reminder that's new, or has a new time, has an alarm for it.
-spec fn wakes_links<Body>(before: Node<Body>, after: Node<Body>, step: Step<Body>) -> Bool {
-  every peer, link in after.links {
-    if link.reminder_due is some(at) {
-      (before.links.get(peer) is some(earlier) and earlier.reminder_due == at)
-        or step.alarms.has(Alarm { at, task: :remind(peer) })
-    }
-  }
-}
-
-// A branch that announces a message is asked at once, if nobody has been yet. Otherwise the count
-// of requests starts again. Once there has been one, the next is due within `retry`. Until then the
-// search goes on as it was, and a new one gives the tree its `patience`.
-spec fn asks_or_waits(
-  before: Search?,
-  after: Search,
-  role: Role,
-  timing: Timing,
-  now: Duration,
-) -> Bool {
-  if before is some(earlier) and earlier.has_asked {
-    after.has_asked and after.requests == 0 and after.due == min(earlier.due, now + timing.retry)
-  } else if role is :branch {
-    after.has_asked and after.requests == 1 and after.due == now + timing.retry
-  } else {
-    not after.has_asked and after.due == (before?.due else (now + timing.patience))
-  }
-}
-
-// Every search that's new, or has a new deadline, has an alarm for it.
-spec fn wakes_searches<Body>(before: Node<Body>, after: Node<Body>, step: Step<Body>) -> Bool {
-  every id, search in after.searches {
-    before.searches.get(id)?.due == search.due
-      or step.alarms.has(Alarm { at: search.due, task: :ask(id) })
-  }
-}
-
-// Whoever is asked for a message is then last in its line, so all the others come first.
-spec fn uses_up_turns<Body>(node: Node<Body>, step: Step<Body>) -> Bool {
-  every send in step.sends {
-    if send.packet is :signal(:graft, id) { node.searches.get(id)?.line.last() == send.to }
-  }
-}
-
-// This announcer has gone to the back of the message's line, and the others are in the same order.
-spec fn moves_back<Body>(
-  before: Node<Body>,
-  after: Node<Body>,
-  id: MessageId,
-  peer: NodeId,
-) -> Bool {
-  before.searches.get(id) is some(earlier)
-    and earlier.line.find(peer) is some(place)
-    and after.searches.get(id) is some(later)
-    and later.line == earlier.line[..place] + earlier.line[place + 1..] + [peer]
-}
-
-// No announcer of this message has moved back in its line.
-spec fn keeps_places<Body>(before: Node<Body>, after: Node<Body>, id: MessageId) -> Bool {
-  earlier = before.searches.get(id) else return true
-  later = after.searches.get(id) else return true
-  earlier.line.size <= later.line.size and later.line[..earlier.line.size] == earlier.line
-}
-
-// The next request for this message is due when it was, and none has been counted.
-spec fn keeps_turn<Body>(before: Node<Body>, after: Node<Body>, id: MessageId) -> Bool {
-  earlier = before.searches.get(id) else return true
-  later = after.searches.get(id) else return true
-  later.due == earlier.due
-    and later.has_asked == earlier.has_asked
-    and later.requests == earlier.requests
 }
