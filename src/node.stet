@@ -178,100 +178,26 @@ pub fn Node.receive<Body: Copy + Owned>(
 ) -> Step<Body> {
   require @links.has(from)
 
-  // Whoever announces a missing message gets a place in the line to be asked for it.
+  // Asking for a missing message (terms/asking.stet).
   claim if packet is :signal(:announce, id) and not has_had(old self, id) {
-    @searches.get(id) is some(search)
-      and search.line.has(from)
-      and ((old @searches).has(id) or search.due <= now + max(@timing.patience, @timing.retry))
+    takes_up_search(old self, self, result, from, id, now)
   }
 
-  claim if packet is :signal(:announce, id) and not has_had(old self, id) {
-    asks_or_waits((old @searches).get(id), @searches[id], (old @links)[from].role, @timing, now)
-  }
+  claim disturbs_no_search(old self, self, result, from, packet)
+  claim uses_up_turns(self, result) and wakes_searches(old self, self, result)
 
-  // The request goes out just when the search counts it as its first.
-  claim if packet is :signal(:announce, id) and not has_had(old self, id) {
-    is_first = @searches[id].has_asked and (old @searches).get(id)?.has_asked != true
-    if is_first { signals(result, from, :graft, id) } else { result.sends.is_empty() }
-  }
+  // Reminding (terms/reminding.stet).
+  claim learns_what_is_shown(old self, self, from, packet)
+  claim resumes_reminders(old self, self, from, now)
+  claim wakes_links(old self, self, result)
 
-  claim wakes_searches(old self, self, result)
+  // Sending and pruning (terms/sending.stet).
+  claim passes_on(old self, self, result, from, now) and is_honest(self, result)
+  claim answers(old self, self, result, from, packet)
+  claim sets_role(old self, self, from, packet)
+
+  // Backing off.
   claim rings_soon(result, now, @timing)
-  claim uses_up_turns(self, result)
-  claim every id: MessageId {
-    keeps_places(old self, self, id)
-      or (signals(result, from, :graft, id) and moves_back(old self, self, id, from))
-  }
-
-  // Only an announcement of a message changes the pace of its requests.
-  claim every id: MessageId {
-    (packet is :signal(:announce, about) and about == id) or keeps_turn(old self, self, id)
-  }
-
-  claim passes_on(old self, self, result, from, now) and wakes_links(old self, self, result)
-  claim is_honest(self, result)
-
-  // Apart from passing a new message on, it sends at most an answer, and a body only when asked.
-  claim if result.delivery is none {
-    result.sends.size <= 1 and every send in result.sends {
-      send.to == from and (send.packet is :signal(_, _) or packet is :signal(:graft, _))
-    }
-  }
-
-  // A message that it has had is confirmed whenever it's announced, which ends the reminders.
-  claim if packet is :signal(:announce, id) and has_had(old self, id) {
-    signals(result, from, :confirm, id)
-  }
-
-  // A neighbor is only excused from a message by showing that it has it.
-  claim every peer: NodeId, id: MessageId {
-    not awaits(old self, peer, id) or awaits(self, peer, id) or (peer == from and shows(packet, id))
-  }
-
-  // Once it has shown that, the reminders stop.
-  claim every id: MessageId { not shows(packet, id) or not awaits(self, from, id) }
-
-  // It isn't taken to have a message for any other reason.
-  claim every peer: NodeId, id: MessageId {
-    not believes(self, peer, id)
-      or believes(old self, peer, id)
-      or (peer == from and shows(packet, id))
-  }
-
-  // A duplicate demotes its link, and tells the other end to do the same.
-  claim if packet is :full(message) and has_had(old self, message.id) {
-    @links[from].role is :spare and signals(result, from, :prune, message.id)
-  }
-
-  claim if packet is :signal(:prune, _) { @links[from].role is :spare }
-
-  // A new body promotes the link that brought it.
-  claim if packet is :full(message) and not has_had(old self, message.id) {
-    @links[from].role is :branch
-  }
-
-  // A graft promotes this end too, and is answered if the node has the body.
-  claim if packet is :signal(:graft, id) {
-    @links[from].role is :branch and sends_body(result, from, id) == @bodies.has(id)
-  }
-
-  // Nothing else changes a link's role, and any packet shows that its sender is reachable.
-  claim keeps_roles(
-    old self,
-    self,
-    if packet is :signal(:announce | :confirm, _) { none } else { from },
-  )
-  claim @links[from].unanswered == 0
-  claim every peer, link in old @links {
-    peer == from or (@links[peer].unanswered == link.unanswered and stays_slow(link, @links[peer]))
-  }
-
-  // That ends a wait that had grown. Otherwise the sender's reminder stays as it was.
-  claim @links[from].reminder_due == match (old @links)[from].reminder_due {
-    some(due) if one_number_reminders((old @links)[from]) > 0 => min(due, now + @timing.patience)
-    some(due) => due
-    none => none
-  }
 
   reminder = @links[from].note_packet(packet.confirmed(), now, @timing)
   var step: Step<Body> = match packet {
@@ -406,6 +332,8 @@ fn Node.confirmed_by_all<Body>(self) -> Set<MessageId> {
 fn Node.lacks<Body>(self, id: MessageId) -> Bool { not @bodies.has(id) and not @retired.has(id) }
 
 fn Node.hear_of<Body>(edit self, id: MessageId, announcer: NodeId, now: Duration) -> Step<Body> {
+  claim has_had(old self, id) or takes_up_search(old self, self, result, announcer, id, now)
+
   if not @lacks(id) { return Step { sends: [signal(announcer, :confirm, id)] } }
 
   // A branch announces a message only if its body was lost. Asking it at once mends that, before

@@ -1,6 +1,26 @@
 // The terms of a node's claims about asking for a missing message.
 part of node
 
+// Whoever announces a missing message gets a place in the line to be asked for it. A request goes
+// out just when the search counts it as its first.
+spec fn takes_up_search<Body>(
+  before: Node<Body>,
+  after: Node<Body>,
+  step: Step<Body>,
+  announcer: NodeId,
+  id: MessageId,
+  now: Duration,
+) -> Bool {
+  earlier = before.searches.get(id)
+  search = after.searches.get(id) else return false
+  link = before.links.get(announcer) else return false
+  is_first = search.has_asked and earlier?.has_asked != true
+  search.line.has(announcer)
+    and (earlier is not none or search.due <= now + max(after.timing.patience, after.timing.retry))
+    and asks_or_waits(earlier, search, link.role, after.timing, now)
+    and if is_first { signals(step, announcer, :graft, id) } else { step.sends.is_empty() }
+}
+
 // A branch that announces a message is asked at once, if nobody has been yet. Otherwise the count
 // of requests starts again. Once there has been one, the next is due within `retry`. Until then the
 // search goes on as it was, and a new one gives the tree its `patience`.
@@ -17,6 +37,22 @@ spec fn asks_or_waits(
     after.has_asked and after.requests == 1 and after.due == now + timing.retry
   } else {
     not after.has_asked and after.due == (before?.due else (now + timing.patience))
+  }
+}
+
+// A packet only moves its sender back in a line, and only by having it asked. Only an announcement
+// of a message changes the pace of its requests.
+spec fn disturbs_no_search<Body>(
+  before: Node<Body>,
+  after: Node<Body>,
+  step: Step<Body>,
+  from: NodeId,
+  packet: Packet<Body>,
+) -> Bool {
+  every id: MessageId {
+    (keeps_places(before, after, id)
+        or (signals(step, from, :graft, id) and moves_back(before, after, id, from)))
+      and ((packet is :signal(:announce, about) and about == id) or keeps_turn(before, after, id))
   }
 }
 

@@ -58,6 +58,30 @@ spec fn reminds<Body>(
     }
 }
 
+// Any packet shows that its sender is reachable, and ends a wait that had grown. Otherwise the
+// sender's reminder stays as it was. No other neighbor's count changes, and a silent one stays
+// slow.
+spec fn resumes_reminders<Body>(
+  before: Node<Body>,
+  after: Node<Body>,
+  from: NodeId,
+  now: Duration,
+) -> Bool {
+  every peer, link in before.links {
+    after.links.get(peer) is some(later)
+      and if peer == from {
+        later.unanswered == 0
+          and later.reminder_due == match link.reminder_due {
+            some(due) if one_number_reminders(link) > 0 => min(due, now + after.timing.patience)
+            some(due) => due
+            none => none
+          }
+      } else {
+        later.unanswered == link.unanswered and stays_slow(link, later)
+      }
+  }
+}
+
 // The reminder is due no later, each message in it is as overdue as it was, and the neighbor is no
 // closer to being called silent.
 spec fn keeps_pace(before: Link, after: Link) -> Bool {
@@ -129,6 +153,24 @@ pub spec fn shows<Body>(packet: Packet<Body>, id: MessageId) -> Bool {
 pub spec fn believes<Body>(node: Node<Body>, peer: NodeId, id: MessageId) -> Bool {
   (node.searches.get(id) is some(search) and search.line.has(peer))
     or (has_had(node, id) and node.links.has(peer) and not awaits(node, peer, id))
+}
+
+// Once a neighbor has shown that it has a message, its reminders stop. Nothing else excuses it from
+// a message, and it isn't taken to have one for any other reason.
+spec fn learns_what_is_shown<Body>(
+  before: Node<Body>,
+  after: Node<Body>,
+  from: NodeId,
+  packet: Packet<Body>,
+) -> Bool {
+  every peer: NodeId, id: MessageId {
+    if peer == from and shows(packet, id) {
+      not awaits(after, peer, id)
+    } else {
+      (not awaits(before, peer, id) or awaits(after, peer, id))
+        and (not believes(after, peer, id) or believes(before, peer, id))
+    }
+  }
 }
 
 spec fn learns_nothing<Body>(before: Node<Body>, after: Node<Body>) -> Bool {

@@ -37,6 +37,48 @@ spec fn passes_on<Body>(
   }
 }
 
+// A duplicate is pruned, and a request gets its body if the node has that. An announcement of a
+// message that it has had is confirmed, which ends the reminders. Apart from passing a new message
+// on, the node sends at most an answer, and a body only when asked.
+spec fn answers<Body>(
+  before: Node<Body>,
+  after: Node<Body>,
+  step: Step<Body>,
+  from: NodeId,
+  packet: Packet<Body>,
+) -> Bool {
+  is_answered = match packet {
+    :full(message) if has_had(before, message.id) => signals(step, from, :prune, message.id)
+    :signal(:graft, id) => sends_body(step, from, id) == after.bodies.has(id)
+    :signal(:announce, id) if has_had(before, id) => signals(step, from, :confirm, id)
+    else => true
+  }
+
+  is_answered
+    and if step.delivery is none {
+      step.sends.size <= 1 and every send in step.sends {
+        send.to == from and (send.packet is :signal(_, _) or packet is :signal(:graft, _))
+      }
+    }
+}
+
+// A duplicate or a prune demotes the link that brought it, and a new body or a graft promotes it.
+// No other packet changes a role, and no other link's role changes.
+spec fn sets_role<Body>(
+  before: Node<Body>,
+  after: Node<Body>,
+  from: NodeId,
+  packet: Packet<Body>,
+) -> Bool {
+  role = after.links.get(from)?.role
+  keeps_roles(before, after, from) and match packet {
+    :full(message) => if has_had(before, message.id) { role == :spare } else { role == :branch }
+    :signal(:prune, _) => role == :spare
+    :signal(:graft, _) => role == :branch
+    :signal(:announce | :confirm, _) => role == before.links.get(from)?.role
+  }
+}
+
 spec fn keeps_roles<Body>(before: Node<Body>, after: Node<Body>, except: NodeId?) -> Bool {
   every peer, link in before.links { peer == except or after.links.get(peer)?.role == link.role }
 }
