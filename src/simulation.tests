@@ -145,11 +145,12 @@ test "a body that's lost on a branch is sent again on it, and the tree stays as 
   expect simulation.tallies.values()[1].delays == [90ms, 90ms]
 }
 
-type Latency = Int where 1 <= it <= 50
+// A short latency or wait.
+type Milliseconds = Int where 1 <= it <= 50
 
 test "with `retry` at a round trip, a broken branch mends as it does with time to spare" (
   seed: u8,
-  latency: Latency,
+  latency: Milliseconds,
   broken: Id,
 ) {
   ring = """
@@ -389,60 +390,59 @@ type Id = Int where 0 <= it < 6
 type Gap = Int where 0 <= it <= 300
 type Loss = Int where 0 <= it <= 100
 
+// Any two ids are the ends of a range.
+type Servers = one(Id) | range(Id, Id)
+
 type Happening =
   | publish(Id)
-  | crash(Id)
-  | restart(Id)
-  | trim(Id, Id)  // The ends of a range.
-  | cut(Id, Id)
-  | heal(Id, Id)
+  | crash(Servers)
+  | restart(Servers)
+  | trim(Id, Id)  // Always a range, so that many trims find something to drop.
+  | cut(Servers, Servers)
+  | heal(Servers, Servers)
   | loss(Loss)
 
-fn only(id: Id) -> Group { Group { first: id, last: id } }
+fn only(id: Id) -> Group { span(id, id) }
+
+fn span(a: Id, b: Id) -> Group { Group { first: min(a, b), last: max(a, b) } }
+
+fn Servers.group(self) -> Group {
+  match self {
+    :one(id) => only(id)
+    :range(a, b) => span(a, b)
+  }
+}
 
 fn Happening.event(self, size: BodySize) -> Event {
   match self {
     :publish(id) => :publish(id, size)
-    :crash(id) => :crash(only(id))
-    :restart(id) => :restart(only(id))
+    :crash(servers) => :crash(servers.group())
+    :restart(servers) => :restart(servers.group())
     :trim(a, b) => :trim(span(a, b))
-    :cut(a, b) => :cut(only(a), only(b))
-    :heal(a, b) => :heal(only(a), only(b))
+    :cut(a, b) => :cut(a.group(), b.group())
+    :heal(a, b) => :heal(a.group(), b.group())
     :loss(percent) => :loss(F64(percent))
   }
 }
 
-// Each two ids are the ends of a range of servers.
-type Fault = crash(Id, Id) | restart(Id, Id) | cut(Id, Id, Id, Id) | heal(Id, Id, Id, Id)
-
-fn span(a: Id, b: Id) -> Group { Group { first: min(a, b), last: max(a, b) } }
-
-test "a fault affects just the servers and links that it names" (faults: List<Fault>) {
+test "an event affects just the servers and links that it names" (happenings: List<Happening>) {
   var simulation = Simulation.new(parse("servers 6\nmesh 5"))
   var is_up = [true; 6], has_restarted = [false; 6], is_cut = [[false; 6]; 6]
-  for fault in faults {
-    match fault {
-      :crash(a, b) | :restart(a, b) => {
-        simulation.apply(
-          if fault is :crash(_, _) { :crash(span(a, b)) } else { :restart(span(a, b)) }
-        )
-        for id in min(a, b)..=max(a, b) {
-          is_up[id] = fault is :restart(_, _)
-          has_restarted[id] = is_up[id]
+  for happening in happenings {
+    event = happening.event(1)
+    simulation.apply(event)
+    match event {
+      :crash(group) | :restart(group) => for id in group.first..=group.last {
+        is_up[id] = event is :restart(_)
+        has_restarted[id] = is_up[id]
+      }
+      :cut(a, b) | :heal(a, b) => for one in a.first..=a.last {
+        for other in b.first..=b.last {
+          is_cut[one][other] = event is :cut(_, _)
+          is_cut[other][one] = event is :cut(_, _)
         }
       }
-      :cut(a, b, c, d) | :heal(a, b, c, d) => {
-        cuts = fault is :cut(_, _, _, _)
-        simulation.apply(
-          if cuts { :cut(span(a, b), span(c, d)) } else { :heal(span(a, b), span(c, d)) }
-        )
-        for one in min(a, b)..=max(a, b) {
-          for other in min(c, d)..=max(c, d) {
-            is_cut[one][other] = cuts
-            is_cut[other][one] = cuts
-          }
-        }
-      }
+      else => {}
     }
 
     for id, server in simulation.servers {
@@ -460,13 +460,15 @@ fn sizes_handed(simulation: Simulation) -> List<List<BodySize>> {
   simulation.servers.map(server => server.inbox.handed.map(message => message.body).sorted())
 }
 
+// Starts six servers on a lossy mesh. By default its packets also overtake each other.
+fn stormy(seed: u8, settings: Str = "", links: Str = "jitter 20ms") -> Simulation {
+  text = "servers 6\nmesh 3\nloss 20%\nseed {seed}\n{links}\n{settings}"
+  Simulation.new(parse(text) catch e { panic("{e.message}") })
+}
+
 // Returns the run so far, and the size of each message that was published in it.
 fn live_through(seed: u8, history: [(Gap, Happening)]) -> (Simulation, List<BodySize>) {
-  scenario = parse("servers 6\nmesh 3\njitter 20ms\nloss 20%\nseed {seed}") catch e {
-    panic("{e.message}")
-  }
-
-  var simulation = Simulation.new(scenario), published = List<BodySize>()
+  var simulation = stormy(seed), published = List<BodySize>()
   for index, (gap, happening) in history {
     simulation.run_until(simulation.now + gap * 1ms)
     if simulation.apply(happening.event(u32(index))) is some(:published(_)) {
@@ -579,14 +581,12 @@ fn finish_plainly(edit simulation: Simulation, limit: Duration) -> Bool {
 
 test "through any faults, a run ends just when a look at all of it every `patience` would end it" (
   seed: u8,
-  patience: Latency,
+  patience: Milliseconds,
   history: List<(Gap, Happening)>,
   limit: Gap,
 ) {
   links = each("latency 0s 5ms\njitter 20ms", "latency {patience}ms", "latency 0s")
-  var simulation = Simulation.new(
-    parse("servers 6\nmesh 3\nloss 20%\nseed {seed}\npatience {patience}ms\n{links}")
-  )
+  var simulation = stormy(seed, "patience {patience}ms", links)
   for (gap, event) in busy_events(history) {
     simulation.run_until(simulation.now + gap)
     simulation.apply(event)
@@ -595,11 +595,6 @@ test "through any faults, a run ends just when a look at all of it every `patien
   var plain = copy simulation
   expect simulation.finish(limit * 5ms) == finish_plainly(edit plain, limit * 5ms)
   expect simulation.now == plain.now and packets_sent(simulation) == packets_sent(plain)
-}
-
-fn stormy(seed: u8, order: Str) -> Simulation {
-  text = "servers 6\nmesh 3\njitter 20ms\nloss 20%\nseed {seed}\norder {order}"
-  Simulation.new(parse(text) catch e { panic("{e.message}") })
 }
 
 // Each happening comes with a message, so that many are on their way at once.
@@ -643,7 +638,7 @@ test "through any faults, names and hand-overs are just what the messages' whole
   history: List<(Gap, Happening)>,
   limit: Gap,
 ) {
-  var simulation = stormy(seed, "causal"), pasts: Pasts = Map()
+  var simulation = stormy(seed, "order causal"), pasts: Pasts = Map()
   var models = List.filled(6, PlainInbox {})
   for (gap, event) in busy_events(history) {
     simulation.run_until(simulation.now + gap)
@@ -685,7 +680,7 @@ test "the same packets go at the same times under either order" (
   history: List<(Gap, Happening)>,
   limit: Gap,
 ) {
-  var plain = stormy(seed, "any"), causal = stormy(seed, "causal")
+  var plain = stormy(seed, "order any"), causal = stormy(seed, "order causal")
   for (gap, event) in busy_events(history) {
     time = plain.now + gap
     while plain.agenda.peek()?.at is some(next) and next <= time {
@@ -768,11 +763,14 @@ test "through any faults, a trim drops just what's been handed over, and shown b
   is_causal: Bool,
   history: List<(Gap, Happening)>,
 ) {
-  var simulation = stormy(seed, if is_causal { "causal" } else { "any" })
+  var simulation = stormy(seed, if is_causal { "order causal" } else { "order any" })
   var models = List.filled(6, PlainTrim {})
   for (gap, event) in busy_events(history) {
     watch_until(edit simulation, simulation.now + gap, edit models)
-    if event is :restart(restarted) { models[restarted.first].shown.clear() }
+    if event is :restart(restarted) {
+      for id in restarted.first..=restarted.last { models[id].shown.clear() }
+    }
+
     :trim(group) = event else {
       simulation.apply(event)
       continue
