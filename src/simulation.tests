@@ -3,75 +3,17 @@ import ./scenario { parse }
 import ./topology { Group }
 
 // Runs a scenario to its end, which it has to reach before its limit.
-fn play(text: Str) -> Simulation {
+pub fn play(text: Str) -> Simulation {
   scenario = parse(text) catch e { panic("line {e.line}: {e.message}") }
   var simulation = Simulation.new(scenario)
   if not simulation.run(scenario) { panic("the run didn't settle") }
   simulation
 }
 
-const triangle = "servers 3\nlink 0 1 10ms\nlink 1 2 10ms\nlink 0 2 25ms\npatience 100ms\n"
-
-test "the first message floods a triangle, and the second follows the tree" {
-  simulation = play("{triangle}at 0s publish 0 100 times 2 every 1s")
-  expect simulation.tree().branches == Set.of([Pair(0, 1), Pair(1, 2)])
-
-  tallies = simulation.tallies.values()
-  expect tallies.map(tally => tally.delays) == [[10ms, 20ms], [10ms, 20ms]]
-  expect tallies.map(tally => (tally.bodies, tally.duplicates)) == [(4, 2), (2, 0)]
-  expect tallies[1].flood_bodies == 4
-
-  // Each body is confirmed, and on the spare link two announcements cross and are confirmed.
-  expect tallies[1].wasted_bytes() == 6 * 16
-}
-
-test "a spare link is grafted in place of a server that has crashed" {
-  simulation = play("{triangle}at 0s publish 0 100 times 3 every 1s\nat 500ms crash 1")
-  expect simulation.tree()
-    == Tree { is_running: [true, false, true], branches: Set.of([Pair(0, 2)]) }
-
-  tallies = simulation.tallies.values()
-
-  // The announcement takes 25ms. After 100ms of patience, the graft and its answer take 50ms.
-  expect tallies[1].delays == [175ms] and tallies[2].delays == [25ms]
-
-  // Both neighbors send one body to the dead server, and then give up on it.
-  expect tallies[1].lost() == 2 and tallies[2].lost() == 0
-}
-
-test "a dead server gets no bodies, even while it's being asked for a message that only it has" {
-  // The restart makes server 0's links spare, so its last message is only announced.
-  simulation = play("""
-    {triangle}
-    at 0s restart 0
-    at 1s publish 0 100
-    at 1s crash 0
-    at 2s publish 1 100 times 10 every 1s
-    """)
-
-  // Both neighbors send one body to the dead server, and then give up on it.
-  expect simulation.tallies.values()[1..].map(tally => tally.lost())
-    == [2, 0, 0, 0, 0, 0, 0, 0, 0, 0]
-}
-
-test "a link is a branch if either end sends bodies on it, as long as it works" {
-  // A restarted server's end is spare, and the other end hasn't been told.
-  restarted = "servers 2\nlink 0 1\nat 0s restart {each(0, 1)}\n"
-  expect play(restarted).tree().branches == Set.of([Pair(0, 1)])
-
-  event = each("restart 0..1", "cut 0 1", "crash 0", "crash 1")
-  expect play("{restarted}at 1s {event}").tree().branches.is_empty()
-}
+pub const triangle = "servers 3\nlink 0 1 10ms\nlink 1 2 10ms\nlink 0 2 25ms\npatience 100ms\n"
 
 test "a server that's down publishes nothing" {
   expect play("{triangle}at 0s crash 0..2\nat 1s publish {each("0", "any")} 100").tallies.is_empty()
-}
-
-test "a body that outlives its publisher is still spread" {
-  simulation = play(
-    "servers 3\nlink 0 1\nlink 1 2\nat 0s publish 0 100\nat 0s crash 0\nat 0s loss 50%\nseed {each(1..9)}"
-  )
-  expect simulation.servers[2].inbox.handed.size == 1
 }
 
 test "a run that can't settle stops at its limit" {
@@ -110,102 +52,8 @@ test "a run that settles in time still answers the packets on their way" {
   expect packets_sent(simulation) == [(0, 2)] and simulation.now == 1020ms
 }
 
-test "a packet that's on its way survives a cut, or its sender's crash" {
-  simulation =
-    play("servers 2\nlink 0 1 10ms\nat 0s publish 0 100\nat 5ms {each("cut 0 1", "crash 0")}")
-  expect simulation.tallies.values()[0].delays == [10ms]
-}
-
-test "when every server has restarted, the next message grafts the whole tree" {
-  simulation = play("""
-    servers 30
-    mesh 4
-    at 0s publish 0 100
-    at 1s restart 0..29
-    at 5s publish 0 100 times 2 every 20s
-    """)
-  expect simulation.tree().describe() == "29 branches over 30 servers"
-
-  tallies = simulation.tallies.values()
-  expect tallies[1].delays.all(delay => delay > simulation.patience)
-  expect tallies[2].bodies == 29 and tallies[2].delays.all(delay => delay < simulation.patience)
-}
-
-test "a body that's lost on a branch is sent again on it, and the tree stays as it was" {
-  simulation = play("""
-    {triangle}
-    at 0s publish 0 100
-    at 1s loss 100%
-    at 1s publish 1 100
-    at 1s loss 0%
-    """)
-  expect simulation.tree().branches == Set.of([Pair(0, 1), Pair(1, 2)])
-
-  // The reminder leaves after 60ms, and then three packets take 10ms each.
-  expect simulation.tallies.values()[1].delays == [90ms, 90ms]
-}
-
 // A short latency or wait.
-type Milliseconds = Int where 1 <= it <= 50
-
-test "with `retry` at a round trip, a broken branch mends as it does with time to spare" (
-  seed: u8,
-  latency: Milliseconds,
-  broken: Id,
-) {
-  ring = """
-    servers 7
-    mesh 2
-    seed {seed}
-    latency {latency}ms
-    at 0s publish any 100
-    at 5s cut {broken} {broken + 1}
-    at 10s publish any 100 times 3 every 10s
-    """
-  simulation = play("{ring}\nretry {latency * 2}ms")
-  expect simulation.tree().describe() == "6 branches over 7 servers"
-  expect simulation.tallies.values()[2..].map(tally => tally.bodies) == [6, 6]
-}
-
-test "an answer at the very end of a wait that has grown is in time" {
-  // The first ten requests are lost. The eleventh leaves at 1410ms, and its wait is a round trip.
-  simulation = play("""
-    servers 2
-    link 0 1 10ms
-    retry 10ms
-    patience 300ms
-    at 0s restart 0..1
-    at 1s publish 0 100
-    at 1s loss 100%
-    at 1405ms loss 0%
-    """)
-  tally = simulation.tallies.values()[0]
-  expect tally.delays == [430ms] and tally.bodies == 1
-}
-
-test "a packet that was just sent over a link with no latency comes before the next alarm" {
-  // Both bodies are lost, and both reminders are due at once. The first brings server 1 the body,
-  // which goes all the way round before the second can ring.
-  simulation = play("""
-    servers 3
-    mesh 2
-    latency 0s
-    loss 100%
-    at 0s publish 0 100
-    at 0s loss 0%
-    """)
-  expect simulation.tree().branches == Set.of([Pair(0, 1), Pair(1, 2)])
-  expect simulation.tallies.values()[0].duplicates == 1
-}
-
-test "a hub reminds every one of its many neighbors" {
-  spokes = List.filled_by(5000, index => "link 0 {index + 1} 10ms").join("\n")
-  simulation = play("servers 5001\n{spokes}\nloss 100%\nat 0s publish 0 100\nat 0s loss 0%")
-
-  // The reminders leave after 30ms, and then three packets take 10ms each.
-  tally = simulation.tallies.values()[0]
-  expect tally.delays == List.filled(5000, 60ms) and tally.lost() == 5000
-}
+pub type Milliseconds = Int where 1 <= it <= 50
 
 // Returns the delay of each of 200 messages over one link.
 fn delays_with(settings: Str) -> List<Duration> {
@@ -291,41 +139,6 @@ test "a held message is passed on, isn't lost or wasted, and is delayed until it
   expect stuck.flood_bodies == 2
 }
 
-// Server 1 misses a burst of messages, and the publisher restarts before it can catch up.
-fn play_backlog(count: Int) -> Simulation {
-  play("""
-    servers 2
-    link 0 1 10ms
-    at 0s crash 1
-    at 1s publish 0 100 times {count} every 100us
-    at 2s restart 0..1
-    """)
-}
-
-test "a restarted server passes on its whole journal in one go, however long it is" {
-  count = each(1, 150, 3000)
-  simulation = play_backlog(count)
-  expect simulation.servers[1].inbox.handed.size == count
-
-  // It all comes at once. Each end waits 300ms, and the three packets take 10ms each.
-  for _, tally in simulation.tallies { expect tally.delays == [2630ms - tally.published_at] }
-}
-
-test "on a steady network, one flood leaves a spanning tree that sends each body once" (seed: u8) {
-  simulation = play("""
-    servers 40
-    mesh 5
-    jitter 3ms
-    seed {seed}
-    at 0s publish any 100
-    at 2s publish any 100 times 10 every 5ms
-    """)
-  expect simulation.tree().describe() == "39 branches over 40 servers"
-  for tally in simulation.tallies.values()[1..] {
-    expect tally.bodies == 39 and tally.delays.size == 39
-  }
-}
-
 // Returns how long the quickest path from a server takes to each of them.
 fn quickest_paths(simulation: Simulation, origin: NodeId) -> List<Duration> {
   var best = List.filled(simulation.servers.size, 1h)
@@ -371,22 +184,8 @@ test "each packet is charged to its own message, even after later ones are publi
     == [(2, 1, 5), (1, 0, 1)]
 }
 
-test "on a lossy network, each body is still sent about once per server" {
-  tallies = play("""
-    servers 100
-    mesh 6
-    loss 5%
-    seed {each(1..=3)}
-    at 0s publish any 100 times 40 every 500ms
-    """).tallies
-    .values()[1..]
-    .map(tally => (tally.bodies, tally.delays.size))
-  expect tallies.all(((_, deliveries)) => deliveries == 99)
-  expect tallies.sum(((bodies, _)) => bodies) < 39 * 99 * 115 / 100
-}
-
 // Few servers and short gaps, so that publishers and faults overlap.
-type Id = Int where 0 <= it < 6
+pub type Id = Int where 0 <= it < 6
 type Gap = Int where 0 <= it <= 300
 type Loss = Int where 0 <= it <= 100
 
@@ -536,7 +335,7 @@ test "once all is mended, every server has been handed each published message ex
   expect simulation.agenda.is_empty()
 }
 
-fn packets_sent(simulation: Simulation) -> List<(Int, Int)> {
+pub fn packets_sent(simulation: Simulation) -> List<(Int, Int)> {
   simulation.tallies.values().map(tally => (tally.bodies, tally.signals))
 }
 
@@ -789,3 +588,5 @@ test "through any faults, a trim drops just what's been handed over, and shown b
     expect journals(simulation) == expected
   }
 }
+
+pub fn patience_of(simulation: Simulation) -> Duration { simulation.patience }
