@@ -12,132 +12,8 @@ pub fn play(text: Str) -> Simulation {
 
 pub const triangle = "servers 3\nlink 0 1 10ms\nlink 1 2 10ms\nlink 0 2 25ms\npatience 100ms\n"
 
-test "a server that's down publishes nothing" {
-  expect play("{triangle}at 0s crash 0..2\nat 1s publish {each("0", "any")} 100").tallies.is_empty()
-}
-
-test "a run that can't settle stops at its limit" {
-  limit = each(5s, 5050ms)
-  var simulation = Simulation.new(parse("{triangle}loss 100%"))
-  simulation.apply(:publish(0, 100))
-  expect not simulation.finish(limit)
-  expect simulation.now == limit
-}
-
-test "packets still arrive once time is up, but set off no others" {
-  scenario = parse("{triangle}settle {each(0s, 9999us)}\nat 0s publish 0 100")
-  var simulation = Simulation.new(scenario)
-  expect not simulation.run(scenario)
-  expect simulation.tallies.values()[0].delays == [10ms, 25ms]
-  expect packets_sent(simulation) == [(2, 0)]
-}
-
-test "a packet that arrives at the very limit is still passed on" {
-  scenario = parse("{triangle}settle 10ms\nat 0s publish 0 100")
-  var simulation = Simulation.new(scenario)
-  expect not simulation.run(scenario)
-  expect simulation.tallies.values()[0].delays == [10ms, 20ms]
-}
-
-test "a run that settles in time still answers the packets on their way" {
-  // The announcement arrives at 1010ms, and the request that it sets off is lost.
-  simulation = play("""
-    servers 2
-    link 0 1 10ms
-    settle {each(0s, 60s)}
-    at 0s restart 0
-    at 1s publish 0 100
-    at 1s crash 0
-    """)
-  expect packets_sent(simulation) == [(0, 2)] and simulation.now == 1020ms
-}
-
 // A short latency or wait.
 pub type Milliseconds = Int where 1 <= it <= 50
-
-// Returns the delay of each of 200 messages over one link.
-fn delays_with(settings: Str) -> List<Duration> {
-  simulation = play("servers 2\nlink 0 1 10ms\nat 0s publish 0 100 times 200 every 1s\n{settings}")
-  simulation.tallies.values().flat_map(tally => copy tally.delays)
-}
-
-test "the scenario's jitter is added to each packet's delay" {
-  expect delays_with("") == List.filled(200, 10ms)
-
-  delays = delays_with("jitter 5ms")
-  expect delays.all(delay => 10ms <= delay <= 15ms)
-  expect delays.any(delay => delay < 11ms) and delays.any(delay => delay > 14ms)
-}
-
-test "the scenario's loss holds up that share of the messages" {
-  expect 35 < delays_with(each("loss 25%", "at 0s loss 25%")).count(delay => delay > 10ms) < 65
-}
-
-test "the seed decides each packet's fate" {
-  setting = each("jitter 5ms", "loss 25%")
-  expect delays_with("{setting}\nseed 2") == delays_with("{setting}\nseed 2")
-  expect delays_with("{setting}\nseed 2") != delays_with("{setting}\nseed 3")
-}
-
-fn publishers_with(seed: Int) -> List<NodeId> {
-  simulation = play("servers 4\nseed {seed}\nat 0s crash 1\nat 0s publish any 1 times 30 every 1s")
-  simulation.tallies.keys().map(id => id.origin)
-}
-
-test "`any` is a running server that the seed chooses" {
-  expect publishers_with(1).size == 30 and Set.of(publishers_with(1)) == Set.of([0, 2, 3])
-  expect publishers_with(1) != publishers_with(2)
-}
-
-test "`any` chooses among the servers that are running at that moment" {
-  simulation = play("""
-    servers 2
-    at 0s publish any 1 times 80 every 1s
-    at 19.5s crash 0
-    at 39.5s crash 1
-    at 39.5s restart 0
-    at 59.5s restart 1
-    """)
-  expect simulation.tallies.keys().map(id => id.origin).chunks(20).map(ids => Set.of(ids))
-    == [Set.of([0, 1]), Set.of([1]), Set.of([0]), Set.of([0, 1])]
-}
-
-test "each name adds 8 bytes to every copy of a body, and none to a signal" {
-  tallies = play("""
-    {triangle}
-    order causal
-    at 0s publish 0 100
-    at 0s publish 2 100
-    at 1s publish 1 100
-    at 2s publish 1 100
-    """).tallies
-    .values()
-  expect tallies.map(tally => tally.body_bytes(3)) == [3 * 116, 3 * 116, 3 * 132, 3 * 124]
-  expect tallies.all(tally => tally.signal_bytes() == tally.signals * 16)
-}
-
-test "a held message is passed on, isn't lost or wasted, and is delayed until its hand-over" {
-  gap = """
-    servers 3
-    link 0 1 10ms
-    link 1 2 10ms
-    order causal
-    at 0s loss 100%
-    at 0s publish 0 100
-    at 0s loss 0%
-    at 0s publish 0 100
-    """
-
-  // The first is sent again after a reminder and a request.
-  expect play(gap).tallies.values().map(tally => tally.delays) == [[60ms, 70ms], [60ms, 70ms]]
-
-  // With no reminder, nobody asks for it.
-  simulation = play("{gap}\nat 1ms crash 0")
-  expect packets_sent(simulation) == [(1, 0), (2, 2)]
-  stuck = simulation.tallies.values()[1]
-  expect stuck.delays.is_empty() and stuck.lost() == 0 and stuck.wasted_bytes() == 2 * 16
-  expect stuck.flood_bodies == 2
-}
 
 // Returns how long the quickest path from a server takes to each of them.
 fn quickest_paths(simulation: Simulation, origin: NodeId) -> List<Duration> {
@@ -168,22 +44,6 @@ test "the flood and the tree that it leaves both take the quickest paths, even y
   }
 }
 
-test "each packet is charged to its own message, even after later ones are published" {
-  simulation = play("""
-    servers 2
-    link 0 1 10ms
-    loss 100%
-    at 0s publish 0 100
-    at 0s loss 0%
-    at 1ms publish 0 200
-    """)
-
-  // The first needs a reminder, a request and a second body, which is confirmed at 70ms. By then a
-  // second reminder has left, at 60ms, and that's confirmed too.
-  expect simulation.tallies.values().map(tally => (tally.bodies, tally.lost(), tally.signals))
-    == [(2, 1, 5), (1, 0, 1)]
-}
-
 // Few servers and short gaps, so that publishers and faults overlap.
 pub type Id = Int where 0 <= it < 6
 type Gap = Int where 0 <= it <= 300
@@ -201,7 +61,7 @@ type Happening =
   | heal(Servers, Servers)
   | loss(Loss)
 
-fn only(id: Id) -> Group { span(id, id) }
+pub fn only(id: Id) -> Group { span(id, id) }
 
 fn span(a: Id, b: Id) -> Group { Group { first: min(a, b), last: max(a, b) } }
 
@@ -499,25 +359,6 @@ test "the same packets go at the same times under either order" (
 
   expect plain.finish(limit * 2ms) == causal.finish(limit * 2ms)
   expect plain.now == causal.now and packets_sent(plain) == packets_sent(causal)
-}
-
-test "a held message that a trim has kept causes no packet that `order any` wouldn't" {
-  gap = """
-    servers 2
-    link 0 1 10ms
-    retry 100ms
-    at 0s loss 100%
-    at 0s publish 0 100
-    at 0s loss 0%
-    at 0s publish 0 100
-    at 50ms trim 1
-    at {each(60ms, 1s)} restart 1
-    """
-  var causal = play("{gap}\norder causal")
-  expect packets_sent(causal) == packets_sent(play(gap))
-
-  // It has been handed over since, so the next trim drops it.
-  expect causal.apply(:trim(only(1))) == :trimmed(2, 0)
 }
 
 // The slow model of what a server may drop. It watches the packets, and knows nothing of links.
