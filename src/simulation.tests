@@ -1,4 +1,4 @@
-import ./fleet { is_working }
+import ./runs/storms { Gap, Happening, busy_events, live_through, stormy }
 import ./scenario { parse }
 import ./topology { Group }
 
@@ -44,156 +44,10 @@ test "the flood and the tree that it leaves both take the quickest paths, even y
   }
 }
 
-// Few servers and short gaps, so that publishers and faults overlap.
+// One of the first six servers.
 pub type Id = Int where 0 <= it < 6
-type Gap = Int where 0 <= it <= 300
-type Loss = Int where 0 <= it <= 100
 
-// Any two ids are the ends of a range.
-type Servers = one(Id) | range(Id, Id)
-
-type Happening =
-  | publish(Id)
-  | crash(Servers)
-  | restart(Servers)
-  | trim(Id, Id)  // Always a range, so that many trims find something to drop.
-  | cut(Servers, Servers)
-  | heal(Servers, Servers)
-  | loss(Loss)
-
-pub fn only(id: Id) -> Group { span(id, id) }
-
-fn span(a: Id, b: Id) -> Group { Group { first: min(a, b), last: max(a, b) } }
-
-fn Servers.group(self) -> Group {
-  match self {
-    :one(id) => only(id)
-    :range(a, b) => span(a, b)
-  }
-}
-
-fn Happening.event(self, size: BodySize) -> Event {
-  match self {
-    :publish(id) => :publish(id, size)
-    :crash(servers) => :crash(servers.group())
-    :restart(servers) => :restart(servers.group())
-    :trim(a, b) => :trim(span(a, b))
-    :cut(a, b) => :cut(a.group(), b.group())
-    :heal(a, b) => :heal(a.group(), b.group())
-    :loss(percent) => :loss(F64(percent))
-  }
-}
-
-test "an event affects just the servers and links that it names" (happenings: List<Happening>) {
-  var simulation = Simulation.new(parse("servers 6\nmesh 5"))
-  var is_up = [true; 6], has_restarted = [false; 6], is_cut = [[false; 6]; 6]
-  for happening in happenings {
-    event = happening.event(1)
-    simulation.apply(event)
-    match event {
-      :crash(group) | :restart(group) => for id in group.first..=group.last {
-        is_up[id] = event is :restart(_)
-        has_restarted[id] = is_up[id]
-      }
-      :cut(a, b) | :heal(a, b) => for one in a.first..=a.last {
-        for other in b.first..=b.last {
-          is_cut[one][other] = event is :cut(_, _)
-          is_cut[other][one] = event is :cut(_, _)
-        }
-      }
-      else => {}
-    }
-
-    for id, server in simulation.servers {
-      expect (server.node is not none) == is_up[id]
-      for peer in server.neighbors {
-        expect simulation.network.is_cut(Pair(id, peer)) == is_cut[id][peer]
-        expect (server.node?.links[peer].role == :spare) == has_restarted[id]
-      }
-    }
-  }
-}
-
-// What each server's application has been given, where a body's size tells it from the others.
-fn sizes_handed(simulation: Simulation) -> List<List<BodySize>> {
-  simulation.servers.map(server => server.inbox.handed.map(message => message.body).sorted())
-}
-
-// Starts six servers on a lossy mesh. By default its packets also overtake each other.
-fn stormy(seed: u8, settings: Str = "", links: Str = "jitter 20ms") -> Simulation {
-  text = "servers 6\nmesh 3\nloss 20%\nseed {seed}\n{links}\n{settings}"
-  Simulation.new(parse(text) catch e { panic("{e.message}") })
-}
-
-// Returns the run so far, and the size of each message that was published in it.
-fn live_through(seed: u8, history: [(Gap, Happening)]) -> (Simulation, List<BodySize>) {
-  var simulation = stormy(seed), published = List<BodySize>()
-  for index, (gap, happening) in history {
-    simulation.run_until(simulation.now + gap * 1ms)
-    if simulation.apply(happening.event(u32(index))) is some(:published(_)) {
-      published.push(u32(index))
-    }
-  }
-
-  simulation.apply(:loss(30.0))
-  (simulation, published)
-}
-
-test "whatever stays down or cut, connected servers end up with the same messages" (
-  seed: u8,
-  history: List<(Gap, Happening)>,
-) {
-  var simulation = live_through(seed, history).0
-  expect simulation.finish(10m)
-  handed = sizes_handed(simulation)
-  for pair, _ in simulation.network.latencies {
-    if is_working(simulation.servers, simulation.network, pair) {
-      expect handed[pair.low] == handed[pair.high]
-    }
-  }
-}
-
-test "whatever stays down or cut, bodies soon stop being sent to it" (
-  seed: u8,
-  history: List<(Gap, Happening)>,
-) {
-  var simulation = live_through(seed, history).0
-  simulation.apply(:loss(0.0))
-
-  // In the first round, each server finds out which of its neighbors are gone.
-  for round in 0..2 {
-    var ids = List<MessageId>()
-    for origin in 0..6 {
-      if simulation.apply(:publish(origin, 100)) is some(:published(id)) { ids.push(id) }
-    }
-
-    simulation.run_until(simulation.now + 10s)
-    if round > 0 { expect ids.all(id => simulation.tallies[id].lost() == 0) }
-  }
-}
-
-test "once all is mended, every server has been handed each published message exactly once" (
-  seed: u8,
-  history: List<(Gap, Happening)>,
-) {
-  (lived, published) = live_through(seed, history)
-  var simulation = lived
-  everyone = Group { first: 0, last: 5 }
-  simulation.apply(:heal(everyone, everyone))
-  for id in 0..6 {
-    if not simulation.servers[id].is_running() { simulation.apply(:restart(only(id))) }
-  }
-
-  expect simulation.finish(10m)
-  expect sizes_handed(simulation) == List.filled(6, published)
-
-  // Each delivery was counted once, and no body arrived that hadn't been sent.
-  for _, tally in simulation.tallies { expect tally.delays.size == 5 and tally.lost() >= 0 }
-
-  // With nothing left to spread, the nodes fall silent.
-  simulation.run_until(simulation.now + 1m)
-  expect simulation.agenda.is_empty()
-}
+pub fn only(id: Id) -> Group { Group { first: id, last: id } }
 
 pub fn packets_sent(simulation: Simulation) -> List<(Int, Int)> {
   simulation.tallies.values().map(tally => (tally.bodies, tally.signals))
@@ -254,17 +108,6 @@ test "through any faults, a run ends just when a look at all of it every `patien
   var plain = copy simulation
   expect simulation.finish(limit * 5ms) == finish_plainly(edit plain, limit * 5ms)
   expect simulation.now == plain.now and packets_sent(simulation) == packets_sent(plain)
-}
-
-// Each happening comes with a message, so that many are on their way at once.
-fn busy_events(history: [(Gap, Happening)]) -> List<(Duration, Event)> {
-  var events = List<(Duration, Event)>()
-  for (gap, happening) in history {
-    events.push((gap * 200us, Event.publish(none, 1)))
-    events.push((0s, happening.event(1)))
-  }
-
-  events
 }
 
 // All that each message's publisher had handed over before it.
@@ -431,3 +274,6 @@ test "through any faults, a trim drops just what's been handed over, and shown b
 }
 
 pub fn patience_of(simulation: Simulation) -> Duration { simulation.patience }
+
+// Returns when the next packet arrives or the next alarm rings.
+pub fn next_due(simulation: Simulation) -> Duration? { simulation.agenda.peek()?.at }
