@@ -12,8 +12,7 @@ None.
    server that has it. A node never gives up on a silent neighbor.
 5. Once the flood has been pruned, each body is sent about once per server.
 6. No wait is longer than the largest of `backoff`, `patience` and `retry`. Once a neighbor is heard
-   from, or a missing message is announced again, its reminders or requests are back at full pace, and
-   nobody's turn changes.
+   from, or a missing message is announced again, its reminders or requests are back at full pace.
 7. A packet that arrives at the very end of a wait is in time, for `retry`, `patience` and a wait that
    has grown.
 8. Once time has run out, no packet is sent, or counted as sent.
@@ -23,9 +22,9 @@ None.
 10. Holding delays no packet: the same packets go at the same times under either order.
 11. Nothing but `trim` takes a message out of a journal, and never one that the server hasn't handed
     over, or that one of its neighbors has yet to get. Once a trim finds that every neighbor has a
-    message, the server never sends or announces it again, and the first trim that finds it handed over
-    drops it, even after a restart. The server keeps its number, and it still counts as handed over, so
-    nothing waits for it.
+    message, it's retired: the server never sends or announces it again, and the first trim that finds
+    it handed over drops it, even after a restart. The server keeps its number, and it still counts as
+    handed over, so nothing waits for it.
 
 ## Other rules
 ### Servers
@@ -35,8 +34,9 @@ None.
   prune a loop in more than one place, and the tree keeps changing.
 - Fewer bodies matter more than a shorter delay. So a branch is asked at once even if it first
   announced the message as a spare. That counts as its turn.
-- A server answers requests for a held message, and a second copy of one is a duplicate.
-- A request for a message that a server no longer sends promotes its link, but gets no answer.
+- Bringing a message's requests back to full pace changes nobody's turn.
+- A second copy of a held message is a duplicate, and a request for one is answered until it's retired.
+  A request for a retired message promotes its link, but gets no answer.
 
 ### Time
 - At one instant, arriving packets are taken before any request or reminder that's due, even a packet
@@ -50,11 +50,8 @@ None.
 - No alarm rings after that. The last packets' bodies are handed over or held as usual, and release what
   they make ready. If the run had settled, those packets are answered, even after the limit.
 - What happens at the very limit is in time, but with `settle 0s`, time runs out with the last event.
-- Times go up to 100 years, and a body's size to 2^32 - 1. `link` lines don't count toward the limit on
-  a mesh's links.
 
 ### The report
-- A message is named `ORIGIN:NUMBER`.
 - A run in which some servers miss messages still exits with 0.
 - The timeline lists the tree's net change from one event to the next.
 - Each packet costs 16 bytes, besides any body and names. It's charged to its message, whenever it's

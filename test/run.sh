@@ -7,6 +7,13 @@ expect_line() {
   grep -qE -- "$1" out || { echo "expected '$1', but got:"; tail -n 9 out; exit 1; }
 }
 
+# README.md's first example runs as it's shown.
+"$PROGRAM" "$scenarios/triangle.txt" > out
+sed -n '/^    # Three servers/,/^    at 2s/s/^    //p' "$scenarios/../README.md" > shown
+grep . "$scenarios/triangle.txt" | cmp - shown
+sed -n '/^    3 servers, /,/^    outcome/s/^    //p' "$scenarios/../README.md" > shown
+grep . out | cmp - shown
+
 "$PROGRAM" "$scenarios/mend.txt" > out
 expect_line '^ +added +2-4 3-4$'
 expect_line '^tree +5 branches over 6 servers$'
